@@ -71,3 +71,21 @@ pub fn Demand.is_met(self) -> Bool {
     :at_least(rate, bound) => rate.programmed >= bound
   }
 }
+
+pub spec fn Demand.is_met_at(self, feed: Int, spindle: Int) -> Bool {
+  match self {
+    :nothing => true
+    :impossible => false
+    :at_most(rate, bound) => rate.scaled(feed, spindle) <= bound * 10_000
+    :at_least(rate, bound) => rate.scaled(feed, spindle) >= bound * 10_000
+  }
+}
+
+// The amount at these settings, times 10,000.
+pub spec fn Rate.scaled(self, feed: Int, spindle: Int) -> Int {
+  match @knobs {
+    :feed => @programmed * feed * 100
+    :spindle => @programmed * spindle * 100
+    :both => @programmed * (feed * spindle)
+  }
+}

@@ -2,17 +2,52 @@
 import ./block { Block }
 import ./limits { Bound, Demand, Knobs, Limit, Rate, demand }
 import ./machine { Machine, Percent, Settings, Tool, top_percent }
+import ./safety { are_safe, is_safe, is_usable, keeps }
 
 // Any feed setting may be combined with any spindle setting.
 pub data Range { feed: Settings, spindle: Settings }
+
+spec fn Range.has(self, feed: Int, spindle: Int) -> Bool {
+  @feed.min <= feed <= @feed.max and @spindle.min <= spindle <= @spindle.max
+}
 
 pub data Offense { block: Block, limit: Limit }
 
 pub type Verdict = safe(Range) | unsafe(Offense)
 
 pub fn judge(blocks: [Block], machine: Machine) -> Verdict {
+  // A program gets a range exactly when it's safe with both knobs at 100%.
+  claim (result is :safe(_)) == are_safe(blocks, machine, 100, 100)
+
+  // Every pair inside the range keeps every block within its limits.
+  claim if result is :safe(range) {
+    every feed: Percent, spindle: Percent {
+      if range.has(feed, spindle) { is_usable(blocks, machine, feed, spindle) }
+    }
+  }
+
+  // None of the range's four ends could move out by one point.
+  claim if result is :safe(Range { feed, spindle }) {
+    not is_usable(blocks, machine, feed.max + 1, spindle.max)
+      and not is_usable(blocks, machine, feed.max, spindle.max + 1)
+      and not is_usable(blocks, machine, feed.min - 1, spindle.min)
+      and not is_usable(blocks, machine, feed.min, spindle.min - 1)
+  }
+
+  // The offending block is the first unsafe one, and it does break the limit that's named.
+  claim if result is :unsafe(Offense { block, limit }) {
+    not keeps(limit, block, machine, 100, 100) and any at in 0..blocks.size {
+      blocks[at] == block and are_safe(blocks[..at], machine, 100, 100)
+    }
+  }
+
   var region = Region.of_knobs(machine.limits.feed_knob, machine.limits.spindle_knob)
-  for block in blocks {
+  for at, block in blocks {
+    invariant region.has(100, 100)
+    invariant every feed: Percent, spindle: Percent {
+      region.has(feed, spindle) == is_usable(blocks[..at], machine, feed, spindle)
+    }
+
     if region.add_block(block, machine) is some(limit) { return :unsafe(Offense { block, limit }) }
   }
 
@@ -44,9 +79,29 @@ fn Region.has(self, feed: Percent, spindle: Percent) -> Bool {
 
 // Leaves only the pairs that suit the block too, or returns a limit that it breaks at 100%.
 fn Region.add_block(edit self, block: Block, machine: Machine) -> Limit? {
+  claim if result is some(limit) { not keeps(limit, block, machine, 100, 100) }
+  claim if result is none { is_safe(block, machine, 100, 100) }
+  claim if result is none {
+    every feed: Percent, spindle: Percent {
+      @has(feed, spindle)
+        == ((old self).has(feed, spindle) and is_safe(block, machine, feed, spindle))
+    }
+  }
+
   tool = tool_in_use(block, machine)
-  for limit in Limit.all {
+  for at, limit in Limit.all {
+    invariant every done in Limit.all[..at] { keeps(done, block, machine, 100, 100) }
+    invariant every feed: Percent, spindle: Percent {
+      @has(feed, spindle)
+        == ((old self).has(feed, spindle)
+          and every done in Limit.all[..at] { keeps(done, block, machine, feed, spindle) })
+    }
+
     wanted = demand(limit, block, machine.limits, tool)
+    prove every feed: Percent, spindle: Percent {
+      wanted.is_met_at(feed, spindle) == keeps(limit, block, machine, feed, spindle)
+    }
+
     if not wanted.is_met() { return limit }
     @add_demand(wanted)
   }
@@ -56,6 +111,9 @@ fn Region.add_block(edit self, block: Block, machine: Machine) -> Limit? {
 
 fn Region.add_demand(edit self, wanted: Demand) {
   require wanted.is_met()
+  claim every feed: Percent, spindle: Percent {
+    @has(feed, spindle) == ((old self).has(feed, spindle) and wanted.is_met_at(feed, spindle))
+  }
 
   // No setting changes an amount that's 0, so it's still met.
   match wanted {
@@ -89,6 +147,12 @@ fn unchanged(knobs: Knobs) -> Int {
 // The product only grows with each setting, so all that's between two safe corners is safe.
 fn Region.range(self) -> Range {
   require @has(100, 100)
+  claim every feed: Percent, spindle: Percent {
+    if result.has(feed, spindle) { @has(feed, spindle) }
+  }
+
+  claim @is_corner(result.feed.max, result.spindle.max, 1)
+  claim @is_corner(result.feed.min, result.spindle.min, -1)
 
   (lowest, highest) = (@corner(-1), @corner(1))
   Range {
@@ -100,12 +164,26 @@ fn Region.range(self) -> Range {
 data Corner { feed: Percent, spindle: Percent }
 type Step = Int where it == -1 or it == 1
 
+spec fn Corner.is_toward(self, step: Step) -> Bool {
+  if step == 1 { @feed >= 100 and @spindle >= 100 } else { @feed <= 100 and @spindle <= 100 }
+}
+
+spec fn Region.is_corner(self, feed: Percent, spindle: Percent, step: Step) -> Bool {
+  @has(feed, spindle)
+    and not (Percent.of(feed + step) is some(further) and @has(further, spindle))
+    and not (Percent.of(spindle + step) is some(faster) and @has(feed, faster))
+}
+
 // Turns the knobs from 100% by turns, so that they share the room, until neither can go further.
 fn Region.corner(self, step: Step) -> Corner {
   require @has(100, 100)
+  claim @is_corner(result.feed, result.spindle, step)
+  claim result.is_toward(step)
 
   var at = Corner { feed: 100, spindle: 100 }
   loop {
+    invariant @has(at.feed, at.spindle) and at.is_toward(step)
+
     before = at
     if Percent.of(at.feed + step) is some(feed) and @has(feed, at.spindle) { at.feed = feed }
     if Percent.of(at.spindle + step) is some(spindle) and @has(at.feed, spindle) {

@@ -1,0 +1,64 @@
+// What it means for a block to be safe, in exact arithmetic. The claims in overrides.stet are about
+// these terms, so they call none of the code that works out a range. `feed` and `spindle` are the
+// knobs' settings, in percent.
+import ./block { Block }
+import ./limits { Limit }
+import ./machine { FeedRate, Machine, Tool }
+
+// The spindle's actual speed, in hundredths of an rpm.
+pub spec fn actual_speed(block: Block, spindle: Int) -> Int { block.rpm * spindle }
+
+// The actual feed, in units of which 10^10 make one mm/min.
+pub spec fn actual_feed(block: Block, feed: Int, spindle: Int) -> Int {
+  match block.feed {
+    none => 0
+    some(:per_minute(length)) => length * feed * 100
+    some(:per_revolution(length)) => length * feed * actual_speed(block, spindle)
+  }
+}
+
+pub spec fn in_feed_units(mm_per_minute: Int) -> Int { mm_per_minute * 10_000_000_000 }
+
+pub spec fn listed_tool(block: Block, machine: Machine) -> Tool? {
+  if block.tool is some(number) { machine.tools.get(number) } else { none }
+}
+
+pub spec fn suits_axis(moves: Bool, max_feed: FeedRate?, rate: Int) -> Bool {
+  not moves or (max_feed is some(most) and rate <= in_feed_units(most))
+}
+
+pub spec fn keeps(limit: Limit, block: Block, machine: Machine, feed: Int, spindle: Int) -> Bool {
+  speed = actual_speed(block, spindle)
+  rate = actual_feed(block, feed, spindle)
+  cuts = block.feed is not none
+  tool = listed_tool(block, machine)
+  match limit {
+    :tool_table => tool is not none or (block.rpm == 0 and not cuts)
+    :machine_max_rpm => speed <= machine.limits.max_rpm * 100
+    :machine_min_rpm => block.rpm == 0 or speed >= machine.limits.min_rpm * 100
+    :tool_max_rpm => if tool is some(it) { speed <= it.max_rpm * 100 } else { true }
+    :tool_min_rpm => if cuts and tool is some(it) { speed >= it.min_rpm * 100 } else { true }
+    :x_axis => suits_axis(block.axes.x, machine.limits.max_feed_x, rate)
+    :y_axis => suits_axis(block.axes.y, machine.limits.max_feed_y, rate)
+    :z_axis => suits_axis(block.axes.z, machine.limits.max_feed_z, rate)
+    :tool_max_feed => if tool is some(it) { rate <= in_feed_units(it.max_feed) } else { true }
+    :tool_min_feed => {
+      if cuts and tool is some(it) { rate >= in_feed_units(it.min_feed) } else { true }
+    }
+  }
+}
+
+pub spec fn is_safe(block: Block, machine: Machine, feed: Int, spindle: Int) -> Bool {
+  every limit: Limit { keeps(limit, block, machine, feed, spindle) }
+}
+
+pub spec fn are_safe(blocks: [Block], machine: Machine, feed: Int, spindle: Int) -> Bool {
+  every block in blocks { is_safe(block, machine, feed, spindle) }
+}
+
+// The knobs turn that far, and every block is safe there.
+pub spec fn is_usable(blocks: [Block], machine: Machine, feed: Int, spindle: Int) -> Bool {
+  machine.limits.feed_knob.min <= feed <= machine.limits.feed_knob.max
+    and machine.limits.spindle_knob.min <= spindle <= machine.limits.spindle_knob.max
+    and are_safe(blocks, machine, feed, spindle)
+}

@@ -1,0 +1,46 @@
+fn shown(line: Str) -> Text { split(line).map(word => word.text()).join(" ") }
+
+expect shown("N10 G01 X-1.5 Y+2. Z-.25 F0.00125") == "N10 G1 X-1.5 Y2 Z-0.25 F0.00125"
+expect shown("g1x1\tf 1 00") == "G1 X1 F100"
+expect shown("G1 (F999; größer) X1 ; F888 (") == "G1 X1"
+expect shown("X1.2500000") == "X1.25"
+expect shown(each("", "  ", "%", "(only a comment)")) == ""
+
+test "what isn't a plain word is refused" {
+  line = each(
+    "/G1 X1",
+    "F#1",
+    "F[1+2]",
+    "F1+2",
+    "F--1",
+    "F",
+    "F.",
+    "F1.2.3",
+    "F0.000001",
+    "F99999999999999999999",
+    "12",
+    "G1 é",
+    "% G1",
+    "G1 (open",
+    "G1 (a (b) F9)",
+    "G1 ) X1",
+    "G1 ; then\rF9999",
+    "G1 (\0)",
+  )
+  expect split(line) fails Refusal { .. }
+}
+
+test "a line may have 1,000 bytes" {
+  expect shown("X1".pad_end(1_000)) == "X1"
+  expect split("X1".pad_end(1_001)) fails Refusal { .. }
+}
+
+test "a number reads back as it's written" (number: Number) {
+  if number.units == Int.min_value() { return }  // Its digits alone don't fit.
+  expect split("X{number}") == [Word { letter: 'X', number }]
+}
+
+test "any line is split or refused" (line: Text) {
+  words = split(line) catch _ { return }
+  expect words.all(word => word.letter is 'A'..='Z')
+}

@@ -9,6 +9,10 @@ pub type Feed = per_minute(Nanometers) | per_revolution(Nanometers)
 
 pub data Axes { x: Bool = false, y: Bool = false, z: Bool = false }
 
+pub fn Axes.add(edit self, more: Axes) {
+  self = Axes { x: @x or more.x, y: @y or more.y, z: @z or more.z }
+}
+
 pub data Block {
   line: Int,
   tool: ToolNumber?,  // None if the program hasn't put a tool in the spindle.

@@ -1,5 +1,6 @@
 // The tables, and how accounts work.
 import server/db
+import server/db_group
 import server/idempotency_sql
 import server/members_sql
 import server/owned
@@ -20,5 +21,28 @@ pub Migrations is db.Schema {
     session_sql.create_table,
     owned.create_memberships_table,
     db.step("create_shop", "create table shop (id text primary key, name text not null)"),
+    db_group.create_table,
+    db.step(
+      "create_machine",
+      """
+        create table machine (
+          id bigserial primary key,
+          shop_id text not null references shop,
+          name text not null,
+          revision bigint not null,
+          limits jsonb not null,
+          unique (shop_id, id));
+        create table tool (
+          shop_id text not null,
+          machine_id bigint not null,
+          number bigint not null,
+          min_rpm bigint not null,
+          max_rpm bigint not null,
+          min_feed bigint not null,
+          max_feed bigint not null,
+          primary key (shop_id, machine_id, number),
+          foreign key (shop_id, machine_id) references machine (shop_id, id))
+        """,
+    ),
   ]
 }

@@ -1,4 +1,6 @@
 // A machine's limits and its tool table. Speeds are in rpm, and feeds in mm/min.
+import json { Json }
+import sql { Row }
 
 pub const top_rpm = 1_000_000
 pub const top_feed = 1_000_000
@@ -29,3 +31,7 @@ pub data Tool { min_rpm: Rpm = 1, max_rpm: Rpm, min_feed: FeedRate = 0, max_feed
   where min_rpm <= max_rpm and min_feed <= max_feed, "a minimum can't be over its maximum"
 
 pub data Machine { limits: Limits, tools: Map<Int, Tool> }
+
+pub Settings is Json
+pub Limits is Json { is_saved = true }
+pub Tool is Json, Row

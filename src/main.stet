@@ -12,11 +12,13 @@ import server/session_sql
 import ./access
 import ./accounts
 import ./database
+import ./machines
 import ./shops
 
 fn add_routes(edit router: http.Router<Text>) {
   accounts.add_routes(edit router)
   shops.add_routes(edit router)
+  machines.add_routes(edit router)
   router.health("/healthz", () => true)
 }
 

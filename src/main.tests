@@ -1,8 +1,9 @@
 // These tests run the real server beside an empty database, on a simulated network and clock.
 import json
 import keys { FakeKeys }
+import tasks
 import server/db { Schema }
-import server/scenarios { TestClient, anonymous, as_user }
+import server/scenarios { Reply, TestClient, anonymous, as_user }
 import server/test_db
 
 with scenarios
@@ -25,5 +26,86 @@ test "someone who has signed up can open a shop" {
     opened = sign_up("ann").post("/shops", `{"name":"Ann's"}`)
     expect opened.status() == 201 and opened.text_at("name") == "Ann's"
     expect anonymous().post("/shops", `{"name":"Nobody's"}`).status() == 401
+  })
+}
+
+// Someone in a shop. `path` is the shop's.
+data Worker { client: TestClient, path: Text }
+
+fn open_shop(name: Str) -> Worker {
+  client = sign_up(name)
+  id = client.post("/shops", json.object().text("name", name).finish()).text_at("id")
+  Worker { client, path: "/shops/{id}" }
+}
+
+fn Worker.get(self, path: Str) -> Reply { @client.get("{@path}{path}") }
+fn Worker.post(self, path: Str, body: Str) -> Reply { @client.post("{@path}{path}", body) }
+fn Worker.put(self, path: Str, body: Str) -> Reply { @client.put("{@path}{path}", body) }
+fn Worker.delete(self, path: Str) -> Reply { @client.delete("{@path}{path}") }
+
+// ## Machines
+
+const lathe: Str = `{"name":"Lathe","limits":{"min_rpm":50,"max_rpm":4000,"max_feed_x":3000,`
+  + `"max_feed_z":6000,"feed_knob":{"min":0,"max":200},"spindle_knob":{"min":10,"max":150}},`
+  + `"tools":[{"number":1,"min_rpm":1,"max_rpm":3000,"min_feed":128,"max_feed":288}]}`
+
+// Returns the machine's path in the shop.
+fn Worker.add_machine(self, body: Str = lathe) -> Text {
+  "/machines/{@post("/machines", body).int_at("id")}"
+}
+
+fn revised(revision: Int, body: Str) -> Text { "\{\"revision\":{revision},{body[1..]}" }
+
+// The lathe, with one of its limits and one of its tool's changed.
+fn derated(max_rpm: Int, max_feed: Int) -> Text {
+  lathe.replace("4000", "{max_rpm}").replace("288", "{max_feed}")
+}
+
+test "a machine is stored, replaced and removed along with its tools" {
+  with_server(() => {
+    ann = open_shop("ann")
+    machine = ann.add_machine()
+    expect ann.get(machine).body.trim() == revised(1, lathe)
+
+    changed = derated(2_000, 250).replace(`"number":1`, `"number":7`)
+    expect ann.put(machine, revised(1, changed)).int_at("revision") == 2
+    expect ann.get(machine).body.trim() == revised(2, changed)
+    expect ann.get("/machines").json_at("items") == `[{"id":1,"name":"Lathe","revision":2}]`
+
+    expect ann.delete(machine).status() == 204
+    expect ann.get(machine).status() == 404 and ann.delete(machine).status() == 404
+    expect ann.put(machine, revised(2, lathe)).status() == 404
+    expect test_db.rows("select * from tool").is_empty()
+  })
+}
+
+test "an edit with a bad limit or a bad tool changes neither" {
+  with_server(() => {
+    ann = open_shop("ann")
+    machine = ann.add_machine()
+    for (good, bad) in [
+      (`"min_rpm":50`, `"min_rpm":2001`),
+      (`"max_feed_x":3000`, `"max_feed_x":-1`),
+      (`"max":150`, `"max":99`),
+      (`"min_feed":128`, `"min_feed":251`),
+      (`"min_feed":128`, `"min_fed":128`),
+      (`"number":1`, `"number":0`),
+      (`"tools":[`, `"tools":[{"number":1,"max_rpm":9,"max_feed":9},`),
+    ] {
+      expect ann.put(machine, revised(1, derated(2_000, 250).replace(good, bad))).status() == 400
+    }
+
+    expect ann.get(machine).body.trim() == revised(1, lathe)
+  })
+}
+
+test "of two edits from one revision, one is saved whole and the other is refused" {
+  with_server(() => {
+    ann = open_shop("ann")
+    machine = ann.add_machine()
+    edits = [derated(2_000, 250), derated(2_500, 200)]
+    statuses = tasks.map_index(2, i => ann.put(machine, revised(1, edits[i])).status())
+    expect statuses.sorted() == [200, 409]
+    expect ann.get(machine).body.trim() == revised(2, edits[if statuses[0] == 200 { 0 } else { 1 }])
   })
 }

@@ -79,3 +79,16 @@ pub fn machine_group(caller: Programmer, id: Int) -> db_group.Key {
     .with_table(Tools.writable(caller.shop))
     .key(["{id}"])
 }
+
+pub type Programs {}
+
+Programs is tables.OfTenant {
+  name = "program"
+  tenant_column = "shop_id"
+}
+
+pub fn programs(shop: owned.Tenant) -> sql.Rows<Programs> { Programs.readable(shop) }
+
+pub fn editable_programs(caller: Programmer) -> sql.Writable<Programs> {
+  Programs.writable(caller.shop)
+}

@@ -44,5 +44,17 @@ pub Migrations is db.Schema {
           foreign key (shop_id, machine_id) references machine (shop_id, id))
         """,
     ),
+    db.step(
+      "create_program",
+      """
+        create table program (
+          id bigserial primary key,
+          shop_id text not null references shop,
+          name text not null,
+          revision bigint not null default 1,
+          source text not null,
+          unique (shop_id, name))
+        """,
+    ),
   ]
 }

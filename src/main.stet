@@ -2,6 +2,8 @@
 // machine. Any number of copies can share the database. NOTES.md has the rules that must hold.
 
 import cores
+import error
+import json
 import settings
 import system
 import server/config
@@ -13,13 +15,23 @@ import ./access
 import ./accounts
 import ./database
 import ./machines
+import ./programs
 import ./shops
 
 fn add_routes(edit router: http.Router<Text>) {
   accounts.add_routes(edit router)
   shops.add_routes(edit router)
   machines.add_routes(edit router)
+  programs.add_routes(edit router)
   router.health("/healthz", () => true)
+}
+
+// A message that quotes a program is a sentence for the caller, so that it stays out of the log.
+fn errors(request: http.Request, e: error.Error) -> http.Response {
+  (sentence, values) = e.sentence() else return http.json_errors(request, e)
+  var message = copy sentence
+  for (name, value) in values { message = message.replace("\{{name}}", value) }
+  http.json(e.status, json.object().text("error", message).text("code", e.client_code()).finish())
 }
 
 // HOSTS lists the names that the server answers to, and DATABASE_URL names the database.
@@ -41,7 +53,7 @@ fn main() {
   // The cores share what's created above. Each has its own copy of what's created in this call.
   cores.each(config.core_count(port), _ => {
     with Db = opened, session.Sessions = session_sql.in_db() {
-      http.serve(host, port, http_config, access.sign_in, http.json_errors, add_routes)
+      http.serve(host, port, http_config, access.sign_in, errors, add_routes)
     }
   })
 }

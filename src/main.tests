@@ -109,3 +109,45 @@ test "of two edits from one revision, one is saved whole and the other is refuse
     expect ann.get(machine).body.trim() == revised(2, edits[if statuses[0] == 200 { 0 } else { 1 }])
   })
 }
+
+// ## Programs
+
+// It cuts at 200 mm/min, by the revolution.
+const shaft: Str = """
+  G21 G95 G18
+  T1 M6
+  S1000 M3
+  G0 X20 Z1
+  G1 Z-30 F0.2 (turn)
+  M30
+  """
+
+fn Worker.put_program(self, name: Str, source: Str = shaft) -> Reply {
+  @client.put("{@path}/programs/{name}", source, :text)
+}
+
+test "a program is stored, replaced and removed by its name" {
+  with_server(() => {
+    ann = open_shop("ann")
+    expect ann.put_program("shaft", "M30").int_at("revision") == 1
+    expect ann.put_program("shaft").int_at("revision") == 2
+    expect ann.get("/programs/shaft").body == shaft
+    expect ann.get("/programs").json_at("items") == `[{"name":"shaft","revision":2}]`
+
+    expect ann.delete("/programs/shaft").status() == 204
+    expect ann.get("/programs/shaft").status() == 404
+    expect ann.delete("/programs/shaft").status() == 404
+  })
+}
+
+test "a program that can't be read is refused with its line, and the last one stays" {
+  with_server(() => {
+    ann = open_shop("ann")
+    _ = ann.put_program("shaft")
+    refused = ann.put_program("shaft", shaft.replace("S1000", "G96 S180"))
+    expect refused.status() == 422 and refused.text_at("code") == "unreadable_program"
+    expect refused.text_at("error") == "line 3 has G96, which isn't supported"
+    expect ann.put_program("shaft", "").status() == 422
+    expect ann.get("/programs/shaft").body == shaft
+  })
+}

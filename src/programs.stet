@@ -1,0 +1,72 @@
+// The routes for part programs, which are sent and shown as plain G-code.
+import error
+import json { Json }
+import sql { Row }
+import server/db { Page, Tx }
+import server/http
+import server/owned
+import server/row
+import server/verbs { Verbs }
+import ./access { Programmer }
+import ./gcode
+import ./names { Name }
+
+pub fn add_routes(edit router: http.Router<Text>) {
+  router.query("GET /shops/:shop/programs", list_programs)
+  router.query("GET /shops/:shop/programs/:name", show_program)
+  router.change("DELETE /shops/:shop/programs/:name", remove_program)
+  router.with(http.Options { max_body: max_program_bytes }, group => {
+    group.change_after("PUT /shops/:shop/programs/:name", check_upload, save_program)
+  })
+}
+
+const max_program_bytes = 16 << 20
+
+data Summary is Json, Row { name: Text, revision: Int }
+
+fn list_programs(caller: Programmer, edit tx: Tx, paging: owned.Wanted<100>) -> Page<Summary> {
+  tx.page<Summary>(access.programs(caller.shop), "name", paging.page())
+}
+
+fn show_program(caller: Programmer, edit tx: Tx, name: Name) -> http.Response {
+  programs = access.programs(caller.shop)
+  http.text(200, error.found(tx.one<Text>("select source from {programs} where name = {name}")))
+}
+
+data Upload { name: Name, source: Text }
+
+// A long program takes a while to read, so this runs before the transaction begins.
+fn check_upload(
+  _: Programmer,
+  take _key: http.CallKey,
+  request: http.Request,
+  name: Name,
+  body: http.Body,
+) -> Upload {
+  source = body.bytes.utf8() else fail error.new(422, "it isn't UTF-8", code: "unreadable_program")
+  request.compute(() => {
+    _ = gcode.read(source) catch e {
+      refusal = error.new(422, "a line can't be read", code: "unreadable_program")
+      values: List<(Text, Text)> = [("line", "{e.line}"), ("reason", e.reason)]
+      fail error.with_sentence(refusal, `line {line} {reason}`, values)
+    }
+  })
+
+  Upload { name, source }
+}
+
+data Saved is Json, Row { revision: Int }
+
+fn save_program(caller: Programmer, edit tx: Tx, upload: Upload) -> Saved {
+  row.required(tx.execute_one<Saved>("""
+    insert into {access.editable_programs(caller)} (name, source)
+    values ({upload.name}, {upload.source})
+    on conflict (shop_id, name) do update
+    set source = excluded.source, revision = program.revision + 1
+    returning revision
+    """))
+}
+
+fn remove_program(caller: Programmer, edit tx: Tx, name: Name) {
+  tx.must_change("delete from {access.editable_programs(caller)} where name = {name}")
+}

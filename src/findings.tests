@@ -1,0 +1,39 @@
+import ./machine { Limits, Settings, Tool }
+
+fn lathe() -> Machine {
+  knob = Settings { min: 50, max: 150 }
+  limits = Limits {
+    min_rpm: 50,
+    max_rpm: 4_000,
+    max_feed_z: 6_000,
+    feed_knob: knob,
+    spindle_knob: knob,
+  }
+
+  Machine {
+    limits,
+    tools: Map.of_pairs([(1, Tool { max_rpm: 3_000, min_feed: 20, max_feed: 288 })]),
+  }
+}
+
+fn found(steps: Str) -> Finding { find("G21 G95\n{steps}\nM30", lathe()) }
+
+fn why(steps: Str) -> Text {
+  :unsafe(problem) = found(steps) else return "safe"
+  problem.reason
+}
+
+expect json.encode(found("T1 M6 S1000 M3 G1 Z1 F0.2"))
+  == `{"status":"safe","feed":{"min":50,"max":120},"spindle":{"min":50,"max":120}}`
+
+// The feed is the same, so it's the new speed that breaks the limit.
+expect json.encode(found("T1 M6 S1000 M3 G1 Z1 F0.2\nS1501\n  Z2 (finish)"))
+  == `{"status":"unsafe","line":4,"block":"Z2 (finish)","tool":1,"limit":"tool_max_feed",`
+    + `"reason":"300.2 mm/min is over the maximum of 288 mm/min"}`
+
+expect why("T1 M6 S4001 M3") == "4001 rpm is over the maximum of 4000 rpm"
+expect why("T1 M6 G1 Z1 F0.2") == "0 rpm is under the minimum of 1 rpm"
+expect why("T1 M6 S50 M3 G1 Z1 F0.2") == "10 mm/min is under the minimum of 20 mm/min"
+expect why("G0 Y1") == "the machine doesn't have that axis"
+expect why("T2 M6 S100 M3") == "tool 2 isn't in the tool table"
+expect why("T1 S100 M3") == "no tool has been loaded with M6"

@@ -1,6 +1,8 @@
 // The tables, and how accounts work.
+import server/cached
 import server/db
 import server/db_group
+import server/db_rules
 import server/idempotency_sql
 import server/members_sql
 import server/owned
@@ -56,5 +58,7 @@ pub Migrations is db.Schema {
           unique (shop_id, name))
         """,
     ),
+    cached.create_table,
+    db_rules.on_update("program_revision_rises", "program", "new.revision > old.revision"),
   ]
 }

@@ -8,7 +8,7 @@ import server/owned
 import ./access { Programmer }
 import ./machine { Limits, Machine, Tool }
 
-pub data Stored { name: Text, revision: Int, machine: Machine }
+pub data Stored is json.Json { name: Text, revision: Int, machine: Machine }
 
 data MachineRow is Row { name: Text, revision: Int, limits: json.AsText<Limits> }
 data ToolRow is Row { number: Int, tool: Tool }

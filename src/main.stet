@@ -16,6 +16,7 @@ import ./accounts
 import ./database
 import ./machines
 import ./programs
+import ./ranges
 import ./shops
 
 fn add_routes(edit router: http.Router<Text>) {
@@ -23,6 +24,7 @@ fn add_routes(edit router: http.Router<Text>) {
   shops.add_routes(edit router)
   machines.add_routes(edit router)
   programs.add_routes(edit router)
+  ranges.add_routes(edit router)
   router.health("/healthz", () => true)
 }
 
@@ -49,6 +51,7 @@ fn main() {
   // handler has checked is still true when it commits.
   var opened = db.open_from_settings(db.all_serializable())
   opened.migrate<database.Migrations>()
+  opened.track_changes()  // server/cached needs this.
 
   // The cores share what's created above. Each has its own copy of what's created in this call.
   cores.each(config.core_count(port), _ => {

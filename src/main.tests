@@ -1,9 +1,10 @@
 // These tests run the real server beside an empty database, on a simulated network and clock.
 import json
 import keys { FakeKeys }
+import sql
 import tasks
 import server/db { Schema }
-import server/scenarios { Reply, TestClient, anonymous, as_user }
+import server/scenarios { Reply, TestClient, allow_wrong_statements, anonymous, as_user, wait }
 import server/test_db
 
 with scenarios
@@ -149,5 +150,122 @@ test "a program that can't be read is refused with its line, and the last one st
     expect refused.text_at("error") == "line 3 has G96, which isn't supported"
     expect ann.put_program("shaft", "").status() == 422
     expect ann.get("/programs/shaft").body == shaft
+  })
+}
+
+// ## Ranges
+
+// A shop with the lathe and the shaft. Returns the lathe's path too.
+fn stocked_shop(name: Str) -> (Worker, Text) {
+  owner = open_shop(name)
+  _ = owner.put_program("shaft")
+  (owner, owner.add_machine())
+}
+
+// Returns the feed's range and then the spindle's.
+fn range_in(reply: Reply) -> Text {
+  ["feed", "spindle"]
+    .map(knob => "{reply.int_at("{knob}.min")}-{reply.int_at("{knob}.max")}")
+    .join(" ")
+}
+
+fn by_hand(statement: Sql) {
+  with db.Pool = db.new_pool(), db.Db = test_db.of_scene() {
+    db.transaction(tx => tx.execute(db.unchecked(statement)))
+  }
+}
+
+test "a range follows each edit to the program, the machine and its tools" {
+  with_server(() => {
+    (ann, machine) = stocked_shop("ann")
+    path = "{machine}/ranges/shaft"
+    expect ann.get(path).body.trim()
+      == `{"status":"safe","program_revision":1,"machine_revision":1,`
+        + `"feed":{"min":80,"max":120},"spindle":{"min":80,"max":120}}`
+    expect ann.get(path).header("cache-control") == "no-store"
+
+    _ = ann.put(machine, revised(1, derated(1_100, 288)))
+    expect range_in(ann.get(path)) == "80-130 80-110"
+    _ = ann.put(machine, revised(2, derated(1_100, 242)))
+    expect range_in(ann.get(path)) == "80-110 80-110"
+    _ = ann.put_program("shaft", shaft.replace("G95", "G94").replace("F0.2", "F200"))
+    expect range_in(ann.get(path)) == "64-121 10-110"
+
+    _ = ann.put(machine, revised(3, derated(1_100, 199)))
+    expect ann.get(path).body.trim()
+      == `{"status":"unsafe","program_revision":2,"machine_revision":4,"line":5,`
+        + `"block":"G1 Z-30 F200 (turn)","tool":1,"limit":"tool_max_feed",`
+        + `"reason":"200 mm/min is over the maximum of 199 mm/min"}`
+  })
+}
+
+test "a range doesn't outlive its program or its machine" {
+  with_server(() => {
+    (ann, machine) = stocked_shop("ann")
+    path = "{machine}/ranges/shaft"
+    expect ann.get(path).text_at("status") == "safe"
+    _ = ann.delete("/programs/shaft")
+    expect ann.get(path).status() == 404
+
+    // It has the same name and revision as the one that was removed.
+    expect ann.put_program("shaft", shaft.replace("F0.2", "F2")).int_at("revision") == 1
+    expect ann.get(path).text_at("status") == "unsafe"
+    _ = ann.delete(machine)
+    expect ann.get(path).status() == 404
+  })
+}
+
+test "a range is kept through time and through edits to other things" {
+  with_server(() => {
+    (ann, machine) = stocked_shop("ann")
+    other = ann.add_machine(derated(1_100, 288))
+    expect range_in(ann.get("{machine}/ranges/shaft")) == "80-120 80-120"
+    _ = ann.put_program("pin")
+    _ = ann.put(other, revised(1, derated(1_200, 288)))
+    wait(1h)
+
+    // From here on, no range can be worked out.
+    allow_wrong_statements()
+    by_hand("alter table program rename column source to hidden")
+    expect range_in(ann.get("{machine}/ranges/shaft")) == "80-120 80-120"
+    expect ann.get("{other}/ranges/shaft").status() == 500
+  })
+}
+
+test "an edit that's made outside this server ends a range too" {
+  with_server(() => {
+    (ann, machine) = stocked_shop("ann")
+    expect ann.get("{machine}/ranges/shaft").text_at("status") == "safe"
+    by_hand("update tool set max_feed = 199")
+    expect ann.get("{machine}/ranges/shaft").text_at("status") == "unsafe"
+    expect by_hand("update program set source = 'M30'") fails error.Error { status: 500, .. }
+  })
+}
+
+// Holds up any fetch that has read its machine, since it reads the program next.
+fn lock_programs(time: Duration) {
+  by_hand("create function hold() returns int language sql as 'lock table program; select 1'")
+  with db.Pool = db.new_pool(), db.Db = test_db.of_scene() {
+    db.snapshot(tx => {
+      _ = tx.one<Int>(db.unchecked("select hold()"))
+      _ = tasks.sleep(time)
+    })
+  }
+}
+
+test "a range that was being worked out when an edit committed isn't served" {
+  with_server(() => {
+    (ann, machine) = stocked_shop("ann")
+    _ = tasks.map_index(3, task => match task {
+      0 => lock_programs(2s)
+      1 => {
+        wait(500ms)
+        expect range_in(ann.get("{machine}/ranges/shaft")) == "80-110 80-110"
+      }
+      else => {
+        wait(1s)
+        expect ann.put(machine, revised(1, derated(1_100, 242))).status() == 200
+      }
+    })
   })
 }

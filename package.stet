@@ -8,4 +8,5 @@ limits src/main.stet
   // One file says which rows a statement can reach. Plain SQL can reach any (stet doc POSTGRES).
   only src/access may use server/tables
   only src/machine_rows may use src/access.machine_group
+  only src/access, src/controller_keys may use server/api_keys_sql
   nobody may use db.unchecked

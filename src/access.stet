@@ -1,7 +1,9 @@
 // Who is calling, and which rows they may reach. A statement takes each table from one of these
 // functions, and the library adds the shop's condition, so a handler can't forget it.
 
+import error
 import sql
+import server/api_keys_sql
 import server/auth
 import server/db { Tx }
 import server/db_group
@@ -15,8 +17,11 @@ import ./database
 
 // ## Callers
 
+// A bearer token is a person's session or a controller's key.
 pub fn sign_in(request: http.SignInRequest) -> auth.SignIn<Text> {
-  members_sql.identify_caller(request, database.accounts)
+  by_session = members_sql.identify_caller(request, database.accounts)
+  if by_session is not :unknown { return by_session }
+  api_keys_sql.by_api_key(request.bearer(), members_sql.account_of)
 }
 
 type Role = owner | programmer
@@ -36,6 +41,29 @@ pub Programmer is verbs.Caller<Text> {
     (shop, _) = Members.admit_in(edit tx, by.owner(), given.shop)
     Programmer { shop }
   }
+}
+
+pub check Owner { pub readonly shop: owned.Tenant, pub readonly signed_in: SignedIn<Text> }
+
+pub Owner is verbs.Caller<Text> {
+  checks = ["member", "owner"]
+  fn admit(take by: SignedIn<Text>, given: InShop, edit tx: Tx) -> Owner {
+    (shop, membership) = Members.admit_in(edit tx, by.owner(), given.shop)
+    if membership.role is not :owner { fail error.forbidden("only the shop's owner may do that") }
+    Owner { shop, signed_in: by }
+  }
+}
+
+// The controller of the machine whose key was sent. Only routes under `for_controllers` take keys.
+pub check Controller { pub readonly shop: owned.Tenant, pub readonly machine_id: Int }
+
+pub const for_controllers: http.Options = http.Options { caller_kinds: ["device"] }
+
+// A `verbs.Caller` may not look a key's machine up, so a handler calls this.
+pub fn controller(caller: SignedIn<Text>) -> Controller {
+  machine_id = api_keys_sql.device_of(caller).to_int() else panic("a device's id is its machine's")
+  shop = error.found(owned.owner_by_row(Machines.whole(), "id", machine_id))
+  Controller { shop, machine_id }
 }
 
 // ## Tables

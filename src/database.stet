@@ -1,4 +1,5 @@
 // The tables, and how accounts work.
+import server/api_keys_sql
 import server/cached
 import server/db
 import server/db_group
@@ -60,5 +61,6 @@ pub Migrations is db.Schema {
     ),
     cached.create_table,
     db_rules.on_update("program_revision_rises", "program", "new.revision > old.revision"),
+    api_keys_sql.create_table,
   ]
 }

@@ -8,6 +8,7 @@ import server/http { Created }
 import server/owned
 import server/verbs { Verbs }
 import ./access { Programmer }
+import ./controller_keys
 import ./machine { Limits, Machine, Tool, ToolNumber }
 import ./machine_rows { Saved }
 import ./names { Name }
@@ -56,6 +57,7 @@ fn replace_machine(caller: Programmer, edit tx: Tx, id: Int, sent: Revised) -> S
 }
 
 fn remove_machine(caller: Programmer, edit tx: Tx, id: Int) {
+  controller_keys.revoke_all(edit tx, caller, id)
   machine_rows.remove(edit tx, caller, id)
 }
 

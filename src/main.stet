@@ -13,6 +13,7 @@ import server/session
 import server/session_sql
 import ./access
 import ./accounts
+import ./controller_keys
 import ./database
 import ./machines
 import ./programs
@@ -25,6 +26,7 @@ fn add_routes(edit router: http.Router<Text>) {
   machines.add_routes(edit router)
   programs.add_routes(edit router)
   ranges.add_routes(edit router)
+  controller_keys.add_routes(edit router)
   router.health("/healthz", () => true)
 }
 

@@ -269,3 +269,60 @@ test "a range that was being worked out when an edit committed isn't served" {
     })
   })
 }
+
+// ## Controllers
+
+fn key_request(name: Str) -> Text {
+  json.object().text("label", "{name}'s panel").text("password", "{name}'s password").finish()
+}
+
+fn controller(issued: Reply) -> TestClient {
+  as_user("controller").with_header("authorization", "Bearer {issued.text_at("key")}")
+}
+
+test "a controller's key fetches its own machine's ranges, and nothing else" {
+  with_server(() => {
+    (ann, machine) = stocked_shop("ann")
+    slow = ann.add_machine(derated(1_100, 288))
+    _ = open_shop("bo").put_program("secret")
+    first = controller(ann.post("{machine}/keys", key_request("ann")))
+    second = controller(ann.post("{slow}/keys", key_request("ann")))
+    expect range_in(first.get("/controller/ranges/shaft")) == "80-120 80-120"
+    expect range_in(second.get("/controller/ranges/shaft")) == "80-130 80-110"
+    expect first.get("/controller/ranges/secret").status() == 404
+    expect ann.client.get("/controller/ranges/shaft").status() == 401
+
+    in_shop = Worker { client: first, path: ann.path }
+    expect in_shop.get("{slow}/ranges/shaft").status() == 401
+    expect in_shop.put(machine, revised(1, lathe)).status() == 401
+    expect first.post("/shops", `{"name":"Robots"}`).status() == 401
+  })
+}
+
+test "a key needs its maker's password, and is shown once" {
+  with_server(() => {
+    (ann, machine) = stocked_shop("ann")
+    expect ann.post("{machine}/keys", key_request("thief")).status() == 403
+    issued = ann.post("{machine}/keys", key_request("ann"))
+    listing = ann.get("{machine}/keys")
+    expect listing.int_at("items.size") == 1
+      and listing.text_at("items.0.id") == issued.text_at("id")
+    expect not listing.contains(issued.text_at("key"))
+  })
+}
+
+test "a key ends when it's revoked, or its machine is removed" {
+  with_server(() => {
+    (ann, machine) = stocked_shop("ann")
+    old_key = ann.post("{machine}/keys", key_request("ann"))
+    new_key = ann.post("{machine}/keys", key_request("ann"))
+    expect controller(old_key).get("/controller/ranges/shaft").status() == 200
+
+    expect ann.delete("{machine}/keys/mistyped").status() == 404
+    expect ann.delete("{machine}/keys/{old_key.text_at("id")}").status() == 204
+    expect controller(old_key).get("/controller/ranges/shaft").status() == 401
+    expect controller(new_key).get("/controller/ranges/shaft").status() == 200
+    _ = ann.delete(machine)
+    expect controller(new_key).get("/controller/ranges/shaft").status() == 401
+  })
+}

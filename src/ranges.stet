@@ -17,11 +17,19 @@ import ./names { Name }
 pub fn add_routes(edit router: http.Router<Text>) {
   router.with(http.Options { cpu: 10s }, group => {
     group.read("GET /shops/:shop/machines/:id/ranges/:program", show_to_programmer)
+    group.with(access.for_controllers, keyed => {
+      keyed.read_with_access("GET /controller/ranges/:program", show_to_controller)
+    })
   })
 }
 
 fn show_to_programmer(caller: Programmer, id: Int, program: Name) -> Report {
   current_report(caller.shop, id, program)
+}
+
+fn show_to_controller(caller: http.SignedIn<Text>, program: Name) -> Report {
+  controller = access.controller(caller)
+  current_report(controller.shop, controller.machine_id, program)
 }
 
 data Report is Json { program_revision: Int, machine_revision: Int, finding: Flat<Finding> }

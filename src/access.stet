@@ -79,6 +79,10 @@ pub Shops is row_ids.Table {
   fn column() -> row_ids.Column { Shops.whole().ids_in("id") }
 }
 
+pub fn own_shops(caller: SignedIn<Text>) -> sql.Rows<Shops> {
+  Shops.readable_in(Members.tenants_of(caller.owner()))
+}
+
 // Makes the caller the owner of a new shop, whose row is then added through the result.
 pub fn new_shop(edit tx: Tx, caller: SignedIn<Text>) -> sql.Writable<Shops> {
   Shops.writable(owned.create_tenant(edit tx, caller.owner(), "owner"))

@@ -22,6 +22,20 @@ fn sign_up(name: Str) -> TestClient {
   as_user(name).with_login(anonymous().post("/signup", login_body(name)))
 }
 
+test "a session ends at a logout or a new password" {
+  with_server(() => {
+    first = sign_up("ann")
+    second = as_user("ann").with_login(anonymous().post("/login", login_body("ann")))
+    expect first.post("/logout", "").status() == 204
+    expect first.get("/shops").status() == 401 and second.get("/shops").status() == 200
+
+    passwords = `{"old_password":"ann's password","new_password":"a better password"}`
+    third = as_user("ann").with_login(second.put("/password", passwords))
+    expect second.get("/shops").status() == 401 and third.get("/shops").status() == 200
+    expect anonymous().post("/login", login_body("ann")).status() == 401
+  })
+}
+
 test "someone who has signed up can open a shop" {
   with_server(() => {
     opened = sign_up("ann").post("/shops", `{"name":"Ann's"}`)

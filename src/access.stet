@@ -2,6 +2,7 @@
 // functions, and the library adds the shop's condition, so a handler can't forget it.
 
 import error
+import json { Json }
 import sql
 import server/api_keys_sql
 import server/auth
@@ -24,8 +25,8 @@ pub fn sign_in(request: http.SignInRequest) -> auth.SignIn<Text> {
   api_keys_sql.by_api_key(request.bearer(), members_sql.account_of)
 }
 
-type Role = owner | programmer
-Role is sql.Row
+pub type Role = owner | programmer
+pub Role is Json, sql.Row
 
 data Membership is sql.Row { role: Role }
 type Members = tables.Seats<Membership>
@@ -81,6 +82,32 @@ pub Shops is row_ids.Table {
 
 pub fn own_shops(caller: SignedIn<Text>) -> sql.Rows<Shops> {
   Shops.readable_in(Members.tenants_of(caller.owner()))
+}
+
+pub data Person is Json, sql.Row { id: Text, name: Text, role: Role }
+
+pub fn people(caller: Programmer) -> sql.Rows<Person> {
+  """
+    select who as id, member.name, role from {Members.readable(caller.shop)}
+    join {members_sql.member_names()} member on member.id = who
+    """
+}
+
+// Someone who's in the shop already keeps their role.
+pub fn add_programmer(edit tx: Tx, caller: Owner, account: Str) {
+  id = error.found(
+    tx.one<Text>("select id from {members_sql.member_names()} member where id = {account}")
+  )
+  tx.execute("""
+    insert into {Members.writable(caller.shop)} (who, role) values ({id}, {Role.programmer})
+    on conflict (who) do nothing
+    """)
+}
+
+// The owner isn't found, so a shop always has one.
+pub fn remove_programmer(edit tx: Tx, caller: Owner, account: Str) {
+  members = Members.writable(caller.shop)
+  tx.must_change("delete from {members} where who = {account} and role = {Role.programmer}")
 }
 
 // Makes the caller the owner of a new shop, whose row is then added through the result.

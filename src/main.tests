@@ -3,6 +3,7 @@ import json
 import keys { FakeKeys }
 import sql
 import tasks
+import server/access_test { Customer }
 import server/db { Schema }
 import server/scenarios { Reply, TestClient, allow_wrong_statements, anonymous, as_user, wait }
 import server/test_db
@@ -339,4 +340,72 @@ test "a key ends when it's revoked, or its machine is removed" {
     _ = ann.delete(machine)
     expect controller(new_key).get("/controller/ranges/shaft").status() == 401
   })
+}
+
+// ## People
+
+// Returns the new programmer, and their path in the shop.
+fn Worker.hire(self, name: Str) -> (Worker, Text) {
+  signed_up = anonymous().post("/signup", login_body(name))
+  person = "/people/{signed_up.text_at("id")}"
+  expect @put(person, "").status() == 204
+  (Worker { client: as_user(name).with_login(signed_up), path: @path }, person)
+}
+
+test "a programmer edits the shop's machines until they're removed, but not its keys or people" {
+  with_server(() => {
+    (ann, machine) = stocked_shop("ann")
+    (cy, person) = ann.hire("cy")
+    expect cy.get("/people").int_at("items.size") == 2
+    expect cy.put(machine, revised(1, lathe)).status() == 200
+    expect cy.post("{machine}/keys", key_request("cy")).status() == 403
+    expect cy.put(person, "").status() == 403 and cy.delete(person).status() == 403
+
+    expect ann.delete(person).status() == 204
+    expect cy.get("{machine}/ranges/shaft").status() == 404
+    expect cy.client.get("/shops").int_at("items.size") == 0
+  })
+}
+
+test "a shop keeps its owner, and only takes on real accounts" {
+  with_server(() => {
+    ann = open_shop("ann")
+    herself = "/people/{ann.get("/people").text_at("items.0.id")}"
+    expect ann.put(herself, "").status() == 204 and ann.delete(herself).status() == 404
+    expect ann.get("/people").text_at("items.0.role") == "owner"
+    expect ann.put("/people/nobody", "").status() == 404
+  })
+}
+
+fn set_up_shop(name: Str) -> Customer {
+  owner = open_shop(name)
+  (programmer, _) = owner.hire("{name}-programmer")
+  (leaver, person) = owner.hire("{name}-leaver")
+  machine = owner.add_machine(lathe.replace("Lathe", name))
+  _ = owner.put(machine, revised(1, lathe.replace("Lathe", name)))
+
+  // It's unsafe, so that its report quotes the name.
+  _ = owner.put_program(name, shaft.replace("F0.2 (turn)", "F2 ({name})"))
+  _ = owner.get("{machine}/ranges/{name}")
+  panel = controller(owner.post("{machine}/keys", key_request(name)))
+  _ = panel.get("/controller/ranges/{name}")
+
+  Customer {
+    people: [owner.client, programmer.client, panel],
+    refused: [
+      (programmer.client, "/shops/:shop/machines/:id/keys/*"),
+      (programmer.client, "PUT DELETE /shops/:shop/people/:account"),
+      (panel, "/shops/*"),
+    ],
+    leavers: [(leaver.client, owner.client.new_request("DELETE", "{owner.path}{person}", ""))],
+  }
+}
+
+// This finds each route by itself, and fails if one shop can see or change another's data.
+test "each route keeps shops apart" {
+  set_time_limit(5m)
+  access_test.run(with_server, set_up_shop, [
+    // An owner may take on anyone who gives them their id.
+    :shared_input("PUT /shops/:shop/people/:account", "account"),
+  ])
 }

@@ -11,6 +11,7 @@ import server/db_group
 import server/http { SignedIn }
 import server/members_sql
 import server/owned
+import server/row
 import server/row_ids
 import server/tables { Admits }
 import server/verbs
@@ -110,8 +111,16 @@ pub fn remove_programmer(edit tx: Tx, caller: Owner, account: Str) {
   tx.must_change("delete from {members} where who = {account} and role = {Role.programmer}")
 }
 
+const max_shops_owned = 100
+
 // Makes the caller the owner of a new shop, whose row is then added through the result.
 pub fn new_shop(edit tx: Tx, caller: SignedIn<Text>) -> sql.Writable<Shops> {
+  seats = Members.rows_naming(caller.owner())
+  if row.required(tx.one<Int>("select count(*) from {seats} where role = {Role.owner}"))
+      >= max_shops_owned {
+    fail error.conflict("An account can own {max_shops_owned} shops.")
+  }
+
   Shops.writable(owned.create_tenant(edit tx, caller.owner(), "owner"))
 }
 

@@ -62,5 +62,21 @@ pub Migrations is db.Schema {
     cached.create_table,
     db_rules.on_update("program_revision_rises", "program", "new.revision > old.revision"),
     api_keys_sql.create_table,
+    db_rules.always(
+      "machine_quota",
+      "shop",
+      "(select count(*) from machine where shop_id = shop.id) <= 1000",
+      message: "A shop can have 1,000 machines.",
+    ),
+    db_rules.always(
+      "program_quota",
+      "shop",
+      """
+        (select count(*) from program where shop_id = shop.id) <= 20000
+          and (select coalesce(sum(octet_length(source)), 0) from program where shop_id = shop.id)
+            <= 1073741824
+        """,
+      message: "A shop can have 20,000 programs, of 1 GiB in all.",
+    ),
   ]
 }

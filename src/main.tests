@@ -377,6 +377,56 @@ test "a shop keeps its owner, and only takes on real accounts" {
   })
 }
 
+// ## Quotas
+
+test "an account can own 100 shops" {
+  with_server(() => {
+    ann = sign_up("ann")
+    for _ in 0..100 {
+      expect ann.post("/shops", `{"name":"Branch"}`).status() == 201
+    }
+
+    expect ann.post("/shops", `{"name":"Branch"}`).status() == 409
+  })
+}
+
+test "a shop can have 1,000 machines and 20,000 programs" {
+  with_server(() => {
+    (ann, _) = stocked_shop("ann")
+    by_hand("""
+      insert into machine (shop_id, name, revision, limits)
+      select shop_id, name, revision, limits from machine, generate_series(1, 998)
+      """)
+    expect ann.post("/machines", lathe).status() == 201
+    expect ann.post("/machines", lathe).status() == 409
+
+    by_hand("""
+      insert into program (shop_id, name, source)
+      select id, n::text, 'M30' from shop, generate_series(1, 19998) n
+      """)
+    expect ann.put_program("last").status() == 200 and ann.put_program("extra").status() == 409
+    expect ann.put_program("last").status() == 200
+  })
+}
+
+test "a shop's programs can take 1 GiB" {
+  set_time_limit(5m)
+  with_server(() => {
+    ann = open_shop("ann")
+    by_hand("""
+      insert into program (shop_id, name, source) select id, 'big', repeat(' ', 1048575) from shop
+      """)
+    by_hand("""
+      insert into program (shop_id, name, source)
+      select shop_id, n::text, source from program, generate_series(1, 1023) n
+      """)
+    expect ann.put_program("last", "M30\n" + "\n".repeat(1_020)).status() == 200
+    expect ann.put_program("extra", "M30").status() == 409
+  })
+}
+
+// ## Access
+
 fn set_up_shop(name: Str) -> Customer {
   owner = open_shop(name)
   (programmer, _) = owner.hire("{name}-programmer")

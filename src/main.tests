@@ -285,6 +285,53 @@ test "a range that was being worked out when an edit committed isn't served" {
   })
 }
 
+// Half of this edit would give a third range: the spindle's minimum comes from the machine's
+// limits, and its maximum from the tool's.
+fn narrowed() -> Text {
+  lathe.replace(`"min_rpm":50`, `"min_rpm":900`).replace(`"max_rpm":3000`, `"max_rpm":1100`)
+}
+
+const range_before: Str = "80-120 80-120"
+const range_narrowed: Str = "72-130 90-110"
+
+test "whatever fails, an edit is saved whole or not at all, and the range agrees" {
+  set_time_limit(5m)
+  with_server(() => {
+    (ann, machine) = stocked_shop("ann")
+    path = "{machine}/ranges/shaft"
+    expect range_in(ann.get(path)) == range_before
+
+    edit_reply = simulate(() => ann.put(machine, revised(1, narrowed())))
+    stored = ann.get(machine).body.trim()
+    if edit_reply.end is :status(200) or stored != revised(1, lathe) {
+      expect stored == revised(2, narrowed()) and range_in(ann.get(path)) == range_narrowed
+    } else {
+      expect range_in(ann.get(path)) == range_before
+    }
+  })
+}
+
+test "fetches that race with edits never see half of one, or miss one that's been answered" {
+  with_server(() => {
+    (ann, machine) = stocked_shop("ann")
+    path = "{machine}/ranges/shaft"
+    _ = tasks.map_index(4, task => {
+      for revision in 1..=10 {
+        if task == 0 {
+          body = if revision % 2 == 1 { narrowed() } else { copy lathe }
+          expect ann.put(machine, revised(revision, body)).status() == 200
+        }
+
+        least = ann.get(machine).int_at("revision")
+        reply = ann.get(path)
+        served = reply.int_at("machine_revision")
+        expect served >= least
+        expect range_in(reply) == if served % 2 == 0 { range_narrowed } else { range_before }
+      }
+    })
+  })
+}
+
 // ## Controllers
 
 fn key_request(name: Str) -> Text {

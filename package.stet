@@ -9,4 +9,5 @@ limits src/main.stet
   only src/access may use server/tables
   only src/machine_rows may use src/access.machine_group
   only src/access, src/controller_keys may use server/api_keys_sql
+  only src/ranges may use server/cached
   nobody may use db.unchecked

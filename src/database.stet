@@ -1,6 +1,5 @@
 // The tables, and how accounts work.
 import server/api_keys_sql
-import server/cached
 import server/db
 import server/db_group
 import server/db_rules
@@ -59,7 +58,6 @@ pub Migrations is db.Schema {
           unique (shop_id, name))
         """,
     ),
-    cached.create_table,
     db_rules.on_update("program_revision_rises", "program", "new.revision > old.revision"),
     api_keys_sql.create_table,
     db_rules.always(

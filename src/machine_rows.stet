@@ -7,10 +7,11 @@ import server/db_group
 import server/owned
 import ./access { Programmer }
 import ./machine { Limits, Machine, Tool }
+import ./names { Name }
 
-pub data Stored is json.Json { name: Text, revision: Int, machine: Machine }
+pub data Stored is json.Json { name: Name, revision: Int, machine: Machine }
 
-data MachineRow is Row { name: Text, revision: Int, limits: json.AsText<Limits> }
+data MachineRow is Row { name: Name, revision: Int, limits: json.AsText<Limits> }
 data ToolRow is Row { number: Int, tool: Tool }
 
 // The two statements agree, since a transaction sees the database at one moment.
@@ -28,7 +29,7 @@ pub fn load(edit tx: Tx, shop: owned.Tenant, id: Int) -> Stored {
 
 pub data Saved is json.Json { id: Int, revision: Int }
 
-pub fn add(edit tx: Tx, caller: Programmer, name: Str, machine: Machine) -> Saved {
+pub fn add(edit tx: Tx, caller: Programmer, name: Name, machine: Machine) -> Saved {
   id = db_group.next_id(edit tx, "machine (id)")
   update(edit tx, caller, id, group => group = Group.of(name, 1, machine))
   Saved { id, revision: 1 }
@@ -40,7 +41,7 @@ pub fn replace(
   caller: Programmer,
   id: Int,
   seen: Int,
-  name: Str,
+  name: Name,
   machine: Machine,
 ) -> Saved {
   update(edit tx, caller, id, group => group.replace(seen, name, machine))
@@ -56,14 +57,14 @@ pub fn remove(edit tx: Tx, caller: Programmer, id: Int) {
 
 data Group { row: MachineRow? = none, tools: Map<Int, Tool> = Map() }
 
-fn Group.of(name: Str, revision: Int, machine: Machine) -> Group {
+fn Group.of(name: Name, revision: Int, machine: Machine) -> Group {
   Group {
     row: MachineRow { name, revision, limits: json.AsText(machine.limits) },
     tools: machine.tools,
   }
 }
 
-fn Group.replace(edit self, seen: Int, name: Str, machine: Machine) {
+fn Group.replace(edit self, seen: Int, name: Name, machine: Machine) {
   // An edit from an old copy could put back a limit that someone has since lowered.
   claim succeeds == (old @row is some(before) and before.revision == seen)
   claim if succeeds {

@@ -53,7 +53,6 @@ fn main() {
   // handler has checked is still true when it commits.
   var opened = db.open_from_settings(db.all_serializable())
   opened.migrate<database.Migrations>()
-  opened.track_changes()  // server/cached needs this.
 
   // The cores share what's created above. Each has its own copy of what's created in this call.
   cores.each(config.core_count(port), _ => {

@@ -14,9 +14,12 @@ import ./machine_rows
 import ./names { Name }
 
 pub fn add_routes(edit router: http.Router<Text>) {
-  router.read_with_access("GET /shops/:shop/machines/:id/ranges/:program", show_to_programmer)
-  router.with(access.for_controllers, group => {
-    group.read_with_access("GET /controller/ranges/:program", show_to_controller)
+  // The longest programs take more than a request's usual share of a core.
+  router.with(http.Options { slow: :cut }, group => {
+    group.read_with_access("GET /shops/:shop/machines/:id/ranges/:program", show_to_programmer)
+    group.with(access.for_controllers, keyed => {
+      keyed.read_with_access("GET /controller/ranges/:program", show_to_controller)
+    })
   })
 }
 

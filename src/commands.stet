@@ -56,6 +56,8 @@ fn Command.add(edit self, word: Word) {
 }
 
 fn Command.add_g_code(edit self, word: Word) {
+  if word.number == 90.1 or word.number == 91.1 { return }  // How an arc's center is given.
+
   match word.whole_number() else fail unsupported(word) {
     0 => set_once(edit @motion, :rapid, word)
     1 => set_once(edit @motion, :straight, word)

@@ -17,7 +17,7 @@ test "a line's words make one command" {
 
 expect command("T0").next_tool == some(none)
 expect command("G0 G80") == Command { motion: :rapid, cancels_motion: true }
-expect command("G54 G90 G43 H1 G97") == Command {}
+expect command("G54 G90 G91.1 G43 H1 G97") == Command {}
 
 test "a word that could change a speed or a feed unseen is refused" {
   word = each(

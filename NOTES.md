@@ -14,3 +14,18 @@
 4. Once an edit to a machine, its tools or a program has committed, I'm never served a range from before it.
 5. A program that the service can't fully understand is refused, and never guessed at.
 6. Nobody outside my shop sees or changes its data. A controller's key only reads its own machine's ranges, and stops working when it's revoked.
+
+## Other rules
+- A range is in whole percentages, rounded inward, and always includes 100% on both knobs.
+- A rapid move has no feed to check, but is unsafe if it names an axis that the machine doesn't have.
+- Turning the spindle or cutting is unsafe with no tool loaded, or with one that isn't in the tool table.
+- An arc uses both axes of its plane, and so does a move under cutter compensation, or the first one after it. A drilling cycle uses the axis across its plane, and any that it names.
+- A change of units or feed mode forgets the last F. An F on the same line is read in the new ones.
+- A speed is a whole number, and any other number has up to 5 decimal places.
+- A range is checked against the latest edit just before it's sent. One that's already on its way can cross with an edit, so it carries both revisions.
+- Every edit raises a revision, even one that changes nothing. Storing a program replaces the one of that name, whoever saved it last.
+- Removing a machine revokes its keys. A new password doesn't, and nor does time.
+- A shop's owner can't be changed or removed, and shops and accounts can't be deleted.
+- A program can have 16 MiB of UTF-8, in 1,000,000 lines of up to 1,000 bytes. A name can have 100 characters.
+- A machine can have 1,000 tools and 100 keys, and limits of up to 1,000,000 rpm, 1,000,000 mm/min and 1,000%.
+- A shop can have 1,000 machines, and 20,000 programs of 1 GiB in all. An account can own 100 shops.

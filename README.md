@@ -1,3 +1,82 @@
 # Safe Override Range Cache
 
-An HTTP service on Postgres that reports how far an operator may turn the feed and spindle override knobs, for a part program on a machine.
+An HTTP service on Postgres that reports how far an operator may turn the feed and spindle override knobs, for a part program on a machine. In a feed-per-revolution block the two overrides multiply, and the range allows for that. Each range is kept in memory until its program, machine or tool table changes.
+
+## Running it
+`stet build` writes tmp/main. It needs Postgres 14 or later, and makes its own tables. Any number of copies can share a database.
+
+    DATABASE_URL=postgres://app@localhost/overrides tmp/main
+
+It listens on `HOST` (127.0.0.1) and `PORT` (8080). Set `HOSTS` to its names when you deploy it. To try it:
+
+    url=http://127.0.0.1:8080
+    field() { python3 -c "import json, sys; print(json.load(sys.stdin)['$1'])"; }
+    token=$(curl -s $url/signup --json '{"name": "ann", "password": "a long password"}' | field token)
+    ann() { curl -s -H "Authorization: Bearer $token" "$@"; }
+
+    shop=$url/shops/$(ann $url/shops --json '{"name": "Turning Co"}' | field id)
+    lathe=$shop/machines/$(ann $shop/machines --json '{
+      "name": "Lathe",
+      "limits": {"min_rpm": 50, "max_rpm": 4000, "max_feed_x": 3000, "max_feed_z": 6000,
+                 "feed_knob": {"min": 0, "max": 200}, "spindle_knob": {"min": 50, "max": 150}},
+      "tools": [{"number": 1, "max_rpm": 3000, "min_feed": 128, "max_feed": 288}]}' | field id)
+    printf 'G21 G95\nT1 M6\nS1000 M3\nG1 Z-30 F0.2\nM30\n' | ann -X PUT $shop/programs/shaft --data-binary @-
+
+    key=$(ann $lathe/keys --json '{"label": "panel", "password": "a long password"}' | field key)
+    curl -s -H "Authorization: Bearer $key" $url/controller/ranges/shaft
+
+The cut is at 200 mm/min, and the tool allows 288, which is 120% of 120% of that:
+
+    {"status":"safe","program_revision":1,"machine_revision":1,"feed":{"min":80,"max":120},"spindle":{"min":80,"max":120}}
+
+With F0.3 there's no range. The reply is still a 200, so a controller has to look at `status`:
+
+    {"status":"unsafe","program_revision":2,"machine_revision":1,"line":4,"block":"G1 Z-30 F0.3","tool":1,"limit":"tool_max_feed","reason":"300 mm/min is over the maximum of 288 mm/min"}
+
+## Routes
+| Route | Who | What |
+|-|-|-|
+| `POST /signup`, `POST /login` | Anyone | Takes `name` and `password`, and returns the account's `id` and a `token` |
+| `POST /logout`, `PUT /password` | Signed in | The second takes `old_password` and `new_password` |
+| `GET`, `POST /shops` | Signed in | Your shops, or a new one that you own |
+| `GET /shops/:shop/people` | Programmer | The owner counts as a programmer too |
+| `PUT`, `DELETE /shops/:shop/people/:account` | Owner | Adds or removes a programmer, by their account's id |
+| `GET`, `POST /shops/:shop/machines` | Programmer | A machine is sent whole, with its tools |
+| `GET`, `PUT`, `DELETE /shops/:shop/machines/:id` | Programmer | Edit what `GET` returns, and `PUT` it back. That gets 409 if its `revision` is no longer the latest |
+| `GET /shops/:shop/programs` | Programmer | Names and revisions |
+| `GET`, `PUT`, `DELETE /shops/:shop/programs/:name` | Programmer | Plain G-code. A line that can't be read gets 422 |
+| `GET /shops/:shop/machines/:id/ranges/:program` | Programmer | The range, or the offending block |
+| `GET`, `POST /shops/:shop/machines/:id/keys` | Owner | A new key is shown once |
+| `DELETE /shops/:shop/machines/:id/keys/:key` | Owner | Revokes a key, by its `id` |
+| `GET /controller/ranges/:program` | A machine's key | The same report, for that machine |
+
+A list takes `limit`, and `after`, which is the last page's `next`. `GET /healthz` says whether the server is ready.
+
+Limits are whole numbers, in rpm and mm/min. Leave out `max_feed_x`, `max_feed_y` or `max_feed_z` if the machine has no such axis. The knobs say how far the machine's own knobs turn, and a range never goes beyond them. A tool's `min_rpm` (1 by default) and `min_feed` (0) apply only while it cuts.
+
+## G-code
+Programs are read as RS274/NGC, LinuxCNC's dialect. So a tool is in use only after M6, which stops the spindle, and G98 and G99 aren't feed modes. A program has to set its units, feed mode and plane before it relies on them, and end with M2 or M30.
+
+| For | Words |
+|-|-|
+| Feeds and speeds | F, S, G20, G21, G94, G95, G97, M3, M4, M5 |
+| Tools | T, M6, G40, G41, G42 |
+| Moves | X, Y, Z, I, J, K, R, G0 to G3, G17 to G19, G28, G30 |
+| Drilling | G73, G80 to G83, G85, G89 |
+| Accepted, with no effect on a range | D, H, L, N, O, P, Q, G4, G7, G8, G43, G49, G53 to G59, G61, G64, G90, G90.1, G91, G91.1, G98, G99, M0, M1, M7 to M9, `%`, and comments in `( )` or after `;` |
+
+## What's proved
+For any list of blocks and any machine, against the definition of "safe" in src/safety.stet:
+- Every pair of whole percentages in a range keeps every block within the limits of the machine and the tool in use, with both overrides counted in feed-per-revolution blocks.
+- There's a range exactly when every block is safe with both knobs at 100%. Otherwise the block that's reported is the first unsafe one, and it breaks the limit that's named.
+- No end of a range could move out by one point without letting in an unsafe pair, or passing the end of a knob.
+
+An edit to a machine is accepted only from its latest revision, and raises that as it replaces both the limits and the tools. Saving that edit is only tested.
+
+## What's only tested
+- Reading G-code into blocks, and turning a verdict into a reply. Those are also compared with a plain model, on generated programs.
+- That an edit is saved whole or not at all, through crashes, lost replies and races.
+- That a range is kept, and that none from before an edit is served after it, on any copy of the server.
+- Who may call each route, and that shops are kept apart.
+
+At run time, the database refuses a change to a program that doesn't raise its revision, and any write that takes a shop over its quotas.

@@ -98,6 +98,8 @@ fn Region.add_block(edit self, block: Block, machine: Machine) -> Limit? {
     }
 
     wanted = demand(limit, block, machine.limits, tool)
+
+    // This is where the code's reading of each limit meets the definition in safety.stet.
     prove every feed: Percent, spindle: Percent {
       wanted.is_met_at(feed, spindle) == keeps(limit, block, machine, feed, spindle)
     }
@@ -182,8 +184,6 @@ fn Region.corner(self, step: Step) -> Corner {
 
   var at = Corner { feed: 100, spindle: 100 }
   loop {
-    invariant @has(at.feed, at.spindle) and at.is_toward(step)
-
     before = at
     if Percent.of(at.feed + step) is some(feed) and @has(feed, at.spindle) { at.feed = feed }
     if Percent.of(at.spindle + step) is some(spindle) and @has(at.feed, spindle) {

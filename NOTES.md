@@ -17,6 +17,7 @@
 
 ## Other rules
 - A range is in whole percentages, rounded inward, and always includes 100% on both knobs.
+- A block that breaks several limits is reported with the first of these: the tool table, the machine's speeds, the tool's speeds, the X, Y and Z axes, and the tool's feeds.
 - A rapid move has no feed to check, but is unsafe if it names an axis that the machine doesn't have.
 - Turning the spindle or cutting is unsafe with no tool loaded, or with one that isn't in the tool table.
 - An arc uses both axes of its plane, and so does a move under cutter compensation, or the first one after it. A drilling cycle uses the axis across its plane, and any that it names.

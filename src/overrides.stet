@@ -2,7 +2,7 @@
 import ./block { Block }
 import ./limits { Bound, Demand, Knobs, Limit, Rate, demand }
 import ./machine { Machine, Percent, Settings, Tool, top_percent }
-import ./safety { are_safe, is_safe, is_usable, keeps }
+import ./safety { are_safe, is_even_share, is_first_broken, is_safe, is_usable, keeps }
 
 // Any feed setting may be combined with any spindle setting.
 pub data Range { feed: Settings, spindle: Settings }
@@ -34,9 +34,18 @@ pub fn judge(blocks: [Block], machine: Machine) -> Verdict {
       and not is_usable(blocks, machine, feed.min, spindle.min - 1)
   }
 
-  // The offending block is the first unsafe one, and it does break the limit that's named.
+  // Neither knob takes room that the two could have shared.
+  claim if result is :safe(range) {
+    every feed: Percent, spindle: Percent {
+      if is_even_share(feed, spindle) and is_usable(blocks, machine, feed, spindle) {
+        range.has(feed, spindle)
+      }
+    }
+  }
+
+  // The offending block is the first unsafe one, and the limit is the first that it breaks.
   claim if result is :unsafe(Offense { block, limit }) {
-    not keeps(limit, block, machine, 100, 100) and any at in 0..blocks.size {
+    is_first_broken(limit, block, machine) and any at in 0..blocks.size {
       blocks[at] == block and are_safe(blocks[..at], machine, 100, 100)
     }
   }
@@ -77,9 +86,9 @@ fn Region.has(self, feed: Percent, spindle: Percent) -> Bool {
   @feed.has(feed) and @spindle.has(spindle) and @product.has(feed * spindle)
 }
 
-// Leaves only the pairs that suit the block too, or returns a limit that it breaks at 100%.
+// Leaves only the pairs that suit the block too, or returns the first limit that it breaks.
 fn Region.add_block(edit self, block: Block, machine: Machine) -> Limit? {
-  claim if result is some(limit) { not keeps(limit, block, machine, 100, 100) }
+  claim if result is some(limit) { is_first_broken(limit, block, machine) }
   claim if result is none { is_safe(block, machine, 100, 100) }
   claim if result is none {
     every feed: Percent, spindle: Percent {
@@ -153,6 +162,10 @@ fn Region.range(self) -> Range {
     if result.has(feed, spindle) { @has(feed, spindle) }
   }
 
+  claim every feed: Percent, spindle: Percent {
+    if is_even_share(feed, spindle) and @has(feed, spindle) { result.has(feed, spindle) }
+  }
+
   claim @is_corner(result.feed.max, result.spindle.max, 1)
   claim @is_corner(result.feed.min, result.spindle.min, -1)
 
@@ -176,14 +189,37 @@ spec fn Region.is_corner(self, feed: Percent, spindle: Percent, step: Step) -> B
     and not (Percent.of(spindle + step) is some(faster) and @has(feed, faster))
 }
 
+// Whether both knobs are turned at least as far as they are at `other`.
+spec fn Corner.reaches(self, other: Corner, step: Step) -> Bool {
+  if step == 1 {
+    @feed >= other.feed and @spindle >= other.spindle
+  } else {
+    @feed <= other.feed and @spindle <= other.spindle
+  }
+}
+
 // Turns the knobs from 100% by turns, so that they share the room, until neither can go further.
 fn Region.corner(self, step: Step) -> Corner {
   require @has(100, 100)
   claim @is_corner(result.feed, result.spindle, step)
   claim result.is_toward(step)
+  claim every even: Corner {
+    if is_even_share(even.feed, even.spindle) and @has(even.feed, even.spindle) {
+      result.reaches(even, step)
+    }
+  }
 
   var at = Corner { feed: 100, spindle: 100 }
   loop {
+    invariant @has(at.feed, at.spindle) and at.is_toward(step)
+
+    // The knobs stay level for as long as there's an even share further on.
+    invariant every even: Corner {
+      if is_even_share(even.feed, even.spindle) and @has(even.feed, even.spindle) {
+        at.reaches(even, step) or at.feed == at.spindle
+      }
+    }
+
     before = at
     if Percent.of(at.feed + step) is some(feed) and @has(feed, at.spindle) { at.feed = feed }
     if Percent.of(at.spindle + step) is some(spindle) and @has(at.feed, spindle) {

@@ -84,6 +84,16 @@ test "each limit can make a block unsafe" {
   expect broken_limit(cut(1_000, per_revolution(9)), machine) == :tool_min_feed
 }
 
+test "the feed override gets a point that can't be shared" {
+  machine = lathe(Tool { max_rpm: 10_000, min_feed: 632, max_feed: 1_452 })
+  expect judge([cut(1_000, per_revolution(1_000))], machine) == safe((79, 121), (80, 120))
+}
+
+// The claims take "first" from the order of this type's cases, so they would allow any order.
+expect Limit.all.map(limit => limit.name).join(" ")
+  == "tool_table machine_max_rpm machine_min_rpm tool_max_rpm tool_min_rpm "
+    + "x_axis y_axis z_axis tool_max_feed tool_min_feed"
+
 test "only a tool that allows it may cut with the spindle stopped" {
   expect broken_limit(cut(0, per_minute(100)), lathe()) == :tool_min_rpm
   probe = Tool { min_rpm: 0, max_rpm: 0, max_feed: 150 }

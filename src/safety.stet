@@ -52,6 +52,13 @@ pub spec fn is_safe(block: Block, machine: Machine, feed: Int, spindle: Int) -> 
   every limit: Limit { keeps(limit, block, machine, feed, spindle) }
 }
 
+// Of the limits that the block breaks with both knobs at 100%, this one is listed first.
+pub spec fn is_first_broken(limit: Limit, block: Block, machine: Machine) -> Bool {
+  not keeps(limit, block, machine, 100, 100) and every earlier: Limit {
+    if Int(earlier) < Int(limit) { keeps(earlier, block, machine, 100, 100) }
+  }
+}
+
 pub spec fn are_safe(blocks: [Block], machine: Machine, feed: Int, spindle: Int) -> Bool {
   every block in blocks { is_safe(block, machine, feed, spindle) }
 }
@@ -61,4 +68,12 @@ pub spec fn is_usable(blocks: [Block], machine: Machine, feed: Int, spindle: Int
   machine.limits.feed_knob.min <= feed <= machine.limits.feed_knob.max
     and machine.limits.spindle_knob.min <= spindle <= machine.limits.spindle_knob.max
     and are_safe(blocks, machine, feed, spindle)
+}
+
+// The pairs that the knobs pass through when they're turned from 100% a point at a time, feed
+// first.
+pub spec fn is_even_share(feed: Int, spindle: Int) -> Bool {
+  feed == spindle
+    or (spindle >= 100 and feed == spindle + 1)
+    or (spindle <= 100 and feed == spindle - 1)
 }

@@ -51,8 +51,9 @@ type Controller {
   tool: ToolNumber? = none,
   plane: Plane? = none,
   compensates: Bool = false,
-  // The cutter stays beside the path until the first move after G40.
-  is_off_path: Bool = false,
+  // The axes along which the cutter is beside the path. The next move takes it back, even if that
+  // comes after G40 or in another plane.
+  off_path: Axes = Axes {},
   motion: Motion? = none,
   has_ended: Bool = false,
 }
@@ -138,9 +139,10 @@ fn Controller.move(edit self, command: Command) -> (Axes, Feed?) {
 
   // These move axes that the line needn't name.
   var axes = command.axes
-  if motion is :arc or @compensates or @is_off_path { axes.add(along(@known_plane())) }
+  axes.add(@off_path)
+  if motion is :arc or @compensates { axes.add(along(@known_plane())) }
   if motion is :drilling { axes.add(across(@known_plane())) }
-  @is_off_path = @compensates
+  @off_path = if @compensates { along(@known_plane()) } else { Axes {} }
 
   (axes, if motion is :rapid { none } else { some(@feed else fail needs("a feed (F)")) })
 }

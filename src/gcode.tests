@@ -72,6 +72,12 @@ test "cutter compensation moves both axes, until the cutter is back on the path"
   expect moved("G41 G1 X1\nG40\nX2\nX3") == "X"
 }
 
+test "the cutter goes back to the path in the plane where it left it" {
+  expect moved("G41 G1 X1\nG40 G18\nX2") == "XY"
+  expect moved("G41 G1 X1\nG18\nX2") == "XYZ"
+  expect moved("G41 G1 X1\nG18\nX2\nX3") == "XZ"
+}
+
 test "no mode is assumed" {
   expect refusal("G94 F1\nM2") == "1 needs units (G20 or G21) to be set"
   expect refusal("G21 F1\nM2") == "1 needs a feed mode (G94 or G95) to be set"

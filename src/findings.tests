@@ -1,4 +1,5 @@
 import ./machine { Limits, Settings, Tool }
+import ./plain_model { Program, Setup, Step }
 
 fn lathe() -> Machine {
   knob = Settings { min: 50, max: 150 }
@@ -38,63 +39,43 @@ expect why("G0 Y1") == "the machine doesn't have that axis"
 expect why("T2 M6 S100 M3") == "tool 2 isn't in the tool table"
 expect why("T1 S100 M3") == "no tool has been loaded with M6"
 
-// ## A plain model
-// It works from the steps that a program was written from, so it also checks the reading of G-code.
+// ## Against a plain model
 
-type Hundreds = Int where 1 <= it <= 32
-type Length = Int where 1 <= it <= 300
-
-// A length is in mm a minute, or in microns or ten-thousandths of an inch a revolution.
-type Step = speed(Hundreds) | by_minute(Length) | by_turn(Length) | by_inch_turn(Length) | cut
-
-fn written(step: Step) -> Text {
-  match step {
-    :speed(hundreds) => "S{hundreds * 100}"
-    :by_minute(mm) => "G21 G94 F{mm}"
-    :by_turn(microns) => "G21 G95 F0.{microns.zero_pad(3)}"
-    :by_inch_turn(length) => "G20 G95 F.{length.zero_pad(4)}"
-    :cut => "G1 Z1"
-  }
+fn expect_widest_safe(range: Range, program: Program) {
+  Range { feed, spindle } = range
+  expect program.allows(feed.max, spindle.max) and program.allows(feed.min, spindle.min)
+  expect not program.allows(feed.max + 1, spindle.max)
+  expect not program.allows(feed.max, spindle.max + 1)
+  expect not program.allows(feed.min - 1, spindle.min)
+  expect not program.allows(feed.min, spindle.min - 1)
 }
 
-// Returns the position of the first step that `lathe`'s tool 1 can't take at these settings.
-fn first_unsafe(steps: [Step], feed: Int, spindle: Int) -> Int? {
-  var rpm = 1_000, nanometers = 100_000_000, is_by_turn = false
-  for at, step in steps {
-    match step {
-      :speed(hundreds) => rpm = hundreds * 100
-      :by_minute(mm) => {
-        nanometers = mm * 1_000_000
-        is_by_turn = false
-      }
-      :by_turn(microns) => {
-        nanometers = microns * 1_000
-        is_by_turn = true
-      }
-      :by_inch_turn(length) => {
-        nanometers = length * 2_540
-        is_by_turn = true
-      }
-      :cut => {
-        rate = nanometers * feed * (if is_by_turn { rpm * spindle } else { 100 })
-        if not (20 * 10_000_000_000 <= rate <= 288 * 10_000_000_000) { return at }
-      }
+// A step that's refused or unsafe is checked and then left out, so that the later ones count too.
+test "a finding agrees with a plain model at every pair in its range" (
+  setup: Setup,
+  steps: [Step; 60],
+) {
+  machine = setup.machine()
+  var program = Program.on(machine)
+  for step in steps {
+    var longer = copy program
+    is_readable = longer.add(step)
+    (source, last_line) = (longer.source(), longer.lines.size)
+    if not is_readable {
+      expect find(source, machine) fails gcode.Unreadable { line, .. } and line == last_line
+    } else if longer.limit_broken_by_last_line() is some(limit) {
+      expect find(source, machine) is :unsafe(problem)
+        and (problem.line, problem.tool, problem.limit) == (last_line, longer.tool, limit)
+        and problem.block == longer.lines[last_line - 1]
+    } else {
+      :safe(range) = find(source, machine) else panic("the model finds it safe")
+      expect_widest_safe(range, longer)
+      program = longer
     }
-
-    if not (50 * 100 <= rpm * spindle <= 3_000 * 100) { return at }
   }
 
-  none
-}
-
-test "a finding agrees with a plain model at every pair in its range" (steps: List<Step>) {
-  lines = steps.map(step => written(step)).join("\n")
-  match find("G21 G94 F100 T1 M6 S1000 M3\n{lines}\nM30", lathe()) {
-    :unsafe(problem) => expect first_unsafe(steps, 100, 100) == problem.line - 2
-    :safe(range) => for feed in range.feed.min..=range.feed.max {
-      for spindle in range.spindle.min..=range.spindle.max {
-        expect first_unsafe(steps, feed, spindle) is none
-      }
-    }
+  :safe(range) = find(program.source(), machine) else panic("the model finds it safe")
+  for feed in range.feed.min..=range.feed.max {
+    for spindle in range.spindle.min..=range.spindle.max { expect program.allows(feed, spindle) }
   }
 }

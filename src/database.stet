@@ -76,5 +76,31 @@ pub Migrations is db.Schema {
         """,
       message: "A shop can have 20,000 programs, of 1 GiB in all.",
     ),
+    db_rules.on_update("machine_revision_rises", "machine", "new.revision > old.revision"),
+    // A tool can only be written by a transaction that also writes its machine, and so raises the
+    // revision. These are plain triggers, since db_rules can't ask which transaction is running.
+    db.step(
+      "tools_revise_machine",
+      """
+        alter table machine add column revised_in xid8;
+
+        create function set_revised_in() returns trigger language plpgsql as $$ begin
+          new.revised_in := pg_current_xact_id();
+          return new;
+        end $$;
+        create trigger set_revised_in before insert or update on machine
+          for each row execute function set_revised_in();
+
+        create function tools_revise_machine() returns trigger language plpgsql as $$ begin
+          if exists (select from machine where id in (old.machine_id, new.machine_id)
+              and revised_in is distinct from pg_current_xact_id()) then
+            raise 'a change to a tool has to raise the revision of its machine';
+          end if;
+          return null;
+        end $$;
+        create constraint trigger tools_revise_machine after insert or update or delete on tool
+          deferrable initially deferred for each row execute function tools_revise_machine()
+        """,
+    ),
   ]
 }

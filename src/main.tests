@@ -59,6 +59,15 @@ fn Worker.post(self, path: Str, body: Str) -> Reply { @client.post("{@path}{path
 fn Worker.put(self, path: Str, body: Str) -> Reply { @client.put("{@path}{path}", body) }
 fn Worker.delete(self, path: Str) -> Reply { @client.delete("{@path}{path}") }
 
+// Changes the database as another program might.
+fn by_hand(statement: Sql) { by_hand_together([statement]) }
+
+fn by_hand_together(statements: [Sql]) {
+  with db.Pool = db.new_pool(), db.Db = test_db.of_scene() {
+    db.transaction(tx => for statement in statements { tx.execute(db.unchecked(statement)) })
+  }
+}
+
 // ## Machines
 
 const lathe: Str = `{"name":"Lathe","limits":{"min_rpm":50,"max_rpm":4000,"max_feed_x":3000,`
@@ -126,6 +135,50 @@ test "of two edits from one revision, one is saved whole and the other is refuse
   })
 }
 
+test "the database refuses a change to a machine that doesn't raise its revision" {
+  with_server(() => {
+    ann = open_shop("ann")
+    machine = ann.add_machine()
+    expect by_hand(
+      "update machine set limits = jsonb_set(limits, array['max_rpm'], '9000')"
+    ) fails error.Error { status: 500, .. }
+    expect by_hand("update machine set revision = 0") fails error.Error { status: 500, .. }
+    expect ann.get(machine).body.trim() == revised(1, lathe)
+  })
+}
+
+test "the database takes a change to a tool only with a new revision of its machine" {
+  with_server(() => {
+    ann = open_shop("ann")
+    _ = ann.add_machine()
+    _ = ann.add_machine()
+    revise_it: Sql = "update machine set revision = revision + 1 where id = 1"
+    revise_other: Sql = "update machine set revision = revision + 1 where id = 2"
+    changes: List<Sql> = [
+      "update tool set max_feed = 999 where machine_id = 1",
+      "insert into tool select shop_id, id, 2, 1, 9, 1, 9 from machine where id = 1",
+      "update tool set machine_id = 2 where number = 2",
+      "update tool set machine_id = 1 where number = 2",
+      "delete from tool where machine_id = 1",
+    ]
+    for change in changes {
+      expect by_hand(change) fails error.Error { status: 500, .. }
+      expect by_hand_together([change, revise_other]) fails error.Error { status: 500, .. }
+      by_hand_together([change, revise_other, revise_it])
+    }
+  })
+}
+
+test "a tool that's changed by hand, with a new revision, isn't undone from an older copy" {
+  with_server(() => {
+    ann = open_shop("ann")
+    machine = ann.add_machine()
+    by_hand_together(["update tool set max_feed = 199", "update machine set revision = 2"])
+    expect ann.put(machine, revised(1, lathe)).status() == 409
+    expect ann.get(machine).body.trim() == revised(2, derated(4_000, 199))
+  })
+}
+
 // ## Programs
 
 // It cuts at 200 mm/min, by the revolution.
@@ -182,12 +235,6 @@ fn range_in(reply: Reply) -> Text {
   ["feed", "spindle"]
     .map(knob => "{reply.int_at("{knob}.min")}-{reply.int_at("{knob}.max")}")
     .join(" ")
-}
-
-fn by_hand(statement: Sql) {
-  with db.Pool = db.new_pool(), db.Db = test_db.of_scene() {
-    db.transaction(tx => tx.execute(db.unchecked(statement)))
-  }
 }
 
 test "a range follows each edit to the program, the machine and its tools" {
@@ -251,6 +298,9 @@ test "an edit that's made outside this server ends a range too" {
   with_server(() => {
     (ann, machine) = stocked_shop("ann")
     expect ann.get("{machine}/ranges/shaft").text_at("status") == "safe"
+
+    // Even one that gets around the database's rules, and leaves the revision as it was.
+    by_hand("alter table tool disable trigger user")
     by_hand("update tool set max_feed = 199")
     expect ann.get("{machine}/ranges/shaft").text_at("status") == "unsafe"
     expect by_hand("update program set source = 'M30'") fails error.Error { status: 500, .. }

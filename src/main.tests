@@ -307,34 +307,6 @@ test "an edit that's made outside this server ends a range too" {
   })
 }
 
-// Holds up any fetch that has read its machine, since it reads the program next.
-fn lock_programs(time: Duration) {
-  by_hand("create function hold() returns int language sql as 'lock table program; select 1'")
-  with db.Pool = db.new_pool(), db.Db = test_db.of_scene() {
-    db.snapshot(tx => {
-      _ = tx.one<Int>(db.unchecked("select hold()"))
-      _ = tasks.sleep(time)
-    })
-  }
-}
-
-test "a range that was being worked out when an edit committed isn't served" {
-  with_server(() => {
-    (ann, machine) = stocked_shop("ann")
-    _ = tasks.map_index(3, task => match task {
-      0 => lock_programs(2s)
-      1 => {
-        wait(500ms)
-        expect range_in(ann.get("{machine}/ranges/shaft")) == "80-110 80-110"
-      }
-      else => {
-        wait(1s)
-        expect ann.put(machine, revised(1, derated(1_100, 242))).status() == 200
-      }
-    })
-  })
-}
-
 // Half of this edit would give a third range: the spindle's minimum comes from the machine's
 // limits, and its maximum from the tool's.
 fn narrowed() -> Text {
@@ -361,24 +333,22 @@ test "whatever fails, an edit is saved whole or not at all, and the range agrees
   })
 }
 
-test "fetches that race with edits never see half of one, or miss one that's been answered" {
+test "whatever fails, a controller gets the range of the program that's stored" {
+  set_time_limit(5m)
   with_server(() => {
     (ann, machine) = stocked_shop("ann")
-    path = "{machine}/ranges/shaft"
-    _ = tasks.map_index(4, task => {
-      for revision in 1..=10 {
-        if task == 0 {
-          body = if revision % 2 == 1 { narrowed() } else { copy lathe }
-          expect ann.put(machine, revised(revision, body)).status() == 200
-        }
+    panel = fetcher(:controller, ann, machine)
+    too_fast = shaft.replace("F0.2", "F2")
+    replies = simulate(() => tasks.map_index(2, task => {
+      if task == 0 { ann.put_program("shaft", too_fast) } else { panel.fetch() }
+    }))
 
-        least = ann.get(machine).int_at("revision")
-        reply = ann.get(path)
-        served = reply.int_at("machine_revision")
-        expect served >= least
-        expect range_in(reply) == if served % 2 == 0 { range_narrowed } else { range_before }
-      }
-    })
+    stored = ann.get("/programs/shaft").body
+    if replies[0].end is :status(200) or stored != shaft {
+      expect stored == too_fast and outcome(panel.fetch()) == "tool_max_feed"
+    } else {
+      expect outcome(panel.fetch()) == range_before
+    }
   })
 }
 
@@ -436,6 +406,141 @@ test "a key ends when it's revoked, or its machine is removed" {
     expect controller(new_key).get("/controller/ranges/shaft").status() == 200
     _ = ann.delete(machine)
     expect controller(new_key).get("/controller/ranges/shaft").status() == 401
+  })
+}
+
+// ## Fetches that race with edits
+
+type Caller = programmer | controller
+data Fetcher { client: TestClient, path: Text }
+
+// Fetches the shaft's range on one of Ann's machines.
+fn fetcher(caller: Caller, ann: Worker, machine: Str) -> Fetcher {
+  match caller {
+    :programmer => Fetcher { client: ann.client, path: "{ann.path}{machine}/ranges/shaft" }
+    :controller => Fetcher {
+      client: controller(ann.post("{machine}/keys", key_request("ann"))),
+      path: "/controller/ranges/shaft",
+    }
+  }
+}
+
+fn Fetcher.fetch(self) -> Reply { @client.get(@path) }
+
+// Returns the range, or else why there's none.
+fn outcome(reply: Reply) -> Text {
+  if reply.status() != 200 { return "{reply.status()}" }
+  if reply.text_at("status") == "safe" { range_in(reply) } else { reply.text_at("limit") }
+}
+
+// Each edit has a table that a fetch reads, and that the edit doesn't need. Locking it holds a
+// fetch up, once that has begun to see the database as it was before the edit.
+table Edit         | locked: Literal | outcome: Str {
+  replace_machine  | "program"       | "80-110 80-110"
+  remove_machine   | "program"       | "404"
+  replace_program  | "tool"          | "tool_max_feed"
+  remove_program   | "tool"          | "404"
+  recreate_program | "tool"          | "tool_max_feed"
+}
+
+fn Edit.make(self, ann: Worker, machine: Str) {
+  too_fast = shaft.replace("F0.2", "F2")
+  match self {
+    :replace_machine => expect ann.put(machine, revised(1, derated(1_100, 242))).status() == 200
+    :remove_machine => expect ann.delete(machine).status() == 204
+    :replace_program => expect ann.put_program("shaft", too_fast).int_at("revision") == 2
+    :remove_program => expect ann.delete("/programs/shaft").status() == 204
+    :recreate_program => {
+      expect ann.delete("/programs/shaft").status() == 204
+      expect ann.put_program("shaft", too_fast).int_at("revision") == 1
+    }
+  }
+}
+
+fn lock_table(name: Str, time: Duration) {
+  by_hand("""
+    create function hold(name text) returns int language plpgsql as
+      'begin execute ''lock table '' || name; return 1; end'
+    """)
+  with db.Pool = db.new_pool(), db.Db = test_db.of_scene() {
+    db.snapshot(tx => {
+      _ = tx.one<Int>(db.unchecked("select hold({name})"))
+      _ = tasks.sleep(time)
+    })
+  }
+}
+
+test "a range that was being worked out when an edit committed isn't served" {
+  (change, caller, is_cached) = (each(Edit.all), each(Caller.all), each(false, true))
+  with_server(() => {
+    (ann, machine) = stocked_shop("ann")
+    asker = fetcher(caller, ann, machine)
+    if is_cached { expect outcome(asker.fetch()) == range_before }
+
+    ends = tasks.map_index(3, task => {
+      wait(500ms * task)
+      match task {
+        0 => lock_table(change.locked, 2s)
+        1 => expect outcome(asker.fetch()) == change.outcome
+        else => change.make(ann, machine)
+      }
+
+      Clock.now()
+    })
+
+    expect ends[1] - ends[2] > 500ms  // The fetch was still held up when the edit was answered.
+
+    is_revoked = change is :remove_machine and caller is :controller
+    expect outcome(asker.fetch()) == if is_revoked { "401" } else { change.outcome }
+  })
+}
+
+// The machine's even revisions are narrowed, and the program's cut by the minute.
+table range_at(has_even_machine: Bool, has_even_program: Bool) -> Str {
+  false | false => range_before
+  true  | false => range_narrowed
+  false | true  => "64-144 10-150"
+  true  | true  => "64-144 90-110"
+}
+
+test "fetches that race with edits never see half of one, or miss one that's been answered" {
+  with_server(() => {
+    (ann, machine) = stocked_shop("ann")
+    askers = Caller.all.map(caller => fetcher(caller, ann, machine))
+    by_minute = shaft.replace("G95", "G94").replace("F0.2", "F200")
+    _ = tasks.map_index(6, task => {
+      for revision in 1..=10 {
+        if task == 0 {
+          body = if revision % 2 == 1 { narrowed() } else { copy lathe }
+          expect ann.put(machine, revised(revision, body)).status() == 200
+        } else if task == 1 {
+          source = if revision % 2 == 1 { by_minute[..] } else { shaft }
+          expect ann.put_program("shaft", source).int_at("revision") == revision + 1
+        }
+
+        least_machine = ann.get(machine).int_at("revision")
+        least_program = ann.get("/programs").int_at("items.0.revision")
+        reply = askers[(task + revision) % 2].fetch()
+        (of_machine, of_program) =
+          (reply.int_at("machine_revision"), reply.int_at("program_revision"))
+        expect of_machine >= least_machine and of_program >= least_program
+        expect range_in(reply) == range_at(of_machine % 2 == 0, of_program % 2 == 0)
+      }
+    })
+  })
+}
+
+test "a key that's issued as its machine is removed doesn't outlast it" {
+  with_server(() => {
+    (ann, machine) = stocked_shop("ann")
+    replies = simulate(only: [], () => tasks.map_index(2, task => {
+      if task == 0 { ann.post("{machine}/keys", key_request("ann")) } else { ann.delete(machine) }
+    }))
+
+    expect replies[1].status() == 204
+    if replies[0].status() != 404 {
+      expect controller(replies[0]).get("/controller/ranges/shaft").status() == 401
+    }
   })
 }
 

@@ -60,7 +60,8 @@ def check():
     token = call(0, "POST", "/signup", {"name": "ann", "password": PASSWORD})["token"]
     shop = "/shops/" + call(0, "POST", "/shops", {"name": "Ann's"}, token, 201)["id"]
     lathe = f"{shop}/machines/{call(0, 'POST', f'{shop}/machines', machine(288), token, 201)['id']}"
-    key = call(0, "POST", f"{lathe}/keys", {"label": "panel", "password": PASSWORD}, token, 201)["key"]
+    issued = call(0, "POST", f"{lathe}/keys", {"label": "panel", "password": PASSWORD}, token, 201)
+    key = issued["key"]
 
     largest = padded(program(MAX_LINES), MAX_BYTES)
     assert len(largest) == MAX_BYTES
@@ -82,6 +83,10 @@ def check():
 
     call(1, "PUT", f"{shop}/programs/shaft", "M30", token)
     assert fetch(0)["status"] == "safe"
+
+    # A key that's revoked through one copy is refused by the other, which has just accepted it.
+    call(1, "DELETE", f"{lathe}/keys/{issued['id']}", token=token, status=204)
+    call(0, "GET", "/controller/ranges/shaft", token=key, status=401)
     call(1, "DELETE", lathe, token=token, status=204)
 
 

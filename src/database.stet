@@ -102,5 +102,9 @@ pub Migrations is db.Schema {
           deferrable initially deferred for each row execute function tools_revise_machine()
         """,
     ),
+    db.step(
+      "add_program_digest",
+      "alter table program add column digest text not null generated always as (md5(source)) stored",
+    ),
   ]
 }

@@ -470,28 +470,68 @@ fn lock_table(name: Str, time: Duration) {
   }
 }
 
+// Makes the edit while several fetches are under way, and returns their one outcome.
+fn Edit.make_during_fetch(self, ann: Worker, machine: Str, asker: Fetcher) -> Text {
+  ends = tasks.map_index(3, task => {
+    wait(500ms * task)
+    var fetched = ""
+    match task {
+      0 => lock_table(@locked, 2s)
+      1 => {
+        outcomes = tasks.map_index(3, _ => outcome(asker.fetch()))
+        fetched = outcomes[0]
+        expect outcomes.all(other => other == fetched)
+      }
+      else => @make(ann, machine)
+    }
+
+    (Clock.now(), fetched)
+  })
+
+  expect ends[1].0 - ends[2].0 > 500ms  // They were still held up when the edit was answered.
+  ends[1].1
+}
+
 test "a range that was being worked out when an edit committed isn't served" {
   (change, caller, is_cached) = (each(Edit.all), each(Caller.all), each(false, true))
   with_server(() => {
     (ann, machine) = stocked_shop("ann")
     asker = fetcher(caller, ann, machine)
     if is_cached { expect outcome(asker.fetch()) == range_before }
-
-    ends = tasks.map_index(3, task => {
-      wait(500ms * task)
-      match task {
-        0 => lock_table(change.locked, 2s)
-        1 => expect outcome(asker.fetch()) == change.outcome
-        else => change.make(ann, machine)
-      }
-
-      Clock.now()
-    })
-
-    expect ends[1] - ends[2] > 500ms  // The fetch was still held up when the edit was answered.
+    expect change.make_during_fetch(ann, machine, asker) == change.outcome
 
     is_revoked = change is :remove_machine and caller is :controller
     expect outcome(asker.fetch()) == if is_revoked { "401" } else { change.outcome }
+  })
+}
+
+// A restore or a failover can lose the latest saves, while the server and its cache carry on.
+fn restore_first_shaft() {
+  by_hand("alter table program disable trigger user")
+  by_hand("update program set revision = 1, source = {shaft}")
+  by_hand("alter table program enable trigger user")
+}
+
+test "after a restore, a range doesn't pass to another text that gets the same revision" {
+  with_server(() => {
+    (ann, machine) = stocked_shop("ann")
+    path = "{machine}/ranges/shaft"
+    expect ann.put_program("shaft").int_at("revision") == 2
+    expect outcome(ann.get(path)) == range_before
+
+    restore_first_shaft()
+    expect ann.put_program("shaft", shaft.replace("F0.2", "F2")).int_at("revision") == 2
+    expect outcome(ann.get(path)) == "tool_max_feed"
+  })
+}
+
+test "after a restore, a revision that a fetch once found gone has its range" {
+  with_server(() => {
+    (ann, machine) = stocked_shop("ann")
+    asker = fetcher(:programmer, ann, machine)
+    _ = Edit.replace_program.make_during_fetch(ann, machine, asker)
+    restore_first_shaft()
+    expect outcome(asker.fetch()) == range_before
   })
 }
 

@@ -54,31 +54,38 @@ fn current_report(request: Request, shop: owned.Tenant, machine_id: Int, program
 }
 
 // The cache's key. It has all that a range depends on, so an edit leads to another entry on every
-// copy of the server, and nothing has to be told to forget. No two programs ever have the same id,
-// even in different shops, and the database refuses a change that doesn't raise one's revision.
+// copy of the server, and nothing has to be told to forget. No two programs have the same id, even
+// in different shops, and the database refuses a change that doesn't raise one's revision. But a
+// restore or a failover can hand both out again, so the key has a digest of the text too.
 data Pairing is Json { program: Version, stored: machine_rows.Stored }
-data Version is Row { id: Int, revision: Int }
+data Version is Row { id: Int, revision: Int, digest: Text }
 
 fn load_pairing(shop: owned.Tenant, machine_id: Int, name: Str) -> Pairing {
   db.snapshot(tx => {
     stored = machine_rows.load(edit tx, shop, machine_id)
-    found = tx.one<Version>("select id, revision from {access.programs(shop)} where name = {name}")
+    programs = access.programs(shop)
+    found = tx.one<Version>("select id, revision, digest from {programs} where name = {name}")
     Pairing { program: error.found(found), stored }
   })
 }
 
-// Returns none if that version of the program is gone. This isn't a `cached.Question`, which would
-// hold its core and a connection for as long as a long program takes.
+// Returns none if that text of the program is gone, which isn't cached. This isn't a
+// `cached.Question`, which would hold its core and a connection for as long as a long program
+// takes.
 fn cached_finding(request: Request, shop: owned.Tenant, pairing: Pairing) -> Finding? {
-  cached.any_answer<Pairing, Finding?>("override_ranges", forever, pairing, () => {
-    Version { id, revision } = pairing.program
-    source = try db.one<Text>(
-      "select source from {access.programs(shop)} where id = {id} and revision = {revision}"
+  cached.any_answer<Pairing, Finding>("override_ranges", forever, pairing, () => {
+    Version { id, digest, .. } = pairing.program
+    source = error.found(
+      db.one<Text>(
+        "select source from {access.programs(shop)} where id = {id} and digest = {digest}"
+      )
     )
     request.compute(() => {
       findings.find(source, pairing.stored.machine) catch e {
         fail error.other("stored program {id} can't be read at line {e.line}")
       }
     })
-  })
+  }) catch error.Error { status: 404, .. } {
+    return none
+  }
 }

@@ -1,4 +1,5 @@
 // Splits a line of G-code into words, such as G1 and F0.25.
+import ./wording { after_comment, are_digits, code_of, number_of, words_in, words_of }
 
 pub const max_line_bytes = 1_000
 
@@ -12,6 +13,9 @@ pub data Word { letter: u8, number: Number }
 pub data Refusal { reason: Text }
 
 pub fn split(line: Str) -> List<Word> {
+  // No word is lost, made up or misread, and nothing but comments and spaces is skipped.
+  claim if succeeds { words_of(line.bytes) == some(result) }
+
   if line.size > max_line_bytes {
     fail Refusal { reason: "is over {max_line_bytes} bytes long" }
   }
@@ -26,6 +30,8 @@ pub fn split(line: Str) -> List<Word> {
 
   var words = List<Word>(), at = 0
   while at < code.size {
+    invariant if words_in(code[at..]) is some(rest) { words_in(code) == some(words + rest) }
+
     letter = code[at]
     if not letter.is_letter() {
       fail Refusal { reason: "has something other than words such as G1 and X2.5" }
@@ -45,8 +51,15 @@ const number_bytes = ascii_set("0123456789.+-")
 
 // Also drops spaces, which mean nothing even inside a number, and turns letters to upper case.
 fn without_comments(line: Str) -> List<u8> {
+  claim if succeeds { result == code_of(line.bytes) }
+
   var code = List<u8>(), is_in_comment = false
-  for byte in line.bytes {
+  for at, byte in line.bytes {
+    spec rest = line.bytes[at..]
+
+    invariant code_of(line.bytes)
+      == code + code_of(if is_in_comment { after_comment(rest) } else { rest })
+
     match (is_in_comment, byte) {
       (true, '(') => fail Refusal { reason: "has a comment inside a comment" }
       (true, ')') => is_in_comment = false
@@ -63,6 +76,8 @@ fn without_comments(line: Str) -> List<u8> {
 
 // G-code allows forms such as "5." and "-.5". Digits that would have to be rounded give none.
 fn read_number(text: [u8]) -> Number? {
+  claim if result is not none { result == number_of(text) }
+
   is_negative = text.starts_with("-")
   unsigned = if is_negative or text.starts_with("+") { text[1..] } else { text }
   if not unsigned.any(byte => byte.is_digit()) { return none }
@@ -70,7 +85,12 @@ fn read_number(text: [u8]) -> Number? {
   (whole, after_point) = unsigned.cut('.')
   fraction = after_point else "".bytes
   var units = 0
-  for byte in whole { units = try with_digit(units, byte) }
+  for at, byte in whole {
+    invariant are_digits(whole[..at]) and units == value_of_digits(whole[..at], 10)
+
+    units = try with_digit(units, byte)
+  }
+
   for place in 0..Number.places { units = try with_digit(units, fraction.get(place) else '0') }
   if fraction.size > Number.places and fraction[Number.places..].any(byte => byte != '0') {
     return none

@@ -2,6 +2,7 @@
 // refused, since it might change a speed or a feed.
 import ./block { Axes }
 import ./machine { Rpm, ToolNumber }
+import ./vocabulary { both, clash, command_of, is_listed, is_understood, meaning_of }
 import ./words { Number, Refusal, Word }
 
 pub type Motion = rapid | straight | arc | drilling
@@ -29,12 +30,23 @@ pub data Command {
 }
 
 pub fn read(words: [Word]) -> Command {
+  claim succeeds == is_understood(words)
+  claim if succeeds { result == command_of(words) }
+
   var command = Command {}
-  for word in words { command.add(word) }
+  for at, word in words {
+    invariant command == command_of(words[..at]) and is_understood(words[..at])
+
+    command.add(word)
+  }
+
   command
 }
 
 fn Command.add(edit self, word: Word) {
+  claim succeeds == (is_listed(word) and not clash(old self, meaning_of(word)))
+  claim if succeeds { self == both(old self, meaning_of(word)) }
+
   match word.letter {
     'G' => @add_g_code(word)
     'M' => @add_m_code(word)

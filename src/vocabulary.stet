@@ -1,0 +1,103 @@
+// What a line's words ask for, in whatever order they come. The claims in commands.stet are about
+// these terms, so they call none of the code that reads a command.
+import ./block { Axes }
+import ./commands { Command }
+import ./machine { Rpm, ToolNumber }
+import ./words { Word }
+
+pub spec fn command_of(line: [Word]) -> Command {
+  word = line.last() else return Command {}
+  both(command_of(line[..line.size - 1]), meaning_of(word))
+}
+
+// All that either asks for.
+pub spec fn both(a: Command, b: Command) -> Command {
+  Command {
+    units: a.units else b.units,
+    feed_mode: a.feed_mode else b.feed_mode,
+    feed: a.feed else b.feed,
+    speed: a.speed else b.speed,
+    runs_spindle: a.runs_spindle else b.runs_spindle,
+    next_tool: if a.next_tool is none { b.next_tool } else { a.next_tool },
+    changes_tool: a.changes_tool or b.changes_tool,
+    plane: a.plane else b.plane,
+    compensates: a.compensates else b.compensates,
+    cancels_motion: a.cancels_motion or b.cancels_motion,
+    motion: a.motion else b.motion,
+    goes_home: a.goes_home or b.goes_home,
+    axes: Axes { x: a.axes.x or b.axes.x, y: a.axes.y or b.axes.y, z: a.axes.z or b.axes.z },
+    has_arc_or_cycle_words: a.has_arc_or_cycle_words or b.has_arc_or_cycle_words,
+    ends_program: a.ends_program or b.ends_program,
+  }
+}
+
+// Whether both set the same thing, so that one would have to be ignored.
+pub spec fn clash(a: Command, b: Command) -> Bool {
+  (a.units is not none and b.units is not none)
+    or (a.feed_mode is not none and b.feed_mode is not none)
+    or (a.feed is not none and b.feed is not none)
+    or (a.speed is not none and b.speed is not none)
+    or (a.runs_spindle is not none and b.runs_spindle is not none)
+    or (a.next_tool is not none and b.next_tool is not none)
+    or (a.plane is not none and b.plane is not none)
+    or (a.compensates is not none and b.compensates is not none)
+    or (a.motion is not none and b.motion is not none)
+}
+
+// Every word is one that README.md lists, and none clashes with those before it.
+pub spec fn is_understood(line: [Word]) -> Bool {
+  every at, word in line {
+    is_listed(word) and not clash(command_of(line[..at]), meaning_of(word))
+  }
+}
+
+pub spec fn meaning_of(word: Word) -> Command {
+  code = word.number.units / one
+  match (word.letter, code) {
+    ('F', _) => Command { feed: word.number }
+    ('S', _) => Command { speed: Rpm.of(code) }
+    ('T', _) => Command { next_tool: some(ToolNumber.of(code)) }
+    ('X', _) => Command { axes: Axes { x: true } }
+    ('Y', _) => Command { axes: Axes { y: true } }
+    ('Z', _) => Command { axes: Axes { z: true } }
+    ('I' | 'J' | 'K' | 'R', _) => Command { has_arc_or_cycle_words: true }
+    ('G', 0) => Command { motion: :rapid }
+    ('G', 1) => Command { motion: :straight }
+    ('G', 2 | 3) => Command { motion: :arc }
+    ('G', 17) => Command { plane: :xy }
+    ('G', 18) => Command { plane: :zx }
+    ('G', 19) => Command { plane: :yz }
+    ('G', 20) => Command { units: :inches }
+    ('G', 21) => Command { units: :millimeters }
+    ('G', 28 | 30) => Command { goes_home: true }
+    ('G', 40) => Command { compensates: false }
+    ('G', 41 | 42) => Command { compensates: true }
+    ('G', 73 | 81..=83 | 85 | 89) => Command { motion: :drilling }
+    ('G', 80) => Command { cancels_motion: true }
+    ('G', 94) => Command { feed_mode: :per_minute }
+    ('G', 95) => Command { feed_mode: :per_revolution }
+    ('M', 2 | 30) => Command { ends_program: true }
+    ('M', 3 | 4) => Command { runs_spindle: true }
+    ('M', 5) => Command { runs_spindle: false }
+    ('M', 6) => Command { changes_tool: true }
+    else => Command {}
+  }
+}
+
+pub spec fn is_listed(word: Word) -> Bool {
+  (code, is_whole) = (word.number.units / one, word.number.units % one == 0)
+  match word.letter {
+    'G' if not is_whole => word.number == 90.1 or word.number == 91.1
+    'G' => {
+      code is 0..=4 | 7 | 8 | 17..=21 | 28 | 30 | 40..=43 | 49 | 53..=59 | 61 | 64 | 73
+        or code is 80..=83 | 85 | 89..=91 | 94 | 95 | 97..=99
+    }
+    'M' => is_whole and code is 0..=9 | 30
+    'F' => word.number >= 0
+    'S' => is_whole and 0 <= code <= 1_000_000
+    'T' => is_whole and 0 <= code <= 99_999_999
+    else => word.letter is 'D' | 'H'..='L' | 'N'..='R' | 'X'..='Z'
+  }
+}
+
+const one = 100_000  // In a Number's units.

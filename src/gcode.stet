@@ -3,6 +3,7 @@
 import ./block { Axes, Block, Feed, Nanometers }
 import ./commands { Command, FeedMode, Motion, Plane, Units }
 import ./machine { Rpm, ToolNumber }
+import ./meaning { block_of, blocks_in, blocks_of, commands_in, cuts, lines_of, needs_no_guess }
 import ./words { Number, Refusal }
 
 pub const max_lines = 1_000_000
@@ -11,8 +12,27 @@ pub data Unreadable { line: Int, reason: Text }
 
 // Returns a block for each line that has any words.
 pub fn read(source: Str) -> List<Block> {
+  spec all = lines_of(source)
+
+  // Each block has the tool, speed, feed and axes that are in force on its line.
+  claim if succeeds { result == blocks_of(source) }
+
+  // No cut is dropped, or taken for a rapid move.
+  claim if succeeds { has_every_cut(result, all) }
+
+  // A program is refused if any of it would have to be guessed, or if it was cut short.
+  claim if succeeds {
+    needs_no_guess(all) and commands_in(all).any(command => command.ends_program)
+  }
+
   var blocks = List<Block>(), controller = Controller {}, line = 0
   for text in lines(source) {
+    invariant 0 <= line <= all.size
+      and _rest.remaining() == meaning.without_last(source.bytes, '\n').parts('\n')[line..]
+    invariant blocks == blocks_in(all[..line])
+    invariant controller.follows(commands_in(all[..line]))
+    invariant needs_no_guess(all[..line]) and has_every_cut(blocks, all[..line])
+
     line += 1
     if line > max_lines {
       fail Unreadable { line, reason: "is past the most lines allowed" }
@@ -20,7 +40,11 @@ pub fn read(source: Str) -> List<Block> {
 
     {
       found = words.split(text.trim_suffix("\r"))
-      if not found.is_empty() { blocks.push(controller.run(commands.read(found), line)) }
+      if not found.is_empty() {
+        blocks.push(
+          controller.run(commands.read(found), line, proof_only(commands_in(all[..line - 1])))
+        )
+      }
     } catch refusal {
       fail Unreadable { line, reason: refusal.reason }
     }
@@ -32,6 +56,14 @@ pub fn read(source: Str) -> List<Block> {
   }
 
   blocks
+}
+
+spec fn has_every_cut(blocks: [Block], texts: [List<u8>]) -> Bool {
+  every line in 1..=texts.size {
+    if cuts(commands_in(texts[..line])) {
+      blocks.any(block => block.line == line and block.feed is not none)
+    }
+  }
 }
 
 // Returns the text of one of `read`'s blocks.
@@ -58,8 +90,36 @@ type Controller {
   has_ended: Bool = false,
 }
 
+// Whether it holds what those lines have set. It may have forgotten the feed.
+spec fn Controller.follows(self, so_far: [Command]) -> Bool {
+  @units == meaning.units(so_far)
+    and @feed_mode == meaning.feed_mode(so_far)
+    and (@feed is none or @feed == meaning.feed(so_far))
+    and @speed == meaning.speed(so_far)
+    and @runs_spindle == meaning.is_turning(so_far)
+    and @next_tool == meaning.selected_tool(so_far)
+    and @tool == meaning.loaded_tool(so_far)
+    and @plane == meaning.plane(so_far)
+    and @compensates == meaning.compensates(so_far)
+    and @off_path
+      == if meaning.offset_plane(so_far) is some(plane) { along(plane) } else { Axes {} }
+    and @motion == meaning.motion(so_far)
+    and @has_ended == so_far.any(command => command.ends_program)
+    and (not @runs_spindle or @speed is not none)
+}
+
 // The words take effect in RS274/NGC's order, whatever their order in the line.
-fn Controller.run(edit self, command: Command, line: Int) -> Block {
+fn Controller.run(
+  edit self,
+  command: Command,
+  line: Int,
+  earlier: ProofOnly<List<Command>>,
+) -> Block {
+  proved require @follows(earlier) and line >= 0
+  claim if succeeds { @follows(earlier + [command]) }
+  claim if succeeds { result == block_of(earlier + [command], line) }
+  claim if succeeds { meaning.has_what_it_needs(earlier + [command]) }
+
   if @has_ended { fail Refusal { reason: "comes after the program's end" } }
 
   @set_feed(command)

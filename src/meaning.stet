@@ -1,0 +1,168 @@
+// What a part program asks of a machine on each line. The claims in gcode.stet are about these
+// terms, so they call none of the code that reads a program. They keep no state: each looks back
+// through `so_far`, which is the program up to and including the line in question.
+import ./block { Axes, Block, Feed, Nanometers }
+import ./commands { Command, FeedMode, Motion, Plane, Units }
+import ./machine { Rpm, ToolNumber }
+import ./vocabulary { command_of, is_understood }
+import ./wording { words_of }
+
+// ## Programs
+
+pub spec fn blocks_of(source: Str) -> [Block] { blocks_in(lines_of(source)) }
+
+// A line ends with LF or CR LF, which the last one may leave out.
+pub spec fn lines_of(source: Str) -> [List<u8>] {
+  without_last(source.bytes, '\n').parts('\n').map(line => without_last(line, '\r'))
+}
+
+pub spec fn without_last(text: [u8], byte: u8) -> List<u8> {
+  if text.last() == byte { text[..text.size - 1] } else { text }
+}
+
+// There's one for each line that has any words.
+pub spec fn blocks_in(lines: [List<u8>]) -> [Block] {
+  require lines.size <= Int.max_value()
+
+  last = lines.last() else return []
+  before = blocks_in(lines[..lines.size - 1])
+  if words_of(last) == some([]) {
+    before
+  } else {
+    before + [block_of(commands_in(lines), lines.size)]
+  }
+}
+
+pub spec fn commands_in(lines: [List<u8>]) -> [Command] {
+  lines.map(line => command_of(words_of(line) else []))
+}
+
+pub spec fn block_of(so_far: [Command], line: Int) -> Block {
+  require 0 <= line <= Int.max_value()
+
+  Block {
+    line,
+    tool: loaded_tool(so_far),
+    rpm: if is_turning(so_far) { speed(so_far) else 0 } else { 0 },
+    axes: moved_axes(so_far),
+    feed: if cuts(so_far) { feed(so_far) } else { none },
+  }
+}
+
+// Every line is made of known words, and relies on nothing that the program hasn't set.
+pub spec fn needs_no_guess(lines: [List<u8>]) -> Bool {
+  last = lines.last() else return true
+  words = words_of(last) else return false
+  is_understood(words)
+    and has_what_it_needs(commands_in(lines))
+    and needs_no_guess(lines[..lines.size - 1])
+}
+
+pub spec fn has_what_it_needs(so_far: [Command]) -> Bool {
+  line = so_far.last() else return true
+  uses_plane = moves(so_far) and (motion(so_far) is some(:arc | :drilling) or compensates(so_far))
+  (not line.changes_tool or selected_tool(so_far) is not none)
+    and (not is_turning(so_far) or speed(so_far) is not none)
+    and (not moves(so_far) or motion(so_far) is not none)
+    and (not uses_plane or plane(so_far) is not none)
+    and (not cuts(so_far) or feed(so_far) is not none)
+}
+
+spec fn earlier(so_far: [Command]) -> [Command] { so_far[..max(so_far.size - 1, 0)] }
+
+// What the last line to mention a setting said.
+spec fn latest<T: Exact>(so_far: [Command], said: fn(Command) -> T?) -> T? {
+  decreases so_far.size
+
+  line = so_far.last() else return none
+  if said(line) is some(value) { some(value) } else { latest(earlier(so_far), said) }
+}
+
+// ## Tools, speeds and feeds
+
+pub spec fn selected_tool(so_far: [Command]) -> ToolNumber?? {
+  latest(so_far, line => line.next_tool)
+}
+
+pub spec fn speed(so_far: [Command]) -> Rpm? { latest(so_far, line => line.speed) }
+pub spec fn units(so_far: [Command]) -> Units? { latest(so_far, line => line.units) }
+pub spec fn feed_mode(so_far: [Command]) -> FeedMode? { latest(so_far, line => line.feed_mode) }
+
+// The one that was selected at the last M6.
+pub spec fn loaded_tool(so_far: [Command]) -> ToolNumber? {
+  decreases so_far.size
+
+  line = so_far.last() else return none
+  if line.changes_tool { selected_tool(so_far) else none } else { loaded_tool(earlier(so_far)) }
+}
+
+// M6 stops the spindle, unless its line also starts it.
+pub spec fn is_turning(so_far: [Command]) -> Bool {
+  latest(so_far, line => if line.changes_tool {
+    some(line.runs_spindle == true)
+  } else {
+    line.runs_spindle
+  }) == true
+}
+
+// The last F, in the units and the mode that apply now.
+pub spec fn feed(so_far: [Command]) -> Feed? {
+  number = latest(so_far, line => line.feed) else return none
+  unit = units(so_far) else return none
+  mode = feed_mode(so_far) else return none
+  nm_per_unit = if unit is :inches { 25_400_000 } else { 1_000_000 }
+  nanometers = number.units * nm_per_unit / 100_000
+  if not 1 <= nanometers <= 1_000_000_000_000 { return none }
+  if mode is :per_revolution { :per_revolution(nanometers) } else { :per_minute(nanometers) }
+}
+
+// ## Moves
+
+pub spec fn plane(so_far: [Command]) -> Plane? { latest(so_far, line => line.plane) }
+
+pub spec fn compensates(so_far: [Command]) -> Bool {
+  latest(so_far, line => line.compensates) == true
+}
+
+pub spec fn motion(so_far: [Command]) -> Motion? {
+  decreases so_far.size
+
+  line = so_far.last() else return none
+  if line.motion is not none or line.cancels_motion { line.motion } else { motion(earlier(so_far)) }
+}
+
+// A return to home doesn't count, since it has a path and a speed of its own.
+pub spec fn moves(so_far: [Command]) -> Bool {
+  line = so_far.last() else return false
+  is_arc_or_hole = motion(so_far) is some(:arc | :drilling)
+    and (line.motion is not none or line.has_arc_or_cycle_words)
+  not line.goes_home and (line.axes.x or line.axes.y or line.axes.z or is_arc_or_hole)
+}
+
+pub spec fn cuts(so_far: [Command]) -> Bool { moves(so_far) and motion(so_far) != :rapid }
+
+// The plane in which the last move left the cutter beside the path, if it did.
+pub spec fn offset_plane(so_far: [Command]) -> Plane? {
+  decreases so_far.size
+
+  if so_far.is_empty() { return none }
+  if not moves(so_far) { return offset_plane(earlier(so_far)) }
+  if compensates(so_far) { plane(so_far) } else { none }
+}
+
+spec fn moved_axes(so_far: [Command]) -> Axes {
+  line = so_far.last() else return Axes {}
+  Axes {
+    x: line.axes.x or moves_unnamed(so_far, :yz),
+    y: line.axes.y or moves_unnamed(so_far, :zx),
+    z: line.axes.z or moves_unnamed(so_far, :xy),
+  }
+}
+
+// Whether the line may move the axis that's at right angles to `normal`, without naming it.
+spec fn moves_unnamed(so_far: [Command], normal: Plane) -> Bool {
+  moves(so_far)
+    and ((motion(so_far) == :drilling and plane(so_far) == normal)
+      or ((motion(so_far) == :arc or compensates(so_far)) and plane(so_far) != normal)
+      or (offset_plane(earlier(so_far)) is some(left_in) and left_in != normal))
+}

@@ -4,7 +4,9 @@ import ./block { Block }
 import ./gcode
 import ./limits { Limit, Rate, demand }
 import ./machine { Machine }
+import ./meaning { blocks_of, lines_of }
 import ./overrides { Offense, Range }
+import ./safety { are_safe, is_first_broken }
 
 pub type Finding = safe(Range) | unsafe(Problem)
 pub Finding is Json { tag = :member("status") }
@@ -12,6 +14,28 @@ pub Finding is Json { tag = :member("status") }
 pub data Problem { line: Int, block: Text, tool: Int?, limit: Limit, reason: Text }
 
 pub fn find(source: Str, machine: Machine) -> Finding {
+  spec blocks = blocks_of(source)
+
+  // Any program that could be stored gets a finding.
+  claim succeeds == (gcode.read(source) succeeds)
+
+  // It gets a range exactly when it's safe with both knobs at 100%.
+  claim if succeeds { (result is :safe(_)) == are_safe(blocks, machine, 100, 100) }
+
+  // That range is safe at every pair, can't be widened, and shares the room between the knobs.
+  claim if succeeds and result is :safe(range) {
+    range.is_safe_for(blocks, machine)
+      and range.is_widest_for(blocks, machine)
+      and range.is_shared_for(blocks, machine)
+  }
+
+  // Otherwise it's the first unsafe line that's reported, with the first limit that it breaks.
+  claim if succeeds and result is :unsafe(problem) {
+    any at in 0..blocks.size {
+      are_safe(blocks[..at], machine, 100, 100) and problem.is_about(blocks[at], source, machine)
+    }
+  }
+
   match overrides.judge(gcode.read(source), machine) {
     :safe(range) => :safe(range)
     :unsafe(Offense { block, limit }) => :unsafe(Problem {
@@ -22,6 +46,13 @@ pub fn find(source: Str, machine: Machine) -> Finding {
       reason: reason(limit, block, machine),
     })
   }
+}
+
+spec fn Problem.is_about(self, block: Block, source: Str, machine: Machine) -> Bool {
+  @line == block.line
+    and (lines_of(source).get(@line - 1) is some(text) and @block.bytes == text.trim())
+    and @tool == block.tool.map(number => Int(number))
+    and is_first_broken(@limit, block, machine)
 }
 
 fn reason(limit: Limit, block: Block, machine: Machine) -> Text {

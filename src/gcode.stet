@@ -68,6 +68,8 @@ spec fn has_every_cut(blocks: [Block], texts: [List<u8>]) -> Bool {
 
 // Returns the text of one of `read`'s blocks.
 pub fn text_of(block: Block, source: Str) -> Str {
+  claim lines_of(source).get(block.line - 1) is some(text) and result.bytes == text.trim()
+
   (lines(source).get(block.line - 1) else panic("the block is from this source")).trim()
 }
 

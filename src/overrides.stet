@@ -11,6 +11,30 @@ spec fn Range.has(self, feed: Int, spindle: Int) -> Bool {
   @feed.min <= feed <= @feed.max and @spindle.min <= spindle <= @spindle.max
 }
 
+// Every pair inside the range keeps every block within its limits.
+pub spec fn Range.is_safe_for(self, blocks: [Block], machine: Machine) -> Bool {
+  every feed: Percent, spindle: Percent {
+    if @has(feed, spindle) { is_usable(blocks, machine, feed, spindle) }
+  }
+}
+
+// None of the range's four ends could move out by one point.
+pub spec fn Range.is_widest_for(self, blocks: [Block], machine: Machine) -> Bool {
+  not is_usable(blocks, machine, @feed.max + 1, @spindle.max)
+    and not is_usable(blocks, machine, @feed.max, @spindle.max + 1)
+    and not is_usable(blocks, machine, @feed.min - 1, @spindle.min)
+    and not is_usable(blocks, machine, @feed.min, @spindle.min - 1)
+}
+
+// Neither knob takes room that the two could have shared.
+pub spec fn Range.is_shared_for(self, blocks: [Block], machine: Machine) -> Bool {
+  every feed: Percent, spindle: Percent {
+    if is_even_share(feed, spindle) and is_usable(blocks, machine, feed, spindle) {
+      @has(feed, spindle)
+    }
+  }
+}
+
 pub data Offense { block: Block, limit: Limit }
 
 pub type Verdict = safe(Range) | unsafe(Offense)
@@ -19,29 +43,9 @@ pub fn judge(blocks: [Block], machine: Machine) -> Verdict {
   // A program gets a range exactly when it's safe with both knobs at 100%.
   claim (result is :safe(_)) == are_safe(blocks, machine, 100, 100)
 
-  // Every pair inside the range keeps every block within its limits.
-  claim if result is :safe(range) {
-    every feed: Percent, spindle: Percent {
-      if range.has(feed, spindle) { is_usable(blocks, machine, feed, spindle) }
-    }
-  }
-
-  // None of the range's four ends could move out by one point.
-  claim if result is :safe(Range { feed, spindle }) {
-    not is_usable(blocks, machine, feed.max + 1, spindle.max)
-      and not is_usable(blocks, machine, feed.max, spindle.max + 1)
-      and not is_usable(blocks, machine, feed.min - 1, spindle.min)
-      and not is_usable(blocks, machine, feed.min, spindle.min - 1)
-  }
-
-  // Neither knob takes room that the two could have shared.
-  claim if result is :safe(range) {
-    every feed: Percent, spindle: Percent {
-      if is_even_share(feed, spindle) and is_usable(blocks, machine, feed, spindle) {
-        range.has(feed, spindle)
-      }
-    }
-  }
+  claim if result is :safe(range) { range.is_safe_for(blocks, machine) }
+  claim if result is :safe(range) { range.is_widest_for(blocks, machine) }
+  claim if result is :safe(range) { range.is_shared_for(blocks, machine) }
 
   // The offending block is the first unsafe one, and the limit is the first that it breaks.
   claim if result is :unsafe(Offense { block, limit }) {

@@ -18,6 +18,8 @@ pub fn find(source: Str, machine: Machine) -> Finding {
 
   // Any program that could be stored gets a finding.
   claim succeeds == (gcode.read(source) succeeds)
+  claim never panics
+  claim terminates
 
   // It gets a range exactly when it's safe with both knobs at 100%.
   claim if succeeds { (result is :safe(_)) == are_safe(blocks, machine, 100, 100) }

@@ -68,7 +68,9 @@ spec fn has_every_cut(blocks: [Block], texts: [List<u8>]) -> Bool {
 
 // Returns the text of one of `read`'s blocks.
 pub fn text_of(block: Block, source: Str) -> Str {
-  claim lines_of(source).get(block.line - 1) is some(text) and result.bytes == text.trim()
+  proved require 1 <= block.line <= lines_of(source).size
+  claim never panics
+  claim result.bytes == lines_of(source)[block.line - 1].trim()
 
   (lines(source).get(block.line - 1) else panic("the block is from this source")).trim()
 }

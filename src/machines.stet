@@ -62,6 +62,13 @@ fn remove_machine(caller: Programmer, edit tx: Tx, id: Int) {
 }
 
 fn to_machine(limits: Limits, listed: [ListedTool]) -> Machine {
+  // The tool table has just the tools that were sent, each with its own limits.
+  claim if succeeds {
+    result.limits == limits
+      and result.tools.size == listed.size
+      and every entry in listed { result.tools.get(entry.number) == entry.tool.value }
+  }
+
   var tools = Map<Int, Tool>()
   for entry in listed {
     if tools.has(entry.number) {

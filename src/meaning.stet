@@ -23,6 +23,7 @@ pub spec fn without_last(text: [u8], byte: u8) -> List<u8> {
 // There's one for each line that has any words.
 pub spec fn blocks_in(lines: [List<u8>]) -> [Block] {
   require lines.size <= Int.max_value()
+  claim every block in result { 1 <= block.line <= lines.size }
 
   last = lines.last() else return []
   before = blocks_in(lines[..lines.size - 1])

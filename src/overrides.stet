@@ -215,6 +215,7 @@ fn Region.corner(self, step: Step) -> Corner {
 
   var at = Corner { feed: 100, spindle: 100 }
   loop {
+    decreases 2 * top_percent - step * (at.feed + at.spindle)
     invariant @has(at.feed, at.spindle) and at.is_toward(step)
 
     // The knobs stay level for as long as there's an even share further on.

@@ -37,6 +37,21 @@ data Report is Json { program_revision: Int, machine_revision: Int, finding: Fla
 // An edit may commit while a range is being worked out, so this looks again before it answers. The
 // request's time limit ends the loop if edits never stop.
 fn current_report(request: Request, shop: owned.Tenant, machine_id: Int, program: Str) -> Report {
+  // The finding is for just what the database held when it was last asked, and has those revisions.
+  claim if succeeds {
+    last cached_finding(_, _, asked) returned some(finding)
+      and last load_pairing(shop, machine_id, program) returned latest
+      and latest == asked
+      and result.finding.value == finding
+      and result.program_revision == latest.program.revision
+      and result.machine_revision == latest.stored.revision
+  }
+
+  // And it was asked after the finding had been worked out.
+  claim if succeeds {
+    after cached_finding returned _ { load_pairing(shop, machine_id, program) returned _ }
+  }
+
   var pairing = load_pairing(shop, machine_id, program)
   loop {
     found = cached_finding(request, shop, pairing)

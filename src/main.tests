@@ -701,3 +701,54 @@ test "each route keeps shops apart" {
     :shared_input("PUT /shops/:shop/people/:account", "account"),
   ])
 }
+
+// What an outsider is sent when they try to read or change the first few machines, and the program
+// "secret", in each of these shops. None of that should change anything.
+fn probe(outsider: TestClient, shop_paths: [Text]) -> List<Text> {
+  var replies = ["/shops", "/controller/ranges/shaft", "/controller/ranges/secret"].map(
+    path => outsider.get(path)
+  )
+  for path in shop_paths {
+    prober = Worker { client: outsider, path }
+    for page in ["/people", "/machines", "/programs", "/programs/secret"] {
+      replies.push(prober.get(page))
+    }
+
+    replies.push(prober.delete("/programs/secret"))
+    for id in 1..=3 {
+      for page in ["", "/keys", "/ranges/shaft", "/ranges/secret"] {
+        replies.push(prober.get("/machines/{id}{page}"))
+      }
+
+      replies.push(prober.put("/machines/{id}", revised(99, lathe)))
+    }
+  }
+
+  replies.map(reply => "{reply.status()} {reply.body}")
+}
+
+// This compares one world before and after, since server/two_worlds takes minutes on these routes.
+test "no reply or refusal tells an outsider what a shop has stored" {
+  with_server(() => {
+    (bo, his_machine) = stocked_shop("bo")
+    (ann, machine) = stocked_shop("ann")
+    his_panel = controller(bo.post("{his_machine}/keys", key_request("bo")))
+
+    // The panel goes first, since Bo is shown when its key was last used.
+    outsiders = [his_panel, bo.client, anonymous()]
+    paths = [bo.path, ann.path]
+    before = outsiders.flat_map(outsider => probe(outsider, paths))
+
+    expect ann.put(machine, revised(1, narrowed())).status() == 200
+    expect ann.put_program("shaft", shaft.replace("F0.2", "F2")).status() == 200
+    expect ann.put_program("secret").status() == 200
+    expect outcome(ann.get("{machine}/ranges/shaft")) == "tool_max_feed"
+    expect outcome(ann.get("{ann.add_machine()}/ranges/secret")) == range_before
+    expect ann.post("{machine}/keys", key_request("ann")).status() == 201
+    _ = ann.hire("cy")
+
+    for at, reply in outsiders.flat_map(outsider => probe(outsider, paths)) {
+      expect reply == before[at]
+    }
+  })
+}

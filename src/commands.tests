@@ -34,6 +34,7 @@ test "a word that could change a speed or a feed unseen is refused" {
     "M98",
     "M99",
     "M19",
+    "M3.5",
     "A90",
     "C1",
     "U2",

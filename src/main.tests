@@ -217,6 +217,8 @@ test "a program that can't be read is refused with its line, and the last one st
     expect refused.status() == 422 and refused.text_at("code") == "unreadable_program"
     expect refused.text_at("error") == "line 3 has G96, which isn't supported"
     expect ann.put_program("shaft", "").status() == 422
+    latin1 = concat(["M30 (", [u8(0xf6)], ")"])
+    expect ann.client.call_with_bytes("PUT", "{ann.path}/programs/shaft", latin1).status() == 422
     expect ann.get("/programs/shaft").body == shaft
   })
 }
@@ -304,6 +306,15 @@ test "an edit that's made outside this server ends a range too" {
     by_hand("update tool set max_feed = 199")
     expect ann.get("{machine}/ranges/shaft").text_at("status") == "unsafe"
     expect by_hand("update program set source = 'M30'") fails error.Error { status: 500, .. }
+  })
+}
+
+test "a program that got into the database unread is never given a range" {
+  with_server(() => {
+    (ann, machine) = stocked_shop("ann")
+    expect ann.get("{machine}/ranges/shaft").text_at("status") == "safe"
+    by_hand("update program set revision = 2, source = {shaft.replace("S1000", "G96 S180")}")
+    expect ann.get("{machine}/ranges/shaft").status() == 500
   })
 }
 

@@ -103,7 +103,10 @@ fn Region.add_block(edit self, block: Block, machine: Machine) -> Limit? {
 
   tool = tool_in_use(block, machine)
   for at, limit in Limit.all {
+    // The limits so far are kept at 100%, so one that's broken now is the first.
     invariant every done in Limit.all[..at] { keeps(done, block, machine, 100, 100) }
+
+    // The region has lost just the pairs that break one of them.
     invariant every feed: Percent, spindle: Percent {
       @has(feed, spindle)
         == ((old self).has(feed, spindle)

@@ -6,6 +6,7 @@
 - **"Feed-per-minute blocks depend only on the feed override"** is taken to be about their feed. Their spindle speed still has to stay within its limits under the spindle override. For the same reason, a tool's limits are speeds and feeds per minute, with no chip load, which would tie those blocks to both knobs.
 - **Which range, when the overrides multiply?** More feed then means less spindle, so no one range is the widest. Both knobs are opened from 100% a point at a time, feed first, and when one has to stop, the other goes on.
 - **Which G-code?** A subset of RS274/NGC, which README.md lists. Anything else is refused when it's stored, including constant surface speed (G96), tapping, subprograms and rotary axes.
+- **May a shop tell how many machines the others have added?** Machine ids come from one counter, so the gaps in a shop's own ids show that number, though nothing else. Hiding it would change the ids that callers hold, so it's left.
 
 ## Rules that must always hold
 1. Any pair of percentages inside my range keeps every block within the limits of the machine and the tool in use. In a feed-per-revolution block, both overrides count.
@@ -25,6 +26,7 @@
 - A speed is a whole number, and any other number has up to 5 decimal places.
 - A range is checked against the latest edit just before it's sent. One that's already on its way can cross with an edit, so it carries both revisions.
 - Every edit raises a revision, even one that changes nothing. Storing a program replaces the one of that name, whoever saved it last.
+- A change that's made directly in the database has to raise the revision too. For a tool, that's its machine's, in the same transaction.
 - Removing a machine revokes its keys. A new password doesn't, and nor does time.
 - A shop's owner can't be changed or removed, and shops and accounts can't be deleted.
 - A program can have 16 MiB of UTF-8, in 1,000,000 lines of up to 1,000 bytes. A name can have 100 characters.

@@ -66,17 +66,32 @@ Programs are read as RS274/NGC, LinuxCNC's dialect. So a tool is in use only aft
 | Accepted, with no effect on a range | D, H, L, N, O, P, Q, G4, G7, G8, G43, G49, G53 to G59, G61, G64, G90, G90.1, G91, G91.1, G98, G99, M0, M1, M7 to M9, `%`, and comments in `( )` or after `;` |
 
 ## What's proved
-For any list of blocks and any machine, against the definition of "safe" in src/safety.stet:
+**From a program's text to its range,** for any text and any machine. "Safe" is defined in src/safety.stet, and what G-code means in src/wording.stet, src/vocabulary.stet and src/meaning.stet.
+- Every line that has words is read as one block, with the tool, speed, feed and axes that are in force on it. No cut is dropped or taken for a rapid move.
+- A program can be read only if all of its words are listed above, it sets all that it relies on, and it has an M2 or M30.
 - Every pair of whole percentages in a range keeps every block within the limits of the machine and the tool in use, with both overrides counted in feed-per-revolution blocks.
-- There's a range exactly when every block is safe with both knobs at 100%. Otherwise the block that's reported is the first unsafe one, and it breaks the limit that's named.
+- A program that can be read gets a range exactly when every block is safe with both knobs at 100%. Otherwise it's reported with the number, text and tool of its first unsafe line, and the first limit which that line breaks.
 - No end of a range could move out by one point without letting in an unsafe pair, or passing the end of a knob.
+- The knobs share the room. If both can safely be set to one percentage, the range has that pair. The same goes for a pair whose feed is one point further from 100%.
+- Working that out always ends, and never panics.
 
-An edit to a machine is accepted only from its latest revision, and raises that as it replaces both the limits and the tools. Saving that edit is only tested.
+These stop at the definitions. Nothing here shows that a real controller reads G-code as they do.
+
+**In the server,** these stop at the database, the cache and the JSON:
+- A fetch answers only when a look at the database, taken after it got the range, finds the same program and machine that it asked the cache about. The reply has their revisions.
+- The tool table that's built from a request has just the tools that were sent, each with its own limits.
+- An edit to a machine is accepted only from its latest revision, and raises that as it replaces both the limits and the tools.
 
 ## What's only tested
-- Reading G-code into blocks, and turning a verdict into a reply. Those are also compared with a plain model, on generated programs.
+- That a valid program can be read, and that one which can't is refused when it's stored, with its line and the reason. So are the refusals of control characters, nested or unclosed comments, long lines and programs, words after the end, a cut toward home, and an F from before a change of units or mode.
+- The wording of an unsafe block's `reason`, and turning a finding into JSON.
+- That findings agree with a plain model, written apart from the definitions, on generated machines and programs. Those have tool changes, a stopped spindle, every kind of move, cutter compensation, and both feed modes in both units.
 - That an edit is saved whole or not at all, through crashes, lost replies and races.
-- That a range is kept, and that none from before an edit is served after it, on any copy of the server.
-- Who may call each route, and that shops are kept apart.
+- That the cache keeps a range, and returns the right one. So it's only tested that none from before an edit is served after it: to a programmer or a controller, on any copy of the server, when the edit commits during a fetch, and after a restore.
+- Who may call each route, that shops are kept apart, and that an outsider's replies don't change with what a shop stores. Machine ids are the exception (NOTES.md).
 
-At run time, the database refuses a change to a program that doesn't raise its revision, and any write that takes a shop over its quotas.
+## What's checked at run time
+Whoever sends it, the database refuses:
+- An update to a program or a machine that doesn't raise its revision.
+- A tool that's added, changed or deleted, unless the same transaction creates or removes its machine, or raises its revision. `truncate` isn't checked.
+- A write that takes a shop over its quotas.

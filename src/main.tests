@@ -481,26 +481,30 @@ fn lock_table(name: Str, time: Duration) {
   }
 }
 
-// Makes the edit while several fetches are under way, and returns their one outcome.
-fn Edit.make_during_fetch(self, ann: Worker, machine: Str, asker: Fetcher) -> Text {
+// Calls `meanwhile` while several fetches wait for a locked table, and returns their one outcome.
+fn Fetcher.fetch_during(self, locked: Str, meanwhile: concurrent fn()) -> Text {
   ends = tasks.map_index(3, task => {
     wait(500ms * task)
     var fetched = ""
     match task {
-      0 => lock_table(@locked, 2s)
+      0 => lock_table(locked, 2s)
       1 => {
-        outcomes = tasks.map_index(3, _ => outcome(asker.fetch()))
+        outcomes = tasks.map_index(3, _ => outcome(@fetch()))
         fetched = outcomes[0]
         expect outcomes.all(other => other == fetched)
       }
-      else => @make(ann, machine)
+      else => meanwhile()
     }
 
     (Clock.now(), fetched)
   })
 
-  expect ends[1].0 - ends[2].0 > 500ms  // They were still held up when the edit was answered.
+  expect ends[1].0 - ends[2].0 > 500ms  // They were still held up when `meanwhile` returned.
   ends[1].1
+}
+
+fn Edit.make_during_fetch(self, ann: Worker, machine: Str, asker: Fetcher) -> Text {
+  asker.fetch_during(@locked, () => @make(ann, machine))
 }
 
 test "a range that was being worked out when an edit committed isn't served" {
@@ -627,6 +631,18 @@ test "a shop keeps its owner, and only takes on real accounts" {
     expect ann.put(herself, "").status() == 204 and ann.delete(herself).status() == 404
     expect ann.get("/people").text_at("items.0.role") == "owner"
     expect ann.put("/people/nobody", "").status() == 404
+  })
+}
+
+test "a fetch whose key is revoked doesn't go on to quote a program that's stored after that" {
+  with_server(() => {
+    (ann, machine) = stocked_shop("ann")
+    panel = fetcher(:controller, ann, machine)
+    key = "{machine}/keys/{ann.get("{machine}/keys").text_at("items.0.id")}"
+    expect panel.fetch_during("tool", () => {
+      expect ann.delete(key).status() == 204
+      Edit.replace_program.make(ann, machine)
+    }) == "401"
   })
 }
 

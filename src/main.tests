@@ -646,6 +646,23 @@ test "a fetch whose key is revoked doesn't go on to quote a program that's store
   })
 }
 
+test "someone who loses access while their range is being worked out isn't sent it" {
+  (caller, is_cached) = (each(Caller.all), each(false, true))
+  with_server(() => {
+    (ann, machine) = stocked_shop("ann")
+    (cy, person) = ann.hire("cy")
+    asker = fetcher(caller, if caller is :programmer { cy } else { ann }, machine)
+    (permission, refusal) = match caller {
+      :programmer => (person, "404")
+      :controller => ("{machine}/keys/{ann.get("{machine}/keys").text_at("items.0.id")}", "401")
+    }
+
+    if is_cached { expect outcome(asker.fetch()) == range_before }
+    expect asker.fetch_during("tool", () => expect ann.delete(permission).status() == 204)
+      == refusal
+  })
+}
+
 // ## Quotas
 
 test "an account can own 100 shops" {

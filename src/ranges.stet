@@ -28,6 +28,9 @@ fn show_to_programmer(caller: Programmer, request: Request, id: Int, program: Na
 }
 
 fn show_to_controller(caller: http.SignedIn<Text>, request: Request, program: Name) -> Report {
+  // The key still worked after the finding had been worked out.
+  claim if succeeds { after cached_finding returned _ { access.controller(caller) returned _ } }
+
   controller = access.controller(caller)
   current_report(request, controller.shop, controller.machine_id, program)
 }

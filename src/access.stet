@@ -61,7 +61,8 @@ pub check Controller { pub readonly shop: owned.Tenant, pub readonly machine_id:
 
 pub const for_controllers: http.Options = http.Options { caller_kinds: ["device"] }
 
-// A `verbs.Caller` may not look a key's machine up, so a handler calls this.
+// A `verbs.Caller` may not look a key's machine up, so a handler calls this. It fails with 401 if
+// the key has been revoked since the request began.
 pub fn controller(caller: SignedIn<Text>) -> Controller {
   machine_id = api_keys_sql.device_of(caller).to_int() else panic("a device's id is its machine's")
   shop = error.found(owned.owner_by_row(Machines.whole(), "id", machine_id))

@@ -513,10 +513,11 @@ test "a range that was being worked out when an edit committed isn't served" {
     (ann, machine) = stocked_shop("ann")
     asker = fetcher(caller, ann, machine)
     if is_cached { expect outcome(asker.fetch()) == range_before }
-    expect change.make_during_fetch(ann, machine, asker) == change.outcome
 
     is_revoked = change is :remove_machine and caller is :controller
-    expect outcome(asker.fetch()) == if is_revoked { "401" } else { change.outcome }
+    expected = if is_revoked { "401" } else { change.outcome }
+    expect change.make_during_fetch(ann, machine, asker) == expected
+    expect outcome(asker.fetch()) == expected
   })
 }
 

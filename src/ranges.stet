@@ -24,22 +24,33 @@ pub fn add_routes(edit router: http.Router<Text>) {
 }
 
 fn show_to_programmer(caller: Programmer, request: Request, id: Int, program: Name) -> Report {
-  current_report(request, caller.shop, id, program)
+  // Each statement on the shop's rows checks that they still work there.
+  current_report(request, caller.shop, id, program, check_access: () => {})
 }
 
 fn show_to_controller(caller: http.SignedIn<Text>, request: Request, program: Name) -> Report {
   // The key still worked after the finding had been worked out.
-  claim if succeeds { after cached_finding returned _ { access.controller(caller) returned _ } }
+  claim if succeeds {
+    after cached_finding returned _ { access.controller(caller) returned _ }
+  }
 
   controller = access.controller(caller)
-  current_report(request, controller.shop, controller.machine_id, program)
+  current_report(request, controller.shop, controller.machine_id, program, check_access: () => {
+    _ = access.controller(caller)
+  })
 }
 
 data Report is Json { program_revision: Int, machine_revision: Int, finding: Flat<Finding> }
 
-// An edit may commit while a range is being worked out, so this looks again before it answers. The
-// request's time limit ends the loop if edits never stop.
-fn current_report(request: Request, shop: owned.Tenant, machine_id: Int, program: Str) -> Report {
+// While a range is being worked out, the caller may lose access or an edit may commit, so this
+// checks for both before it answers. The request's time limit ends the loop if edits never stop.
+fn current_report(
+  request: Request,
+  shop: owned.Tenant,
+  machine_id: Int,
+  program: Str,
+  check_access: fn() fails error.Error,
+) -> Report {
   // The finding is for just what the database held when it was last asked, and has those revisions.
   claim if succeeds {
     last cached_finding(_, _, asked) returned some(finding)
@@ -58,6 +69,7 @@ fn current_report(request: Request, shop: owned.Tenant, machine_id: Int, program
   var pairing = load_pairing(shop, machine_id, program)
   loop {
     found = cached_finding(request, shop, pairing)
+    check_access()
     latest = load_pairing(shop, machine_id, program)
     if latest == pairing and found is some(finding) {
       return Report {

@@ -1,10 +1,12 @@
 #!/usr/bin/env python3
 """Runs two copies of the built server on one database, with the largest inputs that it allows."""
-import json, os, subprocess, time, urllib.error, urllib.request
+import json, math, os, subprocess, time, urllib.error, urllib.request
+from concurrent.futures import ThreadPoolExecutor
 
 MAX_BYTES, MAX_LINES, MAX_TOOLS = 16 << 20, 1_000_000, 1_000
 PORTS = [int(os.environ["PORT"]) + n for n in range(2)]
 PASSWORD = "a password for tests"
+CROWD = 40
 
 
 def call(server, method, path, body=None, token=None, status=200):
@@ -17,7 +19,7 @@ def call(server, method, path, body=None, token=None, status=200):
         request.data = (body if is_text else json.dumps(body)).encode()
     began = time.monotonic()
     try:
-        reply = urllib.request.urlopen(request, timeout=60)
+        reply = urllib.request.urlopen(request, timeout=120)
     except urllib.error.HTTPError as refusal:
         reply = refusal
     content = reply.read().decode()
@@ -56,11 +58,20 @@ def padded(source, size):
     return " " * odd + source.replace("\n", "  \n", pairs)
 
 
-def check():
-    token = call(0, "POST", "/signup", {"name": "ann", "password": PASSWORD})["token"]
-    shop = "/shops/" + call(0, "POST", "/shops", {"name": "Ann's"}, token, 201)["id"]
-    lathe = f"{shop}/machines/{call(0, 'POST', f'{shop}/machines', machine(288), token, 201)['id']}"
-    issued = call(0, "POST", f"{lathe}/keys", {"label": "panel", "password": PASSWORD}, token, 201)
+def open_shop(name):
+    token = call(0, "POST", "/signup", {"name": name, "password": PASSWORD})["token"]
+    return token, "/shops/" + call(0, "POST", "/shops", {"name": name}, token, 201)["id"]
+
+
+def add_lathe(token, shop, feed):
+    """Returns its path, and the reply that issued its key."""
+    lathe = f"{shop}/machines/{call(0, 'POST', f'{shop}/machines', machine(feed), token, 201)['id']}"
+    return lathe, call(0, "POST", f"{lathe}/keys", {"label": "panel", "password": PASSWORD}, token, 201)
+
+
+def check_largest_inputs():
+    token, shop = open_shop("ann")
+    lathe, issued = add_lathe(token, shop, 288)
     key = issued["key"]
 
     largest = padded(program(MAX_LINES), MAX_BYTES)
@@ -90,13 +101,36 @@ def check():
     call(1, "DELETE", lathe, token=token, status=204)
 
 
+def check_crowd():
+    """Many callers store a program that's slow to read at once, and then ask for its ranges."""
+    token, shop = open_shop("bo")
+    # Each has just enough feed for one more point on both knobs than the last.
+    lathes = [add_lathe(token, shop, math.ceil(200 * (100 + n) ** 2 / 100**2)) for n in range(CROWD)]
+    wordy = f"G21 G95 T{MAX_TOOLS} M6 S1000 M3\n" + "N1G1X1Z1M3F.2\n" * (MAX_LINES - 2) + "M30"
+
+    def store(n):
+        call(0, "PUT", f"{shop}/programs/{n}", wordy, token)
+
+    def fetch(n):
+        lathe, issued = lathes[n]
+        if n % 2:
+            return call(0, "GET", "/controller/ranges/0", token=issued["key"])
+        return call(0, "GET", f"{lathe}/ranges/0", token=token)
+
+    with ThreadPoolExecutor(CROWD) as callers:
+        list(callers.map(store, range(CROWD)))
+        for n, report in enumerate(callers.map(fetch, range(CROWD))):
+            assert (report["feed"]["max"], report["spindle"]["max"]) == (100 + n, 100 + n)
+
+
 servers = [
     subprocess.Popen([os.environ["PROGRAM"]], env={**os.environ, "PORT": str(port)}) for port in PORTS
 ]
 try:
     for server in range(2):
         wait_until_up(server)
-    check()
+    check_largest_inputs()
+    check_crowd()
 finally:
     for process in servers:
         process.terminate()

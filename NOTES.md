@@ -25,6 +25,7 @@
 - A change of units or feed mode forgets the last F. An F on the same line is read in the new ones.
 - A speed is a whole number, and any other number has up to 5 decimal places.
 - A range is checked against the latest edit just before it's sent. One that's already on its way can cross with an edit, so it carries both revisions.
+- Each copy of the server works out up to 16 ranges at once, and 4 for one shop. Other fetches that miss the cache wait their turn. A fetch, or storing a program, can take up to 2 minutes.
 - Every edit raises a revision, even one that changes nothing. Storing a program replaces the one of that name, whoever saved it last.
 - A change that's made directly in the database has to raise the revision too. For a tool, that's its machine's, in the same transaction.
 - Removing a machine revokes its keys. A new password doesn't, and nor does time.

@@ -15,12 +15,16 @@ pub fn add_routes(edit router: http.Router<Text>) {
   router.query("GET /shops/:shop/programs", list_programs)
   router.query("GET /shops/:shop/programs/:name", show_program)
   router.change("DELETE /shops/:shop/programs/:name", remove_program)
-  router.with(http.Options { max_body: max_program_bytes }, group => {
+  router.with(http.Options { max_body: max_program_bytes, time_limit }, group => {
     group.change_after("PUT /shops/:shop/programs/:name", check_upload, save_program)
   })
 }
 
 const max_program_bytes = 16 << 20
+
+// For the routes that read a whole program, which can take more than a request's share of a core.
+// A route that has its own time limit may do that even while the server is busy.
+pub const time_limit: Duration = 2m
 
 data Summary is Json, Row { name: Text, revision: Int }
 

@@ -7,15 +7,16 @@ import server/cached
 import server/db
 import server/http { Request }
 import server/owned
+import server/slots
 import server/verbs { Verbs }
 import ./access { Programmer }
 import ./findings { Finding }
 import ./machine_rows
 import ./names { Name }
+import ./programs
 
 pub fn add_routes(edit router: http.Router<Text>) {
-  // The longest programs take more than a request's usual share of a core.
-  router.with(http.Options { slow: :cut }, group => {
+  router.with(http.Options { time_limit: programs.time_limit }, group => {
     group.read_with_access("GET /shops/:shop/machines/:id/ranges/:program", show_to_programmer)
     group.with(access.for_controllers, keyed => {
       keyed.read_with_access("GET /controller/ranges/:program", show_to_controller)
@@ -93,8 +94,8 @@ data Version is Row { id: Int, revision: Int, digest: Text }
 fn load_pairing(shop: owned.Tenant, machine_id: Int, name: Str) -> Pairing {
   db.snapshot(tx => {
     stored = machine_rows.load(edit tx, shop, machine_id)
-    programs = access.programs(shop)
-    found = tx.one<Version>("select id, revision, digest from {programs} where name = {name}")
+    rows = access.programs(shop)
+    found = tx.one<Version>("select id, revision, digest from {rows} where name = {name}")
     Pairing { program: error.found(found), stored }
   })
 }
@@ -104,18 +105,34 @@ fn load_pairing(shop: owned.Tenant, machine_id: Int, name: Str) -> Pairing {
 // takes.
 fn cached_finding(request: Request, shop: owned.Tenant, pairing: Pairing) -> Finding? {
   cached.any_answer<Pairing, Finding>("override_ranges", forever, pairing, () => {
-    Version { id, digest, .. } = pairing.program
-    source = error.found(
-      db.one<Text>(
-        "select source from {access.programs(shop)} where id = {id} and digest = {digest}"
-      )
-    )
-    request.compute(() => {
-      findings.find(source, pairing.stored.machine) catch e {
-        fail error.other("stored program {id} can't be read at line {e.line}")
-      }
-    })
+    in_turn(shop, () => work_out(request, shop, pairing))
   }) catch error.Error { status: 404, .. } {
     return none
   }
+}
+
+fn work_out(request: Request, shop: owned.Tenant, pairing: Pairing) -> Finding {
+  Version { id, digest, .. } = pairing.program
+  rows = access.programs(shop)
+  source =
+    error.found(db.one<Text>("select source from {rows} where id = {id} and digest = {digest}"))
+  request.compute(() => {
+    findings.find(source, pairing.stored.machine) catch e {
+      fail error.other("stored program {id} can't be read at line {e.line}")
+    }
+  })
+}
+
+const max_at_once = 16
+const max_at_once_per_shop = 4
+
+// Working a range out holds the whole program in memory, so only a few do that at once. The library
+// counts each controller as a tenant of its own, so a shop's share needs slots of its own.
+fn in_turn(shop: owned.Tenant, work: fn() -> Finding fails error.Error) -> Finding {
+  in_slot("ranges of {shop.id}", max_at_once_per_shop, () => in_slot("ranges", max_at_once, work))
+}
+
+fn in_slot(key: Str, count: Int, work: fn() -> Finding fails error.Error) -> Finding {
+  slots.run_when_free(key, () => count, programs.time_limit, work)
+    else fail error.new(503, code: "busy")
 }

@@ -314,7 +314,9 @@ test "a program that got into the database unread is never given a range" {
     (ann, machine) = stocked_shop("ann")
     expect ann.get("{machine}/ranges/shaft").text_at("status") == "safe"
     by_hand("update program set revision = 2, source = {shaft.replace("S1000", "G96 S180")}")
-    expect ann.get("{machine}/ranges/shaft").status() == 500
+    refused = ann.get("{machine}/ranges/shaft")
+    expect refused.status() == 422 and refused.text_at("code") == "unreadable_program"
+    expect refused.text_at("error") == "line 3 has G96, which isn't supported"
   })
 }
 

@@ -49,14 +49,16 @@ fn check_upload(
 ) -> Upload {
   source = body.bytes.utf8() else fail error.new(422, "it isn't UTF-8", code: "unreadable_program")
   request.compute(() => {
-    _ = gcode.read(source) catch e {
-      refusal = error.new(422, "a line can't be read", code: "unreadable_program")
-      values: List<(Text, Text)> = [("line", "{e.line}"), ("reason", e.reason)]
-      fail error.with_sentence(refusal, `line {line} {reason}`, values)
-    }
+    _ = gcode.read(source) catch e { fail refusal(e) }
   })
 
   Upload { name, source }
+}
+
+pub fn refusal(unreadable: gcode.Unreadable) -> error.Error {
+  refused = error.new(422, "a line can't be read", code: "unreadable_program")
+  values: List<(Text, Text)> = [("line", "{unreadable.line}"), ("reason", unreadable.reason)]
+  error.with_sentence(refused, `line {line} {reason}`, values)
 }
 
 data Saved is Json, Row { revision: Int }

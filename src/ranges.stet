@@ -116,10 +116,10 @@ fn work_out(request: Request, shop: owned.Tenant, pairing: Pairing) -> Finding {
   rows = access.programs(shop)
   source =
     error.found(db.one<Text>("select source from {rows} where id = {id} and digest = {digest}"))
+
+  // It may have been stored by hand, or by a release that refused less.
   request.compute(() => {
-    findings.find(source, pairing.stored.machine) catch e {
-      fail error.other("stored program {id} can't be read at line {e.line}")
-    }
+    findings.find(source, pairing.stored.machine) catch e { fail programs.refusal(e) }
   })
 }
 

@@ -39,6 +39,11 @@ expect why("G0 Y1") == "the machine doesn't have that axis"
 expect why("T2 M6 S100 M3") == "tool 2 isn't in the tool table"
 expect why("T1 S100 M3") == "no tool has been loaded with M6"
 
+test "an F that RS274/NGC reads as 200 inches a minute doesn't get the range of 200 mm" {
+  source = "G20 G94\nT1 M6 S1000 M3\nG21 F200\nG1 Z1\nM30"
+  expect find(source, lathe()) fails gcode.Unreadable { line: 3, .. }
+}
+
 // ## Against a plain model
 
 fn expect_widest_safe(range: Range, program: Program) {

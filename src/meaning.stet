@@ -6,6 +6,7 @@ import ./commands { Command, FeedMode, Motion, Plane, Units }
 import ./machine { Rpm, ToolNumber }
 import ./vocabulary { command_of, is_understood }
 import ./wording { words_of }
+import ./words { Number }
 
 // ## Programs
 
@@ -106,9 +107,19 @@ pub spec fn is_turning(so_far: [Command]) -> Bool {
   }) == true
 }
 
-// The last F, in the units and the mode that apply now.
+// The last F, unless the units or the mode have changed since it was read. RS274/NGC reads an F
+// after its line's feed mode, but before its line's units.
 pub spec fn feed(so_far: [Command]) -> Feed? {
-  number = latest(so_far, line => line.feed) else return none
+  decreases so_far.size
+
+  line = so_far.last() else return none
+  before = earlier(so_far)
+  if units(before) is not none and units(before) != units(so_far) { return none }
+  if line.feed is some(number) { return feed_of(number, so_far) }
+  if feed_mode(before) == feed_mode(so_far) { feed(before) } else { none }
+}
+
+spec fn feed_of(number: Number, so_far: [Command]) -> Feed? {
   unit = units(so_far) else return none
   mode = feed_mode(so_far) else return none
   nm_per_unit = if unit is :inches { 25_400_000 } else { 1_000_000 }

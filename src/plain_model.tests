@@ -49,6 +49,8 @@ pub table Mode    | codes: Str | places: Int | nanometers: Int | is_by_turn: Boo
   inches_a_turn   | "G20 G95"  | 4           | 2_540           | true
 }
 
+fn Mode.units(self) -> Str { @codes[..3] }
+
 pub table Plane | code: Str | along: Str | across: Str {
   xy            | "G17"     | "XY"       | "Z"
   zx            | "G18"     | "ZX"       | "Y"
@@ -72,6 +74,7 @@ pub type Step =
   | move(Motion, Named)
   | move_again(Named)
   | feed(Mode, Length)
+  | mode_then_feed(Mode, Length)
   | feed_again(Length)
   | mode(Mode)
   | speed(Hundreds)
@@ -112,8 +115,10 @@ pub fn Program.on(machine: Machine) -> Program {
 
 pub fn Program.source(self) -> Text { "{@lines.join("\n")}\nM30\n" }
 
-// Returns false if the new line relies on something that isn't set.
+// Returns false if the last new line relies on something that isn't set, or has an F that would be
+// read in the units that it leaves.
 pub fn Program.add(edit self, step: Step) -> Bool {
+  if step is :mode_then_feed(mode, _) { _ = @add(:mode(mode)) }
   @lines.push(@written(step))
   match step {
     :move(motion, named) => {
@@ -122,10 +127,11 @@ pub fn Program.add(edit self, step: Step) -> Bool {
     }
     :move_again(named) => return @move(named)
     :feed(mode, length) => {
+      if mode.units() != @mode.units() { return false }
       @mode = mode
       @length = length
     }
-    :feed_again(length) => @length = length
+    :mode_then_feed(_, length) | :feed_again(length) => @length = length
     :mode(mode) => {
       if mode != @mode { @length = none }
       @mode = mode
@@ -150,7 +156,7 @@ fn Program.written(self, step: Step) -> Text {
     :move(motion, named) => "{motion.code} {end_point(named)}"
     :move_again(named) => end_point(named)
     :feed(mode, length) => "{feed_word(mode, length)} {mode.codes}"
-    :feed_again(length) => feed_word(@mode, length)
+    :mode_then_feed(_, length) | :feed_again(length) => feed_word(@mode, length)
     :mode(mode) => mode.codes
     :speed(hundreds) => "S{hundreds * 100}"
     :spindle(is_on) => if is_on { "M4" } else { "M5" }

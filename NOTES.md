@@ -22,7 +22,7 @@
 - A rapid move has no feed to check, but is unsafe if it names an axis that the machine doesn't have.
 - Turning the spindle or cutting is unsafe with no tool loaded, or with one that isn't in the tool table.
 - An arc uses both axes of its plane, and so does a move under cutter compensation. The move after that one uses those axes too, even if the plane has changed. A drilling cycle uses the axis across its plane, and any that it names.
-- A change of units or feed mode forgets the last F. An F on the same line is read in the new ones.
+- A change of units or feed mode forgets the last F. An F on the same line is read in the new mode. It's refused on a line that goes from G20 to G21 or back, since RS274/NGC would read it in the old units.
 - A stored program that can't be read, as when an earlier release accepted it, has no range. A fetch gets the 422 that storing it would.
 - A speed is a whole number, and any other number has up to 5 decimal places.
 - A range is checked against the latest edit just before it's sent. One that's already on its way can cross with an edit, so it carries both revisions.

@@ -94,11 +94,11 @@ type Controller {
   has_ended: Bool = false,
 }
 
-// Whether it holds what those lines have set. It may have forgotten the feed.
+// Whether it holds what those lines have set.
 spec fn Controller.follows(self, so_far: [Command]) -> Bool {
   @units == meaning.units(so_far)
     and @feed_mode == meaning.feed_mode(so_far)
-    and (@feed is none or @feed == meaning.feed(so_far))
+    and @feed == meaning.feed(so_far)
     and @speed == meaning.speed(so_far)
     and @runs_spindle == meaning.is_turning(so_far)
     and @next_tool == meaning.selected_tool(so_far)
@@ -109,6 +109,7 @@ spec fn Controller.follows(self, so_far: [Command]) -> Bool {
       == if meaning.offset_plane(so_far) is some(plane) { along(plane) } else { Axes {} }
     and @motion == meaning.motion(so_far)
     and @has_ended == so_far.any(command => command.ends_program)
+    and (@feed is none or @units is not none)
     and (not @runs_spindle or @speed is not none)
 }
 
@@ -138,6 +139,11 @@ fn Controller.run(
 
 fn Controller.set_feed(edit self, command: Command) {
   (units, mode) = (command.units else @units, command.feed_mode else @feed_mode)
+
+  // RS274/NGC reads this F in the old units, which is unlikely to be what its programmer meant.
+  if command.feed is not none and @units is not none and units != @units {
+    fail Refusal { reason: "has both an F and a change of units" }
+  }
 
   // Controllers disagree on what the last F means after such a change.
   if units != @units or mode != @feed_mode { @feed = none }

@@ -28,8 +28,8 @@ test "a block has the modes that earlier lines set" {
 
 test "feeds are read in the line's mode and units" {
   expect last_block("F0.25 G95 G1 Z1").feed == :per_revolution(250_000)
-  expect last_block("G20 G95 F0.00125\nG1 Z1").feed == :per_revolution(31_750)
-  expect last_block("G20 F10\nG1 Z1").feed == :per_minute(254_000_000)
+  expect last_block("G20\nG95 F0.00125\nG1 Z1").feed == :per_revolution(31_750)
+  expect last_block("G20\nF10\nG1 Z1").feed == :per_minute(254_000_000)
   expect last_block("G21 G94\nG1 Z1").feed == :per_minute(100_000_000)
 }
 
@@ -91,6 +91,12 @@ test "no mode is assumed" {
 test "a feed doesn't outlast its mode or its units" {
   change = each("G95", "G20", "F0")
   expect refusal("{preamble}\n{change}\nG1 X1\nM2") == "3 needs a feed (F) to be set"
+}
+
+test "an F can't share a line with a change of units" {
+  change = each("G21\nG20 F10", "G20\nF10 G21")
+  expect refusal("G94 {change}\nM2") == "2 has both an F and a change of units"
+  expect last_block("G21 F10\nG1 Z1").feed == :per_minute(10_000_000)
 }
 
 test "a feed that's out of range, or a cut toward home, is refused" {

@@ -55,7 +55,7 @@ A list takes `limit`, and `after`, which is the last page's `next`. `GET /health
 Limits are whole numbers, in rpm and mm/min. Leave out `max_feed_x`, `max_feed_y` or `max_feed_z` if the machine has no such axis. The knobs say how far the machine's own knobs turn, and a range never goes beyond them. A tool's `min_rpm` (1 by default) and `min_feed` (0) apply only while it cuts.
 
 ## G-code
-Programs are read as RS274/NGC, LinuxCNC's dialect. So a tool is in use only after M6, which stops the spindle, and G98 and G99 aren't feed modes. A program has to set its units, feed mode and plane before it relies on them, and end with M2 or M30.
+Programs are read as RS274/NGC, LinuxCNC's dialect. So a tool is in use only after M6, which stops the spindle, and G98 and G99 aren't feed modes. A program has to set its units, feed mode and plane before it relies on them, and end with M2 or M30. Put G20 or G21 on an earlier line than the F that it's for.
 
 | For | Words |
 |-|-|
@@ -68,6 +68,7 @@ Programs are read as RS274/NGC, LinuxCNC's dialect. So a tool is in use only aft
 ## What's proved
 **From a program's text to its range,** for any text and any machine. "Safe" is defined in src/safety.stet, and what G-code means in src/wording.stet, src/vocabulary.stet and src/meaning.stet.
 - Every line that has words is read as one block, with the tool, speed, feed and axes that are in force on it. No cut is dropped or taken for a rapid move.
+- No cut uses an F that was read before a change of units or feed mode.
 - A program can be read only if all of its words are listed above, it sets all that it relies on, and it has an M2 or M30.
 - Every pair of whole percentages in a range keeps every block within the limits of the machine and the tool in use, with both overrides counted in feed-per-revolution blocks.
 - A program that can be read gets a range exactly when every block is safe with both knobs at 100%. Otherwise it's reported with the number, text and tool of its first unsafe line, and the first limit which that line breaks.
@@ -75,20 +76,22 @@ Programs are read as RS274/NGC, LinuxCNC's dialect. So a tool is in use only aft
 - The knobs share the room. If both can safely be set to one percentage, the range has that pair. The same goes for a pair whose feed is one point further from 100%.
 - Working that out always ends, and never panics.
 
-These stop at the definitions. Nothing here shows that a real controller reads G-code as they do.
+These stop at the definitions. Nothing here shows that a real controller reads G-code as they do, and NOTES.md has a case where one may not. They leave out axis travel, and hold each axis that a move uses to its whole feed.
 
 **In the server,** these stop at the database, the cache and the JSON:
 - A fetch answers only when a look at the database, taken after it got the range, finds the same program and machine that it asked the cache about. The reply has their revisions.
+- A controller is sent a range only if its key was checked again after the fetch got that range.
 - The tool table that's built from a request has just the tools that were sent, each with its own limits.
 - An edit to a machine is accepted only from its latest revision, and raises that as it replaces both the limits and the tools.
 
 ## What's only tested
-- That a valid program can be read, and that one which can't is refused when it's stored, with its line and the reason. So are the refusals of control characters, nested or unclosed comments, long lines and programs, words after the end, a cut toward home, and an F from before a change of units or mode.
+- That a valid program can be read, and that one which can't is refused when it's stored, with its line and the reason. So are the refusals of control characters, nested or unclosed comments, long lines and programs, words after the end, and a cut toward home.
 - The wording of an unsafe block's `reason`, and turning a finding into JSON.
 - That findings agree with a plain model, written apart from the definitions, on generated machines and programs. Those have tool changes, a stopped spindle, every kind of move, cutter compensation, and both feed modes in both units.
 - That an edit is saved whole or not at all, through crashes, lost replies and races.
 - That the cache keeps a range, and returns the right one. So it's only tested that none from before an edit is served after it: to a programmer or a controller, on any copy of the server, when the edit commits during a fetch, and after a restore.
-- Who may call each route, that shops are kept apart, and that an outsider's replies don't change with what a shop stores. Machine ids are the exception (NOTES.md).
+- That 40 callers can store a program of a million lines at once, and then fetch its ranges at once.
+- Who may call each route, that losing access stops a fetch that has begun, that shops are kept apart, and that an outsider's replies don't change with what a shop stores. Machine ids are the exception (NOTES.md).
 
 ## What's checked at run time
 Whoever sends it, the database refuses:

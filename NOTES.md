@@ -3,14 +3,6 @@
 ## Open questions
 - **Should an F be refused on the line that first sets the units?** `G21 G94 F100` is read as 100 mm/min. But RS274/NGC reads the F first, so on a controller that starts in inches it would be 25.4 times as fast. Refusing it is safer, but would take the range away from every stored program that begins that way.
 - **How does a controller know that a range is for the text it has loaded?** It asks by name, and the reply has only revisions. A program that's removed and stored again starts at revision 1, so the same name and revision can stand for another text. The reply could carry a digest of the text.
-- **Are "axis limits" feed rates or travel?** They're taken as each axis's highest feed. Travel isn't checked, since no override changes it, and it depends on work offsets that the service doesn't have.
-- **How much of a diagonal move's feed falls on one axis?** Each axis that a move uses is held to the whole feed. That never allows too much, but it can call a shallow ramp unsafe on a machine with a slow Z.
-- **"Feed-per-minute blocks depend only on the feed override"** is taken to be about their feed. Their spindle speed still has to stay within its limits under the spindle override. For the same reason, a tool's limits are speeds and feeds per minute, with no chip load, which would tie those blocks to both knobs.
-- **Which range, when the overrides multiply?** More feed then means less spindle, so no one range is the widest. Both knobs are opened from 100% a point at a time, feed first, and when one has to stop, the other goes on.
-- **Which G-code?** A subset of RS274/NGC, which README.md lists. Anything else is refused when it's stored, including constant surface speed (G96), tapping, subprograms and rotary axes.
-- **May a shop tell how many machines the others have added?** Machine ids come from one counter, so the gaps in a shop's own ids show that number, though nothing else. Hiding it would change the ids that callers hold, so it's left.
-- **Should anyone be able to sign up?** They can, and the quotas let one account store 100 GiB.
-- **Should the database refuse `truncate tool`?** It doesn't. Ranges follow it, but no revision rises, so an edit from an older copy can put the tools back.
 
 ## Rules that must always hold
 1. Any pair of percentages inside my range keeps every block within the limits of the machine and the tool in use. In a feed-per-revolution block, both overrides count.
@@ -22,17 +14,22 @@
 
 ## Other rules
 - A range is in whole percentages, rounded inward, and always includes 100% on both knobs.
+- When the overrides multiply, the knobs share the room evenly. Both are opened from 100% a point at a time, feed first, and when one has to stop, the other goes on.
+- An axis's limit is its highest feed, and travel isn't checked. Each axis that a move uses is held to the move's whole feed, so a shallow ramp can be called unsafe on a machine with a slow Z.
+- A tool's limits are speeds and feeds per minute, and chip load isn't checked. A feed-per-minute block's speed still has to stay within its limits under the spindle override.
 - A block that breaks several limits is reported with the first of these: the tool table, the machine's speeds, the tool's speeds, the X, Y and Z axes, and the tool's feeds.
 - A rapid move has no feed to check, but is unsafe if it names an axis that the machine doesn't have.
 - Turning the spindle or cutting is unsafe with no tool loaded, or with one that isn't in the tool table.
 - An arc uses both axes of its plane, and so does a move under cutter compensation. The move after that one uses those axes too, even if the plane has changed. A drilling cycle uses the axis across its plane, and any that it names.
 - A change of units or feed mode forgets the last F. An F on the same line is read in the new mode. It's refused on a line that goes from G20 to G21 or back, since RS274/NGC would read it in the old units.
 - A stored program that can't be read, as when an earlier release accepted it, has no range. A fetch gets the 422 that storing it would.
-- A speed is a whole number, and any other number has up to 5 decimal places.
+- G-code outside README.md's subset is refused, including constant surface speed (G96), tapping, subprograms and rotary axes. So is a program that's ended only by `%`.
+- A speed is a whole number, and any other number has up to 5 decimal places. One that needs a sixth is refused.
 - A range is checked against the latest edit just before it's sent. One that's already on its way can cross with an edit, so it carries both revisions.
 - Each copy of the server works out up to 16 ranges at once, and 4 for one shop. Other fetches that miss the cache wait their turn. A fetch, or storing a program, can take up to 2 minutes.
 - Every edit raises a revision, even one that changes nothing. Storing a program replaces the one of that name, whoever saved it last.
-- A change that's made directly in the database has to raise the revision too. For a tool, that's its machine's, in the same transaction.
+- A change that's made directly in the database has to raise the revision too. For a tool, that's its machine's, in the same transaction. `truncate tool` isn't guarded: ranges follow it, but no revision rises, so an edit from an older copy can put the tools back.
+- Machine ids come from one counter, so the gaps in a shop's ids show how many machines the others have added.
 - A fetch is refused if its key is revoked, or its programmer removed, while the range is being worked out. A logout or a new password doesn't stop one that has begun.
 - Removing a machine revokes its keys. A new password doesn't, and nor does time.
 - A shop's owner can't be changed or removed, and shops and accounts can't be deleted.

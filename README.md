@@ -7,7 +7,11 @@ An HTTP service on Postgres that reports how far an operator may turn the feed a
 
     DATABASE_URL=postgres://app@localhost/overrides tmp/main
 
-It listens on `HOST` (127.0.0.1) and `PORT` (8080). Set `HOSTS` to its names when you deploy it. To try it:
+It listens on `HOST` (127.0.0.1) and `PORT` (8080). Set `HOSTS` to its names when you deploy it.
+
+**Anyone who can reach the service can sign up,** and the quotas let each account store 100 GiB. So deploy it where only people you trust can reach it, or have a proxy restrict `POST /signup`.
+
+To try it:
 
     url=http://127.0.0.1:8080
     field() { python3 -c "import json, sys; print(json.load(sys.stdin)['$1'])"; }

@@ -320,6 +320,53 @@ test "a program that got into the database unread is never given a range" {
   })
 }
 
+// It cuts at 200 mm/min, if the controller was left in millimeters.
+const first_feed: Str = "G21 G94 F200\nT1 M6\nS1000 M3\nG1 Z-30\nM30\n"
+
+fn expect_units_refusal(reply: Reply) {
+  expect reply.status() == 422 and reply.text_at("code") == "unreadable_program"
+  expect reply.text_at("error")
+    == "line 1 has an F that would be read before its G20 or G21, so set the units on an earlier line"
+}
+
+test "an F on the line that first sets the units is refused, and the last program stays" {
+  with_server(() => {
+    (ann, _) = stocked_shop("ann")
+    for source in [copy first_feed, first_feed.replace("G21 G94 F200", "F8 G20 G94")] {
+      expect_units_refusal(ann.put_program("shaft", source))
+    }
+
+    expect ann.get("/programs/shaft").body == shaft
+    expect ann.get("/programs").int_at("items.0.revision") == 1
+  })
+}
+
+test "an F gets a range once an earlier line has set its units" {
+  with_server(() => {
+    ann = open_shop("ann")
+    machine = ann.add_machine(lathe.replace(`"min":10`, `"min":50`))
+    for source in [
+      "G21 G94\nF200\nT1 M6\nS1000 M3\nG1 Z-30\nM30\n",
+      "G21 G94\nT1 M6\nS1000 M3\nG21 G1 Z-30 F200\nM30\n",
+    ] {
+      expect ann.put_program("shaft", source).status() == 200
+      expect outcome(ann.get("{machine}/ranges/shaft")) == "64-144 50-150"
+    }
+  })
+}
+
+test "a stored program whose first F has no units has no range, until it's mended" {
+  with_server(() => {
+    (ann, machine) = stocked_shop("ann")
+    by_hand("update program set revision = 2, source = {first_feed}")
+    for caller in Caller.all { expect_units_refusal(fetcher(caller, ann, machine).fetch()) }
+    expect ann.get("/programs/shaft").body == first_feed
+
+    expect ann.put_program("shaft", "G21\n{first_feed}").int_at("revision") == 3
+    expect outcome(ann.get("{machine}/ranges/shaft")) == "64-144 10-150"
+  })
+}
+
 // Half of this edit would give a third range: the spindle's minimum comes from the machine's
 // limits, and its maximum from the tool's.
 fn narrowed() -> Text {

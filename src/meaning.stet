@@ -63,7 +63,8 @@ pub spec fn needs_no_guess(lines: [List<u8>]) -> Bool {
 pub spec fn has_what_it_needs(so_far: [Command]) -> Bool {
   line = so_far.last() else return true
   uses_plane = moves(so_far) and (motion(so_far) is some(:arc | :drilling) or compensates(so_far))
-  (not line.changes_tool or selected_tool(so_far) is not none)
+  (line.feed is none or (units(so_far) is not none and units(so_far) == units(earlier(so_far))))
+    and (not line.changes_tool or selected_tool(so_far) is not none)
     and (not is_turning(so_far) or speed(so_far) is not none)
     and (not moves(so_far) or motion(so_far) is not none)
     and (not uses_plane or plane(so_far) is not none)
@@ -112,15 +113,29 @@ pub spec fn is_turning(so_far: [Command]) -> Bool {
 pub spec fn feed(so_far: [Command]) -> Feed? {
   decreases so_far.size
 
+  // It's the feed that a controller runs at, whichever units that was left in.
+  claim every left_in: Units {
+    if result is not none { result == feed_on_controller(so_far, left_in) }
+  }
+
   line = so_far.last() else return none
   before = earlier(so_far)
-  if units(before) is not none and units(before) != units(so_far) { return none }
-  if line.feed is some(number) { return feed_of(number, so_far) }
+  unit = units(before) else return none
+  if units(so_far) != unit { return none }
+  if line.feed is some(number) { return feed_of(number, unit, so_far) }
   if feed_mode(before) == feed_mode(so_far) { feed(before) } else { none }
 }
 
-spec fn feed_of(number: Number, so_far: [Command]) -> Feed? {
-  unit = units(so_far) else return none
+// The last F, as it's read by a controller that was in the units `left_in` when the program began.
+spec fn feed_on_controller(so_far: [Command], left_in: Units) -> Feed? {
+  decreases so_far.size
+
+  line = so_far.last() else return none
+  number = line.feed else return feed_on_controller(earlier(so_far), left_in)
+  feed_of(number, units(earlier(so_far)) else left_in, so_far)
+}
+
+spec fn feed_of(number: Number, unit: Units, so_far: [Command]) -> Feed? {
   mode = feed_mode(so_far) else return none
   nm_per_unit = if unit is :inches { 25_400_000 } else { 1_000_000 }
   nanometers = number.units * nm_per_unit / 100_000

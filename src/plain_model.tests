@@ -93,10 +93,10 @@ data Action { tool: Int?, rpm: Int, axes: Text, nanometers: Int?, is_by_turn: Bo
 
 pub type Program {
   machine: Machine,
-  pub readonly lines: List<Text> = ["G21 G94 G17 G1 F100 T1 M6 S1000 M3"],
+  pub readonly lines: List<Text> = ["G17 G1 T1 M6 S1000 M3"],
   actions: List<Action> = [],
-  mode: Mode = :mm_a_minute,
-  length: Int? = 100,
+  mode: Mode? = none,
+  length: Int? = none,
   speed: Int = 1_000,
   is_turning: Bool = true,
   selected: Int = 1,
@@ -115,8 +115,8 @@ pub fn Program.on(machine: Machine) -> Program {
 
 pub fn Program.source(self) -> Text { "{@lines.join("\n")}\nM30\n" }
 
-// Returns false if the last new line relies on something that isn't set, or has an F that would be
-// read in the units that it leaves.
+// Returns false if the last new line relies on something that isn't set, or has an F beside units
+// that no earlier line has put in force.
 pub fn Program.add(edit self, step: Step) -> Bool {
   if step is :mode_then_feed(mode, _) { _ = @add(:mode(mode)) }
   @lines.push(@written(step))
@@ -127,11 +127,14 @@ pub fn Program.add(edit self, step: Step) -> Bool {
     }
     :move_again(named) => return @move(named)
     :feed(mode, length) => {
-      if mode.units() != @mode.units() { return false }
+      if mode.units() != (@mode else return false).units() { return false }
       @mode = mode
       @length = length
     }
-    :mode_then_feed(_, length) | :feed_again(length) => @length = length
+    :mode_then_feed(_, length) | :feed_again(length) => {
+      if @mode is none { return false }
+      @length = length
+    }
     :mode(mode) => {
       if mode != @mode { @length = none }
       @mode = mode
@@ -156,7 +159,7 @@ fn Program.written(self, step: Step) -> Text {
     :move(motion, named) => "{motion.code} {end_point(named)}"
     :move_again(named) => end_point(named)
     :feed(mode, length) => "{feed_word(mode, length)} {mode.codes}"
-    :mode_then_feed(_, length) | :feed_again(length) => feed_word(@mode, length)
+    :mode_then_feed(_, length) | :feed_again(length) => feed_word(@mode else :mm_a_minute, length)
     :mode(mode) => mode.codes
     :speed(hundreds) => "S{hundreds * 100}"
     :spindle(is_on) => if is_on { "M4" } else { "M5" }
@@ -199,13 +202,15 @@ fn Program.move(edit self, named: Named) -> Bool {
 
   offset_before = replace(edit @offset_axes, if @compensates { @plane.along } else { "" })
   axes = "{named.letters()}{unnamed}{offset_before}{@offset_axes}"
-  @record(axes, if motion is :rapid { none } else { @length.map(n => n * @mode.nanometers) })
+  nanometers = if @mode is some(mode) { @length.map(n => n * mode.nanometers) } else { none }
+  @record(axes, if motion is :rapid { none } else { nanometers })
   true
 }
 
 fn Program.record(edit self, axes: Str, nanometers: Int?) {
   rpm = if @is_turning { @speed } else { 0 }
-  @actions.push_unique(Action { tool: @tool, rpm, axes, nanometers, is_by_turn: @mode.is_by_turn })
+  is_by_turn = @mode is some(mode) and mode.is_by_turn
+  @actions.push_unique(Action { tool: @tool, rpm, axes, nanometers, is_by_turn })
 }
 
 // ## Limits

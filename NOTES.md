@@ -1,7 +1,6 @@
 # Notes
 
 ## Open questions
-- **Should an F be refused on the line that first sets the units?** `G21 G94 F100` is read as 100 mm/min. But RS274/NGC reads the F first, so on a controller that starts in inches it would be 25.4 times as fast. Refusing it is safer, but would take the range away from every stored program that begins that way.
 - **How does a controller know that a range is for the text it has loaded?** It asks by name, and the reply has only revisions. A program that's removed and stored again starts at revision 1, so the same name and revision can stand for another text. The reply could carry a digest of the text.
 
 ## Rules that must always hold
@@ -9,7 +8,7 @@
 2. If my program is unsafe with both knobs at 100%, I'm told the offending block, and I'm never given a range.
 3. A machine's limits and its tool table change together, or not at all.
 4. Once an edit to a machine, its tools or a program has committed, I'm never served a range from before it.
-5. A program that the service can't fully understand is refused, and never guessed at.
+5. A program that the service can't fully understand is refused, and never guessed at. So I never get a range that rests on a guess at the units of a feed.
 6. Nobody outside my shop sees or changes its data. A controller's key only reads its own machine's ranges, and stops working when it's revoked.
 
 ## Other rules
@@ -21,8 +20,8 @@
 - A rapid move has no feed to check, but is unsafe if it names an axis that the machine doesn't have.
 - Turning the spindle or cutting is unsafe with no tool loaded, or with one that isn't in the tool table.
 - An arc uses both axes of its plane, and so does a move under cutter compensation. The move after that one uses those axes too, even if the plane has changed. A drilling cycle uses the axis across its plane, and any that it names.
-- A change of units or feed mode forgets the last F. An F on the same line is read in the new mode. It's refused on a line that goes from G20 to G21 or back, since RS274/NGC would read it in the old units.
-- A stored program that can't be read, as when an earlier release accepted it, has no range. A fetch gets the 422 that storing it would.
+- A change of units or feed mode forgets the last F. An F on the same line is read in the new mode. It may share a line with G20 or G21 only if those units are already in force from an earlier line. That goes for F0 too.
+- A stored program that can't be read, as when an earlier release accepted it, has no range. A fetch gets the 422 that storing it would. It can still be listed, read, replaced and removed.
 - G-code outside README.md's subset is refused, including constant surface speed (G96), tapping, subprograms and rotary axes. So is a program that's ended only by `%`.
 - A speed is a whole number, and any other number has up to 5 decimal places. One that needs a sixth is refused.
 - A range is checked against the latest edit just before it's sent. One that's already on its way can cross with an edit, so it carries both revisions.

@@ -59,7 +59,7 @@ A list takes `limit`, and `after`, which is the last page's `next`. `GET /health
 Limits are whole numbers, in rpm and mm/min. Leave out `max_feed_x`, `max_feed_y` or `max_feed_z` if the machine has no such axis. The knobs say how far the machine's own knobs turn, and a range never goes beyond them. A tool's `min_rpm` (1 by default) and `min_feed` (0) apply only while it cuts.
 
 ## G-code
-Programs are read as RS274/NGC, LinuxCNC's dialect. So a tool is in use only after M6, which stops the spindle, and G98 and G99 aren't feed modes. A program has to set its units, feed mode and plane before it relies on them, and end with M2 or M30. Put G20 or G21 on an earlier line than the F that it's for.
+Programs are read as RS274/NGC, LinuxCNC's dialect. So a tool is in use only after M6, which stops the spindle, and G98 and G99 aren't feed modes. A program has to set its units, feed mode and plane before it relies on them, and end with M2 or M30. G20 or G21 has to be on an earlier line than the F that it's for, since a controller reads a line's F before its units. So `G21 G94 F200` is refused, unless G21 is already in force.
 
 | For | Words |
 |-|-|
@@ -73,6 +73,7 @@ Programs are read as RS274/NGC, LinuxCNC's dialect. So a tool is in use only aft
 **From a program's text to its range,** for any text and any machine. "Safe" is defined in src/safety.stet, and what G-code means in src/wording.stet, src/vocabulary.stet and src/meaning.stet.
 - Every line that has words is read as one block, with the tool, speed, feed and axes that are in force on it. No cut is dropped or taken for a rapid move.
 - No cut uses an F that was read before a change of units or feed mode.
+- A program can be read only if each F has its units from an earlier line. So a cut's feed is the same whichever units the controller was left in.
 - A program can be read only if all of its words are listed above, it sets all that it relies on, and it has an M2 or M30.
 - Every pair of whole percentages in a range keeps every block within the limits of the machine and the tool in use, with both overrides counted in feed-per-revolution blocks.
 - A program that can be read gets a range exactly when every block is safe with both knobs at 100%. Otherwise it's reported with the number, text and tool of its first unsafe line, and the first limit which that line breaks.
@@ -80,7 +81,7 @@ Programs are read as RS274/NGC, LinuxCNC's dialect. So a tool is in use only aft
 - The knobs share the room. If both can safely be set to one percentage, the range has that pair. The same goes for a pair whose feed is one point further from 100%.
 - Working that out always ends, and never panics.
 
-These stop at the definitions. Nothing here shows that a real controller reads G-code as they do, and NOTES.md has a case where one may not. They leave out axis travel, and hold each axis that a move uses to its whole feed.
+These stop at the definitions. Nothing here shows that a real controller reads G-code as they do. They leave out axis travel, and hold each axis that a move uses to its whole feed.
 
 **In the server,** these stop at the database, the cache and the JSON:
 - A fetch answers only when a look at the database, taken after it got the range, finds the same program and machine that it asked the cache about. The reply has their revisions.

@@ -140,9 +140,11 @@ fn Controller.run(
 fn Controller.set_feed(edit self, command: Command) {
   (units, mode) = (command.units else @units, command.feed_mode else @feed_mode)
 
-  // RS274/NGC reads this F in the old units, which is unlikely to be what its programmer meant.
-  if command.feed is not none and @units is not none and units != @units {
-    fail Refusal { reason: "has both an F and a change of units" }
+  // RS274/NGC reads this F in the old units, or in whichever the controller was left in.
+  if command.feed is not none and units != @units {
+    fail Refusal {
+      reason: "has an F that would be read before its G20 or G21, so set the units on an earlier line",
+    }
   }
 
   // Controllers disagree on what the last F means after such a change.

@@ -1,4 +1,4 @@
-const preamble: Str = "G21 G94 G17 T1 M6 S1000 M3 F100"
+const preamble: Str = "G21 G94 G17\nT1 M6 S1000 M3 F100"
 
 // Returns the block of the last of `steps`, which follow the preamble.
 fn last_block(steps: Str) -> Block {
@@ -18,7 +18,7 @@ fn refusal(source: Str) -> Text {
 
 test "a block has the modes that earlier lines set" {
   expect last_block("G1 X1\n(a comment)\n\nY2") == Block {
-    line: 5,
+    line: 6,
     tool: 1,
     rpm: 1_000,
     axes: Axes { y: true },
@@ -80,8 +80,8 @@ test "the cutter goes back to the path in the plane where it left it" {
 
 test "no mode is assumed" {
   expect refusal("G94 F1\nM2") == "1 needs units (G20 or G21) to be set"
-  expect refusal("G21 F1\nM2") == "1 needs a feed mode (G94 or G95) to be set"
-  expect refusal("G21 G94 F1\nG2 I1\nM2") == "2 needs a plane (G17, G18 or G19) to be set"
+  expect refusal("G21\nF1\nM2") == "2 needs a feed mode (G94 or G95) to be set"
+  expect refusal("G21 G94\nF1\nG2 I1\nM2") == "3 needs a plane (G17, G18 or G19) to be set"
   expect refusal(each("G21\nX1\nM2", "G0 X1\nG80 X2\nM2"))
     == "2 needs a kind of move (such as G0 or G1) to be set"
   expect refusal("M3\nM2") == "1 needs a speed (S) to be set"
@@ -90,23 +90,25 @@ test "no mode is assumed" {
 
 test "a feed doesn't outlast its mode or its units" {
   change = each("G95", "G20", "F0")
-  expect refusal("{preamble}\n{change}\nG1 X1\nM2") == "3 needs a feed (F) to be set"
+  expect refusal("{preamble}\n{change}\nG1 X1\nM2") == "4 needs a feed (F) to be set"
 }
 
-test "an F can't share a line with a change of units" {
-  change = each("G21\nG20 F10", "G20\nF10 G21")
-  expect refusal("G94 {change}\nM2") == "2 has both an F and a change of units"
+test "an F can only share a line with units that are already in force" {
+  change = each("G21\nG20 F10", "G20\nF10 G21", "\nG21 F10", "\nF0 G20")
+  expect refusal("G94 {change}\nM2")
+    == "2 has an F that would be read before its G20 or G21, so set the units on an earlier line"
   expect last_block("G21 F10\nG1 Z1").feed == :per_minute(10_000_000)
 }
 
 test "a feed that's out of range, or a cut toward home, is refused" {
-  feed = each("G21 F1000000.00001", "G20 F39371", "G20 F90000000000000")
-  expect refusal("G94 {feed}\nM2") == "1 has a feed of over a kilometer"
-  expect refusal("{preamble}\nG1 G28 Z0\nM2") == "2 has both a return to home and a cut"
+  feed = each("G21\nF1000000.00001", "G20\nF39371", "G20\nF90000000000000")
+  expect refusal("G94 {feed}\nM2") == "2 has a feed of over a kilometer"
+  expect refusal("{preamble}\nG1 G28 Z0\nM2") == "3 has both a return to home and a cut"
 }
 
 test "a program has one end" {
-  expect refusal(each("", preamble)) == "1 is the last, and no M2 or M30 has ended the program"
+  expect refusal("") == "1 is the last, and no M2 or M30 has ended the program"
+  expect refusal(preamble) == "2 is the last, and no M2 or M30 has ended the program"
   expect refusal("M30\nG0 X1") == "2 comes after the program's end"
   expect refusal("%\r\nO12 (shaft)\r\nM30\r\n%\r\n") == "none"
 }

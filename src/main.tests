@@ -649,6 +649,57 @@ test "a key that's issued as its machine is removed doesn't outlast it" {
   })
 }
 
+// ## Which text a range is for
+
+fn cut_at(feed: Str) -> Text { "G21 G95\nT1 M6\nS1000 M3\nG1 Z-30 F{feed}\nM30\n" }
+
+// Expects the list and both range routes to give this digest of the shaft. Returns the reports.
+fn expect_digest(ann: Worker, askers: [Fetcher], digest: Str) -> List<Reply> {
+  expect ann.get("/programs").text_at("items.0.sha256") == digest
+  reports = askers.map(asker => asker.fetch())
+  for report in reports { expect report.text_at("program_sha256") == digest }
+  reports
+}
+
+test "a report tells apart texts that had the same name and revision" {
+  with_server(() => {
+    ann = open_shop("ann")
+    machine = ann.add_machine()
+    askers = Caller.all.map(caller => fetcher(caller, ann, machine))
+    for (source, expected, digest) in [
+      (
+        cut_at("0.28"),
+        "68-101 68-101",
+        "faa744ef00e1972f8ca8b6b75ad63bf4e808d18320e5ea08e75bc57d6ce63178",
+      ),
+      (
+        cut_at("0.2"),
+        "80-120 80-120",
+        "ccbe0ee171d99d7527c6a00d0f95f31ab8172d8edafc0953024ad88f018cb62c",
+      ),
+      (
+        cut_at("0.3"),
+        "tool_max_feed",
+        "9f25a464ed5ce516f4ce79faec10cc858a92d1a0f08c8254ceb5dcaf378bfffe",
+      ),
+      (
+        cut_at("0.2").replace("\n", "\r\n"),
+        "80-120 80-120",
+        "2413fe4c95a0940a5a5eaab845472b64ded7c8b407aede47fe40f6bc5eb4f7ce",
+      ),
+    ] {
+      saved = ann.put_program("shaft", source)
+      expect saved.int_at("revision") == 1 and saved.text_at("sha256") == digest
+      for report in expect_digest(ann, askers, digest) {
+        expect outcome(report) == expected and report.int_at("program_revision") == 1
+        if report.text_at("status") == "unsafe" { expect report.int_at("line") == 4 }
+      }
+
+      expect ann.delete("/programs/shaft").status() == 204
+    }
+  })
+}
+
 // ## People
 
 // Returns the new programmer, and their path in the shop.

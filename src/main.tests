@@ -1,6 +1,8 @@
 // These tests run the real server beside an empty database, on a simulated network and clock.
+import codec
 import json
 import keys { FakeKeys }
+import sha256
 import sql
 import tasks
 import server/access_test { Customer }
@@ -530,26 +532,29 @@ fn lock_table(name: Str, time: Duration) {
   }
 }
 
-// Calls `meanwhile` while several fetches wait for a locked table, and returns their one outcome.
-fn Fetcher.fetch_during(self, locked: Str, meanwhile: concurrent fn()) -> Text {
+// Calls `meanwhile` while several fetches wait for a locked table, and returns their replies.
+fn Fetcher.replies_during(self, locked: Str, meanwhile: concurrent fn()) -> List<Reply> {
   ends = tasks.map_index(3, task => {
     wait(500ms * task)
-    var fetched = ""
+    var replies = List<Reply>()
     match task {
       0 => lock_table(locked, 2s)
-      1 => {
-        outcomes = tasks.map_index(3, _ => outcome(@fetch()))
-        fetched = outcomes[0]
-        expect outcomes.all(other => other == fetched)
-      }
+      1 => replies = tasks.map_index(3, _ => @fetch())
       else => meanwhile()
     }
 
-    (Clock.now(), fetched)
+    (Clock.now(), replies)
   })
 
   expect ends[1].0 - ends[2].0 > 500ms  // They were still held up when `meanwhile` returned.
   ends[1].1
+}
+
+// Returns those replies' one outcome.
+fn Fetcher.fetch_during(self, locked: Str, meanwhile: concurrent fn()) -> Text {
+  outcomes = @replies_during(locked, meanwhile).map(reply => outcome(reply))
+  expect outcomes.all(other => other == outcomes[0])
+  outcomes[0]
 }
 
 fn Edit.make_during_fetch(self, ann: Worker, machine: Str, asker: Fetcher) -> Text {
@@ -697,6 +702,87 @@ test "a report tells apart texts that had the same name and revision" {
 
       expect ann.delete("/programs/shaft").status() == 204
     }
+  })
+}
+
+// Worked out here, and not by the database.
+fn digest_of(source: Str) -> Text { codec.hex(sha256.sha256(source)) }
+
+// What a database might escape, trim or normalize.
+table Piece | text: Str {
+  backslash | `\`
+  octal     | `\101`
+  hex       | `\x41`
+  quote     | "'"
+  space     | " "
+  tab       | "\t"
+  accent    | "é"
+  combining | "e\u{301}"
+  emoji     | "🔧"
+  new_line  | "\n;"
+  cr_lf     | "\r\n;"
+}
+
+data Draft { comment: [Piece; 6], is_too_fast: Bool, removes_first: Bool }
+
+fn Draft.source(self) -> Text {
+  cut = cut_at(if @is_too_fast { "0.3" } else { "0.2" })
+  "{cut};{@comment.map(piece => piece.text).join("")}"
+}
+
+test "whatever is stored and removed, each digest is that of the bytes that were last sent" (
+  drafts: [Draft; 4],
+) {
+  set_time_limit(5m)
+  with_server(() => {
+    (ann, machine) = stocked_shop("ann")
+    askers = Caller.all.map(caller => fetcher(caller, ann, machine))
+    for draft in drafts {
+      if draft.removes_first { expect ann.delete("/programs/shaft").status() == 204 }
+      digest = digest_of(draft.source())
+      expect ann.put_program("shaft", draft.source()).text_at("sha256") == digest
+      for report in expect_digest(ann, askers, digest) {
+        expect outcome(report) == if draft.is_too_fast { "tool_max_feed" } else { range_before }
+      }
+    }
+  })
+}
+
+test "a report has the digest of the text that it's from, when that's replaced during the fetch" {
+  change = each(Edit.replace_program, Edit.recreate_program)
+  (caller, is_cached) = (each(Caller.all), each(false, true))
+  with_server(() => {
+    (ann, machine) = stocked_shop("ann")
+    asker = fetcher(caller, ann, machine)
+    if is_cached {
+      expect asker.fetch().text_at("program_sha256") == digest_of(shaft)
+    }
+
+    for report in asker.replies_during(change.locked, () => change.make(ann, machine)) {
+      expect report.text_at("block") == "G1 Z-30 F2 (turn)"
+      expect report.text_at("program_sha256") == digest_of(shaft.replace("F0.2", "F2"))
+    }
+  })
+}
+
+test "programs from before there were digests have them, and keep their revisions" {
+  readable = "{shaft} ; {Piece.all.map(piece => piece.text).join("")}"
+  inserts: List<Sql> = [
+    "insert into shop values ('tenant:old', 'Old')",
+    "insert into program (shop_id, name, revision, source) values ('tenant:old', 'shaft', 7, {readable})",
+    "insert into program (shop_id, name, source) values ('tenant:old', 'unread', {first_feed})",
+  ]
+  test_db.run(main, database.Migrations.steps[..16], inserts: inserts, () => {
+    ann = Worker { client: open_shop("ann").client, path: "/shops/tenant:old" }
+    by_hand("update st_seat set tenant = 'tenant:old'")
+    machine = ann.add_machine()
+    askers = Caller.all.map(caller => fetcher(caller, ann, machine))
+    for report in expect_digest(ann, askers, digest_of(readable)) {
+      expect outcome(report) == range_before and report.int_at("program_revision") == 7
+    }
+
+    expect ann.get("/programs").text_at("items.1.sha256") == digest_of(first_feed)
+    expect ann.delete("/programs/unread").status() == 204
   })
 }
 

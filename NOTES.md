@@ -1,7 +1,7 @@
 # Notes
 
 ## Open questions
-- **How does a controller know that a range is for the text it has loaded?** It asks by name, and the reply has only revisions. A program that's removed and stored again starts at revision 1, so the same name and revision can stand for another text. The reply could carry a digest of the text.
+None.
 
 ## Rules that must always hold
 1. Any pair of percentages inside my range keeps every block within the limits of the machine and the tool in use. In a feed-per-revolution block, both overrides count.
@@ -10,6 +10,7 @@
 4. Once an edit to a machine, its tools or a program has committed, I'm never served a range from before it.
 5. A program that the service can't fully understand is refused, and never guessed at. So I never get a range that rests on a guess at the units of a feed.
 6. Nobody outside my shop sees or changes its data. A controller's key only reads its own machine's ranges, and stops working when it's revoked.
+7. The digest in a report is that of the very text the report was worked out from, even when the program is replaced during the fetch.
 
 ## Other rules
 - A range is in whole percentages, rounded inward, and always includes 100% on both knobs.
@@ -26,7 +27,7 @@
 - A speed is a whole number, and any other number has up to 5 decimal places. One that needs a sixth is refused.
 - A range is checked against the latest edit just before it's sent. One that's already on its way can cross with an edit, so it carries both revisions.
 - Each copy of the server works out up to 16 ranges at once, and 4 for one shop. Other fetches that miss the cache wait their turn. A fetch, or storing a program, can take up to 2 minutes.
-- Every edit raises a revision, even one that changes nothing. Storing a program replaces the one of that name, whoever saved it last.
+- Every edit raises a revision, even one that changes nothing. Storing a program replaces the one of that name, whoever saved it last. One that's removed and stored again starts at revision 1.
 - A change that's made directly in the database has to raise the revision too. For a tool, that's its machine's, in the same transaction. `truncate tool` isn't guarded: ranges follow it, but no revision rises, so an edit from an older copy can put the tools back.
 - Machine ids come from one counter, so the gaps in a shop's ids show how many machines the others have added.
 - A fetch is refused if its key is revoked, or its programmer removed, while the range is being worked out. A logout or a new password doesn't stop one that has begun.

@@ -7,6 +7,8 @@ An HTTP service on Postgres that reports how far an operator may turn the feed a
 
     DATABASE_URL=postgres://app@localhost/overrides tmp/main
 
+To upgrade from a release whose reports have no `program_sha256`, stop every copy first. The next start rewrites the table of programs to add their digests, which takes a few seconds for each GiB, and fails if the table is in use.
+
 It listens on `HOST` (127.0.0.1) and `PORT` (8080). Set `HOSTS` to its names when you deploy it.
 
 **Anyone who can reach the service can sign up,** and the quotas let each account store 100 GiB. So deploy it where only people you trust can reach it, or have a proxy restrict `POST /signup`.
@@ -31,11 +33,13 @@ To try it:
 
 The cut is at 200 mm/min, and the tool allows 288, which is 120% of 120% of that:
 
-    {"status":"safe","program_revision":1,"machine_revision":1,"feed":{"min":80,"max":120},"spindle":{"min":80,"max":120}}
+    {"status":"safe","program_revision":1,"program_sha256":"ccbe0ee171d99d7527c6a00d0f95f31ab8172d8edafc0953024ad88f018cb62c","machine_revision":1,"feed":{"min":80,"max":120},"spindle":{"min":80,"max":120}}
 
 With F0.3 there's no range. The reply is still a 200, so a controller has to look at `status`:
 
-    {"status":"unsafe","program_revision":2,"machine_revision":1,"line":4,"block":"G1 Z-30 F0.3","tool":1,"limit":"tool_max_feed","reason":"300 mm/min is over the maximum of 288 mm/min"}
+    {"status":"unsafe","program_revision":2,"program_sha256":"9f25a464ed5ce516f4ce79faec10cc858a92d1a0f08c8254ceb5dcaf378bfffe","machine_revision":1,"line":4,"block":"G1 Z-30 F0.3","tool":1,"limit":"tool_max_feed","reason":"300 mm/min is over the maximum of 288 mm/min"}
+
+**Before it uses a range, a controller has to compare `program_sha256` with the SHA-256 of the text that it has loaded.** If they differ, the range is for another text, even if the name and revisions are the same. It's the digest of the exact bytes that were stored, line ends included, in lower-case hex, as `sha256sum` prints it.
 
 ## Routes
 | Route | Who | What |
@@ -47,8 +51,8 @@ With F0.3 there's no range. The reply is still a 200, so a controller has to loo
 | `PUT`, `DELETE /shops/:shop/people/:account` | Owner | Adds or removes a programmer, by their account's id |
 | `GET`, `POST /shops/:shop/machines` | Programmer | A machine is sent whole, with its tools |
 | `GET`, `PUT`, `DELETE /shops/:shop/machines/:id` | Programmer | Edit what `GET` returns, and `PUT` it back. That gets 409 if its `revision` is no longer the latest |
-| `GET /shops/:shop/programs` | Programmer | Names and revisions |
-| `GET`, `PUT`, `DELETE /shops/:shop/programs/:name` | Programmer | Plain G-code. A line that can't be read gets 422 |
+| `GET /shops/:shop/programs` | Programmer | Each one's `name`, `revision` and `sha256` |
+| `GET`, `PUT`, `DELETE /shops/:shop/programs/:name` | Programmer | Plain G-code. Storing returns its `revision` and `sha256`. A line that can't be read gets 422 |
 | `GET /shops/:shop/machines/:id/ranges/:program` | Programmer | The range, or the offending block |
 | `GET`, `POST /shops/:shop/machines/:id/keys` | Owner | A new key is shown once |
 | `DELETE /shops/:shop/machines/:id/keys/:key` | Owner | Revokes a key, by its `id` |
@@ -84,7 +88,7 @@ Programs are read as RS274/NGC, LinuxCNC's dialect. So a tool is in use only aft
 These stop at the definitions. Nothing here shows that a real controller reads G-code as they do. They leave out axis travel, and hold each axis that a move uses to its whole feed.
 
 **In the server,** these stop at the database, the cache and the JSON:
-- A fetch answers only when a look at the database, taken after it got the range, finds the same program and machine that it asked the cache about. The reply has their revisions.
+- A fetch answers only when a look at the database, taken after it got the range, finds the same program and machine that it asked the cache about. The reply has their revisions, and the digest that the database gave for that program.
 - A controller is sent a range only if its key was checked again after the fetch got that range.
 - The tool table that's built from a request has just the tools that were sent, each with its own limits.
 - An edit to a machine is accepted only from its latest revision, and raises that as it replaces both the limits and the tools.
@@ -95,6 +99,7 @@ These stop at the definitions. Nothing here shows that a real controller reads G
 - That findings agree with a plain model, written apart from the definitions, on generated machines and programs. Those have tool changes, a stopped spindle, every kind of move, cutter compensation, and both feed modes in both units.
 - That an edit is saved whole or not at all, through crashes, lost replies and races.
 - That the cache keeps a range, and returns the right one. So it's only tested that none from before an edit is served after it: to a programmer or a controller, on any copy of the server, when the edit commits during a fetch, and after a restore.
+- That a digest is the SHA-256 of the bytes that were sent, and that a report's is that of the text it was worked out from: when the program is replaced during the fetch, and when it was stored before there were digests.
 - That 40 callers can store a program of a million lines at once, and then fetch its ranges at once.
 - Who may call each route, that losing access stops a fetch that has begun, that shops are kept apart, and that an outsider's replies don't change with what a shop stores. Machine ids are the exception (NOTES.md).
 

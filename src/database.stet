@@ -106,5 +106,16 @@ pub Migrations is db.Schema {
       "add_program_digest",
       "alter table program add column digest text not null generated always as (md5(source)) stored",
     ),
+    // This takes the place of `digest`, which is kept for going back to an earlier release. A
+    // generated column can't call convert_to, so `decode` gets the bytes, once each backslash
+    // (chr 92) is escaped.
+    db.step(
+      "add_program_sha256",
+      """
+        alter table program add column sha256 text not null generated always as (
+          encode(sha256(decode(replace(source, chr(92), repeat(chr(92), 2)), 'escape')), 'hex')
+        ) stored
+        """,
+    ),
   ]
 }

@@ -203,7 +203,8 @@ test "a program is stored, replaced and removed by its name" {
     expect ann.put_program("shaft", "M30").int_at("revision") == 1
     expect ann.put_program("shaft").int_at("revision") == 2
     expect ann.get("/programs/shaft").body == shaft
-    expect ann.get("/programs").json_at("items") == `[{"name":"shaft","revision":2}]`
+    expect ann.get("/programs").json_at("items")
+      == `[{"name":"shaft","revision":2,"sha256":"` + digest_of(shaft) + `"}]`
 
     expect ann.delete("/programs/shaft").status() == 204
     expect ann.get("/programs/shaft").status() == 404
@@ -246,7 +247,9 @@ test "a range follows each edit to the program, the machine and its tools" {
     (ann, machine) = stocked_shop("ann")
     path = "{machine}/ranges/shaft"
     expect ann.get(path).body.trim()
-      == `{"status":"safe","program_revision":1,"machine_revision":1,`
+      == `{"status":"safe","program_revision":1,"program_sha256":"`
+        + digest_of(shaft)
+        + `","machine_revision":1,`
         + `"feed":{"min":80,"max":120},"spindle":{"min":80,"max":120}}`
     expect ann.get(path).header("cache-control") == "no-store"
 
@@ -254,12 +257,15 @@ test "a range follows each edit to the program, the machine and its tools" {
     expect range_in(ann.get(path)) == "80-130 80-110"
     _ = ann.put(machine, revised(2, derated(1_100, 242)))
     expect range_in(ann.get(path)) == "80-110 80-110"
-    _ = ann.put_program("shaft", shaft.replace("G95", "G94").replace("F0.2", "F200"))
+    by_minute = shaft.replace("G95", "G94").replace("F0.2", "F200")
+    _ = ann.put_program("shaft", by_minute)
     expect range_in(ann.get(path)) == "64-121 10-110"
 
     _ = ann.put(machine, revised(3, derated(1_100, 199)))
     expect ann.get(path).body.trim()
-      == `{"status":"unsafe","program_revision":2,"machine_revision":4,"line":5,`
+      == `{"status":"unsafe","program_revision":2,"program_sha256":"`
+        + digest_of(by_minute)
+        + `","machine_revision":4,"line":5,`
         + `"block":"G1 Z-30 F200 (turn)","tool":1,"limit":"tool_max_feed",`
         + `"reason":"200 mm/min is over the maximum of 199 mm/min"}`
   })
@@ -762,6 +768,17 @@ test "a report has the digest of the text that it's from, when that's replaced d
       expect report.text_at("block") == "G1 Z-30 F2 (turn)"
       expect report.text_at("program_sha256") == digest_of(shaft.replace("F0.2", "F2"))
     }
+  })
+}
+
+test "a store that's repeated gets its first reply, even once the program is removed" {
+  with_server(() => {
+    ann = open_shop("ann")
+    retrying = Worker { client: ann.client.with_header("idempotency-key", "first"), path: ann.path }
+    saved = retrying.put_program("shaft")
+    expect ann.delete("/programs/shaft").status() == 204
+    expect retrying.put_program("shaft").body == saved.body
+    expect ann.get("/programs/shaft").status() == 404
   })
 }
 

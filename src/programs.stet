@@ -6,6 +6,7 @@ import server/db { Page, Tx }
 import server/http
 import server/owned
 import server/row
+import server/row_ids
 import server/verbs { Verbs }
 import ./access { Programmer }
 import ./gcode
@@ -26,7 +27,7 @@ const max_program_bytes = 16 << 20
 // A route that has its own time limit may do that even while the server is busy.
 pub const time_limit: Duration = 2m
 
-data Summary is Json, Row { name: Text, revision: Int }
+data Summary is Json, Row { name: Text, revision: Int, sha256: Text }
 
 fn list_programs(caller: Programmer, edit tx: Tx, paging: owned.Wanted<100>) -> Page<Summary> {
   tx.page<Summary>(access.programs(caller.shop), "name", paging.page())
@@ -61,7 +62,10 @@ pub fn refusal(unreadable: gcode.Unreadable) -> error.Error {
   error.with_sentence(refused, `line {line} {reason}`, values)
 }
 
-data Saved is Json, Row { revision: Int }
+data Saved is Json, Row { revision: Int, sha256: Text }
+
+// A repeat has sent the same text, so its digest gives nothing away once the program is removed.
+Saved is row_ids.Searchable { skip sha256 }
 
 fn save_program(caller: Programmer, edit tx: Tx, upload: Upload) -> Saved {
   row.required(tx.execute_one<Saved>("""
@@ -69,7 +73,7 @@ fn save_program(caller: Programmer, edit tx: Tx, upload: Upload) -> Saved {
     values ({upload.name}, {upload.source})
     on conflict (shop_id, name) do update
     set source = excluded.source, revision = program.revision + 1
-    returning revision
+    returning revision, sha256
     """))
 }
 

@@ -41,7 +41,12 @@ fn show_to_controller(caller: http.SignedIn<Text>, request: Request, program: Na
   })
 }
 
-data Report is Json { program_revision: Int, machine_revision: Int, finding: Flat<Finding> }
+data Report is Json {
+  program_revision: Int,
+  program_sha256: Text,
+  machine_revision: Int,
+  finding: Flat<Finding>,
+}
 
 // While a range is being worked out, the caller may lose access or an edit may commit, so this
 // checks for both before it answers. The request's time limit ends the loop if edits never stop.
@@ -52,13 +57,15 @@ fn current_report(
   program: Str,
   check_access: fn() fails error.Error,
 ) -> Report {
-  // The finding is for just what the database held when it was last asked, and has those revisions.
+  // The finding is for just what the database held when it was last asked, and has those revisions
+  // and that text's digest.
   claim if succeeds {
     last cached_finding(_, _, asked) returned some(finding)
       and last load_pairing(shop, machine_id, program) returned latest
       and latest == asked
       and result.finding.value == finding
       and result.program_revision == latest.program.revision
+      and result.program_sha256 == latest.program.sha256
       and result.machine_revision == latest.stored.revision
   }
 
@@ -75,6 +82,7 @@ fn current_report(
     if latest == pairing and found is some(finding) {
       return Report {
         program_revision: pairing.program.revision,
+        program_sha256: pairing.program.sha256,
         machine_revision: pairing.stored.revision,
         finding: Flat(finding),
       }
@@ -89,13 +97,13 @@ fn current_report(
 // in different shops, and the database refuses a change that doesn't raise one's revision. But a
 // restore or a failover can hand both out again, so the key has a digest of the text too.
 data Pairing is Json { program: Version, stored: machine_rows.Stored }
-data Version is Row { id: Int, revision: Int, digest: Text }
+data Version is Row { id: Int, revision: Int, sha256: Text }
 
 fn load_pairing(shop: owned.Tenant, machine_id: Int, name: Str) -> Pairing {
   db.snapshot(tx => {
     stored = machine_rows.load(edit tx, shop, machine_id)
     rows = access.programs(shop)
-    found = tx.one<Version>("select id, revision, digest from {rows} where name = {name}")
+    found = tx.one<Version>("select id, revision, sha256 from {rows} where name = {name}")
     Pairing { program: error.found(found), stored }
   })
 }
@@ -112,10 +120,10 @@ fn cached_finding(request: Request, shop: owned.Tenant, pairing: Pairing) -> Fin
 }
 
 fn work_out(request: Request, shop: owned.Tenant, pairing: Pairing) -> Finding {
-  Version { id, digest, .. } = pairing.program
+  Version { id, sha256, .. } = pairing.program
   rows = access.programs(shop)
   source =
-    error.found(db.one<Text>("select source from {rows} where id = {id} and digest = {digest}"))
+    error.found(db.one<Text>("select source from {rows} where id = {id} and sha256 = {sha256}"))
 
   // It may have been stored by hand, or by a release that refused less.
   request.compute(() => {

@@ -1,6 +1,6 @@
 #!/usr/bin/env python3
 """Runs two copies of the built server on one database, with the largest inputs that it allows."""
-import json, math, os, subprocess, time, urllib.error, urllib.request
+import hashlib, json, math, os, subprocess, time, urllib.error, urllib.request
 from concurrent.futures import ThreadPoolExecutor
 
 MAX_BYTES, MAX_LINES, MAX_TOOLS = 16 << 20, 1_000_000, 1_000
@@ -76,7 +76,9 @@ def check_largest_inputs():
 
     largest = padded(program(MAX_LINES), MAX_BYTES)
     assert len(largest) == MAX_BYTES
-    call(0, "PUT", f"{shop}/programs/shaft", largest, token)
+    digest = hashlib.sha256(largest.encode()).hexdigest()
+    assert call(0, "PUT", f"{shop}/programs/shaft", largest, token)["sha256"] == digest
+    assert call(1, "GET", f"{shop}/programs", token=token)["items"][0]["sha256"] == digest
     assert call(1, "GET", f"{shop}/programs/shaft", token=token) == largest
     call(0, "PUT", f"{shop}/programs/shaft", program(MAX_LINES + 1), token, 422)
 
@@ -86,6 +88,7 @@ def check_largest_inputs():
     for server in [0, 1, 0, 1]:
         report = fetch(server)
         assert (report["feed"], report["spindle"]) == ({"min": 0, "max": 120}, {"min": 50, "max": 120})
+        assert report["program_sha256"] == digest
 
     # An edit through one copy ends the range that the other has kept.
     call(0, "PUT", lathe, {"revision": 1, **machine(199)}, token)

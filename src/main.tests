@@ -226,6 +226,17 @@ test "a program that can't be read is refused with its line, and the last one st
   })
 }
 
+test "a program that begins with a byte order mark is refused, and is told so" {
+  with_server(() => {
+    ann = open_shop("ann")
+    marked = concat([[u8(0xef), 0xbb, 0xbf], cut_at("0.2")])
+    refused = ann.client.call_with_bytes("PUT", "{ann.path}/programs/shaft", marked)
+    expect refused.status() == 422 and refused.text_at("code") == "unreadable_program"
+    expect refused.text_at("error")
+      == "line 1 begins with a byte order mark, so save the program as UTF-8 without one"
+  })
+}
+
 // ## Ranges
 
 // A shop with the lathe and the shaft. Returns the lathe's path too.

@@ -44,3 +44,10 @@ test "any line is split or refused" (line: Text) {
   words = split(line) catch _ { return }
   expect words.all(word => word.letter is 'A'..='Z')
 }
+
+// An editor doesn't show the mark, so no other reason would make sense. Files that have been joined
+// can have one on any line.
+test "a byte order mark is named, whatever follows it" (rest: Text, is_full: Bool) {
+  line = if is_full { rest.pad_end(max_line_bytes) } else { rest }
+  expect split("\u{feff}{line}") fails Refusal { reason } and reason.contains("byte order mark")
+}

@@ -24,6 +24,7 @@ None.
 - A change of units or feed mode forgets the last F. An F on the same line is read in the new mode. It may share a line with G20 or G21 only if those units are already in force from an earlier line. That goes for F0 too.
 - A stored program that can't be read, as when an earlier release accepted it, has no range. A fetch gets the 422 that storing it would. It can still be listed, read, replaced and removed.
 - G-code outside README.md's subset is refused, including constant surface speed (G96), tapping, subprograms and rotary axes. So is a program that's ended only by `%`.
+- A program, or any line of it, that begins with a byte order mark is refused, with a reason that names the mark.
 - A speed is a whole number, and any other number has up to 5 decimal places. One that needs a sixth is refused.
 - A range is checked against the latest edit just before it's sent. One that's already on its way can cross with an edit, so it carries both revisions.
 - Each copy of the server works out up to 16 ranges at once, and 4 for one shop. Other fetches that miss the cache wait their turn. A fetch, or storing a program, can take up to 2 minutes.

@@ -94,7 +94,7 @@ These stop at the definitions. Nothing here shows that a real controller reads G
 - An edit to a machine is accepted only from its latest revision, and raises that as it replaces both the limits and the tools.
 
 ## What's only tested
-- That a valid program can be read, and that one which can't is refused when it's stored, with its line and the reason. So are the refusals of control characters, nested or unclosed comments, long lines and programs, words after the end, and a cut toward home.
+- That a valid program can be read, and that one which can't is refused when it's stored, with its line and the reason. So are the refusals of a byte order mark, control characters, nested or unclosed comments, long lines and programs, words after the end, and a cut toward home.
 - The wording of an unsafe block's `reason`, and turning a finding into JSON.
 - That findings agree with a plain model, written apart from the definitions, on generated machines and programs. Those have tool changes, a stopped spindle, every kind of move, cutter compensation, and both feed modes in both units.
 - That an edit is saved whole or not at all, through crashes, lost replies and races.

@@ -16,6 +16,12 @@ pub fn split(line: Str) -> List<Word> {
   // No word is lost, made up or misread, and nothing but comments and spaces is skipped.
   claim if succeeds { words_of(line.bytes) == some(result) }
 
+  if line.starts_with("\u{feff}") {
+    fail Refusal {
+      reason: "begins with a byte order mark, so save the program as UTF-8 without one",
+    }
+  }
+
   if line.size > max_line_bytes {
     fail Refusal { reason: "is over {max_line_bytes} bytes long" }
   }

@@ -100,6 +100,7 @@ These stop at the definitions. Nothing here shows that a real controller reads G
 - That an edit is saved whole or not at all, through crashes, lost replies and races.
 - That the cache keeps a range, and returns the right one. So it's only tested that none from before an edit is served after it: to a programmer or a controller, on any copy of the server, when the edit commits during a fetch, and after a restore.
 - That a digest is the SHA-256 of the bytes that were sent, and that a report's is that of the text it was worked out from: when the program is replaced during the fetch, and when it was stored before there were digests.
+- That a copy of the server works out at most 16 ranges at once, and 4 for one shop, and that one shop's fetches don't hold up another's.
 - That 40 callers can store a program of a million lines at once, and then fetch its ranges at once.
 - Who may call each route, that losing access stops a fetch that has begun, that shops are kept apart, and that an outsider's replies don't change with what a shop stores. Machine ids are the exception (NOTES.md).
 

@@ -493,12 +493,12 @@ test "a key ends when it's revoked, or its machine is removed" {
 type Caller = programmer | controller
 data Fetcher { client: TestClient, path: Text }
 
-// Fetches the shaft's range on one of Ann's machines.
-fn fetcher(caller: Caller, ann: Worker, machine: Str) -> Fetcher {
+// Fetches the shaft's range on one of Ann's machines, or of the owner with that name.
+fn fetcher(caller: Caller, ann: Worker, machine: Str, name: Str = "ann") -> Fetcher {
   match caller {
     :programmer => Fetcher { client: ann.client, path: "{ann.path}{machine}/ranges/shaft" }
     :controller => Fetcher {
-      client: controller(ann.post("{machine}/keys", key_request("ann"))),
+      client: controller(ann.post("{machine}/keys", key_request(name))),
       path: "/controller/ranges/shaft",
     }
   }
@@ -811,6 +811,109 @@ test "programs from before there were digests have them, and keep their revision
 
     expect ann.get("/programs").text_at("items.1.sha256") == digest_of(first_feed)
     expect ann.delete("/programs/unread").status() == 204
+  })
+}
+
+// ## Taking turns
+
+// The pool has room for every fetch, so it isn't what holds any of them back.
+fn with_large_pool(scene: fn()) {
+  test_db.run(main, database.Migrations.steps, settings: ["SQL_POOL=64"], scene)
+}
+
+data Asker { fetcher: Fetcher, range: Text }
+
+// Opens a shop whose shaft has its name in a comment. The first machine's range ends at `first_top`
+// on both knobs, and each other's a point higher. Half are asked about by their controllers.
+fn open_floor(name: Str, machines: Size, first_top: Int) -> List<Asker> {
+  owner = open_shop(name)
+  _ = owner.put_program("shaft", shaft.replace("turn", name))
+  List.filled_by(machines, n => {
+    top = first_top + n
+    machine = owner.add_machine(derated(4_000, (200 * top * top).ceil_div(100 * 100)))
+    Asker { fetcher: fetcher(Caller.all[n % 2], owner, machine, name), range: "80-{top} 80-{top}" }
+  })
+}
+
+fn fetch_together(askers: [Asker]) {
+  outcomes = tasks.map_index(askers.size, n => outcome(askers[n].fetcher.fetch()))
+  expect outcomes == askers.map(asker => asker.range)
+}
+
+// Work takes no time in a scene, so this stands in for long programs. From here on, reading a text
+// that has the word "slow" needs an advisory lock, of which each shop has its own.
+fn slow_down_programs() {
+  by_hand_together([
+    "alter table program rename to stored_program",
+    """
+      create function when_let_go(shop text, source text) returns text stable language sql as $$
+        select pg_advisory_xact_lock_shared(hashtext(shop), 0) where source like '%slow%';
+        select source
+      $$
+      """,
+    """
+      create view program as
+      select id, shop_id, name, revision, sha256, when_let_go(shop_id, source) as source
+      from stored_program
+      """,
+  ])
+}
+
+fn hold_slow_programs(time: Duration) {
+  with db.Pool = db.new_pool(), db.Db = test_db.of_scene() {
+    db.snapshot(tx => {
+      _ = tx.all<Text>(
+        db.unchecked("select pg_advisory_xact_lock(hashtext(id), 0)::text from shop")
+      )
+      _ = tasks.sleep(time)
+    })
+  }
+}
+
+// Calls `meanwhile` once they have all begun to fetch, and before any slow program is finished.
+fn fetch_slowly(askers: [Asker], meanwhile: concurrent fn()) {
+  slow_down_programs()
+  _ = tasks.map_index(3, task => {
+    wait(500ms * task)
+    match task {
+      0 => hold_slow_programs(2s)
+      1 => fetch_together(askers)
+      else => meanwhile()
+    }
+  })
+}
+
+// Returns how many ranges are being worked out for each shop that has any.
+fn ranges_under_way() -> List<Int> {
+  test_db.rows("""
+    select count(*) from pg_locks join pg_database on pg_database.oid = database
+    where datname = current_database() and locktype = 'advisory' and not granted
+    group by classid
+    """)
+    .map(row => row[0]?.to_int() else panic("a count is a number"))
+}
+
+test "of five shops' 40 ranges, 16 are worked out at once, and at most 4 for one shop" {
+  with_large_pool(() => {
+    askers =
+      [0, 1, 2, 3, 4].flat_map(shop => open_floor("slow{shop}", 8, first_top: 101 + 8 * shop))
+    fetch_slowly(askers, () => {
+      counts = ranges_under_way()
+      expect counts.sum() == 16 and counts.all(count => count <= 4)
+    })
+  })
+}
+
+test "one shop's ranges are worked out 4 at once, and another's don't wait for them" {
+  // With 20, those that wait would hold all 16 slots, if they took one before their shop's.
+  machines = each(8, 20)
+  with_large_pool(() => {
+    others = open_floor("quick", 2, first_top: 130)
+    fetch_slowly(open_floor("slow", machines, first_top: 101), () => {
+      expect ranges_under_way() == [4]
+      fetch_together(others)
+      expect ranges_under_way() == [4]
+    })
   })
 }
 

@@ -1,7 +1,9 @@
 # Notes
 
 ## Open questions
-None.
+- **May an arc under G96 leave out an I or a K that's 0?** LinuxCNC allows that, but the ticket says "I and K", so it's refused for now.
+- **How far off its circle is an arc whose R is too small to span its ends?** For now it's measured as LinuxCNC does, from the point halfway between them. So R may be 0.05 mm under half of their distance.
+- **Is S0 under G96 held to the cap where X is unknown?** For now it isn't, since the spindle stands still at every diameter.
 
 ## Rules that must always hold
 1. Any pair of percentages inside my range keeps every block within the limits of the machine and the tool in use. In a feed-per-revolution block, both overrides count.
@@ -11,6 +13,9 @@ None.
 5. A program that the service can't fully understand is refused, and never guessed at. So I never get a range that rests on a guess at the units of a feed.
 6. Nobody outside my shop sees or changes its data. A controller's key only reads its own machine's ranges, and stops working when it's revoked.
 7. The digest in a report is that of the very text the report was worked out from, even when the program is replaced during the fetch.
+8. Under G96, every pair in my range is safe at every diameter that the tool passes through, and not only at the ends of its moves.
+9. I never get a range that rests on a guess at a cut's diameter.
+10. A program without G96 gets the same answer whatever its positions are, and none of G96's refusals.
 
 ## Other rules
 - A range is in whole percentages, rounded inward, and always includes 100% on both knobs.
@@ -22,8 +27,14 @@ None.
 - Turning the spindle or cutting is unsafe with no tool loaded, or with one that isn't in the tool table.
 - An arc uses both axes of its plane, and so does a move under cutter compensation. The move after that one uses those axes too, even if the plane has changed. A drilling cycle uses the axis across its plane, and any that it names.
 - A change of units or feed mode forgets the last F. An F on the same line is read in the new mode. It may share a line with G20 or G21 only if those units are already in force from an earlier line. That goes for F0 too.
+- G97 forgets an S only when it ends G96. M5, M6 and a change of feed mode keep G96, its S and its cap. A D on any other line doesn't change the cap.
+- Under G96, a cut with X unknown is refused even if the spindle is stopped.
+- M6, G43, G49 and G54 to G59 act before their line's move, so that move starts from an unknown X. After a G53 line both axes are unknown, whatever it names.
+- A line that gives two different values for X, Z, G7 or G8, G90 or G91, or G90.1 or G91.1 leaves that unknown. Two different Ds on a G96 line are refused, and so are two different Is, Ks or Rs on an arc under G96.
+- Under G96, an arc is refused if it has R as well as I or K, if it has R and ends where it starts, or if it's over a million kilometers in size. One with I and K that ends in line with its start, on the same side of the center, is a full circle.
+- An arc whose end is a little off its circle is checked on both the circle through its start and the one through its end.
 - A stored program that can't be read, as when an earlier release accepted it, has no range. A fetch gets the 422 that storing it would. It can still be listed, read, replaced and removed.
-- G-code outside README.md's subset is refused, including constant surface speed (G96), tapping, subprograms and rotary axes. So is a program that's ended only by `%`.
+- G-code outside README.md's subset is refused, including tapping, subprograms and rotary axes. So is a program that's ended only by `%`.
 - A program, or any line of it, that begins with a byte order mark is refused, with a reason that names the mark.
 - A speed is a whole number, and any other number has up to 5 decimal places. One that needs a sixth is refused.
 - A range is checked against the latest edit just before it's sent. One that's already on its way can cross with an edit, so it carries both revisions.

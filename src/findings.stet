@@ -7,6 +7,7 @@ import ./machine { Machine }
 import ./meaning { blocks_of, lines_of }
 import ./overrides { Offense, Range }
 import ./safety { are_safe, is_first_broken }
+import ./speeds { Speeds }
 
 pub type Finding = safe(Range) | unsafe(Problem)
 pub Finding is Json { tag = :member("status") }
@@ -58,12 +59,13 @@ spec fn Problem.is_about(self, block: Block, source: Str, machine: Machine) -> B
 }
 
 fn reason(limit: Limit, block: Block, machine: Machine) -> Text {
-  match demand(limit, block, machine.limits, overrides.tool_in_use(block, machine)) {
+  (speeds, tool) = (Speeds.of(block.spindle), overrides.tool_in_use(block, machine))
+  match demand(limit, block, speeds, machine.limits, tool) {
     :at_most(rate, most) => {
-      "{quantity(rate.programmed, rate)} is over the maximum of {quantity(most, rate)}"
+      "{quantity(rate.programmed(), rate)} is over the maximum of {quantity(most, rate)}"
     }
     :at_least(rate, least) => {
-      "{quantity(rate.programmed, rate)} is under the minimum of {quantity(least, rate)}"
+      "{quantity(rate.programmed(), rate)} is under the minimum of {quantity(least, rate)}"
     }
     :impossible if limit != :tool_table => "the machine doesn't have that axis"
     :impossible if block.tool is some(number) => "tool {number} isn't in the tool table"

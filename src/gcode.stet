@@ -134,7 +134,7 @@ fn Controller.run(
 
   rpm = if @runs_spindle { @speed else fail needs("a speed (S)") } else { 0 }
   (axes, feed) = @move(command)
-  Block { line, tool: @tool, rpm, axes, feed }
+  Block { line, tool: @tool, spindle: :fixed(rpm), axes, feed }
 }
 
 fn Controller.set_feed(edit self, command: Command) {

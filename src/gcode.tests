@@ -20,7 +20,7 @@ test "a block has the modes that earlier lines set" {
   expect last_block("G1 X1\n(a comment)\n\nY2") == Block {
     line: 6,
     tool: 1,
-    rpm: 1_000,
+    spindle: :fixed(1_000),
     axes: Axes { y: true },
     feed: :per_minute(100_000_000),
   }
@@ -42,15 +42,15 @@ test "a return to home leaves the kind of move as it was" {
 }
 
 test "a speed applies from its own line, while the spindle runs" {
-  expect last_block("S2000").rpm == 2_000
-  expect last_block("M5\nS2000").rpm == 0
-  expect last_block("M5\nS2000\nM4").rpm == 2_000
+  expect last_block("S2000").spindle == :fixed(2_000)
+  expect last_block("M5\nS2000").spindle == :fixed(0)
+  expect last_block("M5\nS2000\nM4").spindle == :fixed(2_000)
 }
 
 test "a tool is in use from its M6, which stops the spindle" {
-  expect last_block("T2") is Block { tool: some(1), rpm: 1_000, .. }
-  expect last_block("T2\nM6") is Block { tool: some(2), rpm: 0, .. }
-  expect last_block("M3 M6 T2") is Block { tool: some(2), rpm: 1_000, .. }
+  expect last_block("T2") is Block { tool: some(1), spindle: :fixed(1_000), .. }
+  expect last_block("T2\nM6") is Block { tool: some(2), spindle: :fixed(0), .. }
+  expect last_block("M3 M6 T2") is Block { tool: some(2), spindle: :fixed(1_000), .. }
   expect last_block("T0 M6").tool is none
 }
 

@@ -1,6 +1,7 @@
 // What each limit of a machine or a tool demands of a block.
 import ./block { Block, Nanometers, nm_per_mm }
 import ./machine { FeedRate, Limits, Rpm, Tool, top_feed, top_rpm }
+import ./speeds { Speed, Speeds }
 
 // A block that breaks several is reported with the first.
 pub type Limit =
@@ -22,43 +23,64 @@ pub type Bound = Int where 0 <= it <= top_feed * nm_per_mm
 // Which overrides scale an amount.
 pub type Knobs = feed | spindle | both
 
-// `programmed` is the amount with both knobs at 100%.
-pub data Rate { programmed: Amount, knobs: Knobs }
+pub type Uncapped = i128 where 0 <= it <= 1 << 90
+
+// The knobs scale `uncapped`. Under G96 the outcome can't pass `at_cap`, which is the amount with
+// the spindle at its cap. The feed knob scales a feed's `at_cap`, but the spindle knob doesn't.
+pub data Rate { uncapped: Uncapped, knobs: Knobs, at_cap: Amount? = none }
+  where if at_cap is none { uncapped <= top_feed * nm_per_mm * top_rpm } else { knobs != :feed }
+
+// The amount with both knobs at 100%.
+pub fn Rate.programmed(self) -> Amount {
+  if @at_cap is some(most) and most < @uncapped { most } else { Int(@uncapped) }
+}
 
 pub type Demand = nothing | impossible | at_most(Rate, Bound) | at_least(Rate, Bound)
 
-// `tool` is the tool table's entry for the block's tool, if it has one.
-pub fn demand(limit: Limit, block: Block, limits: Limits, tool: Tool?) -> Demand {
-  speed = Rate { programmed: block.rpm, knobs: :spindle }
-  (is_turning, is_cutting) = (block.rpm > 0, block.feed is not none)
+// `speeds` are the block's, and `tool` is the tool table's entry for its tool, if it has one.
+pub fn demand(limit: Limit, block: Block, speeds: Speeds, limits: Limits, tool: Tool?) -> Demand {
+  Speeds { highest, lowest, has_known_lowest } = speeds
+  (is_turning, is_cutting) = (highest.rpm > 0, block.feed is not none)
   match limit {
     :tool_table if tool is none and (is_turning or is_cutting) => :impossible
-    :machine_max_rpm => :at_most(speed, limits.max_rpm)
-    :machine_min_rpm if is_turning => :at_least(speed, limits.min_rpm)
-    :tool_max_rpm if tool is some(cutter) => :at_most(speed, cutter.max_rpm)
-    :tool_min_rpm if is_cutting and tool is some(cutter) => :at_least(speed, cutter.min_rpm)
-    :x_axis if block.axes.x => axis_demand(block, limits.max_feed_x)
-    :y_axis if block.axes.y => axis_demand(block, limits.max_feed_y)
-    :z_axis if block.axes.z => axis_demand(block, limits.max_feed_z)
-    :tool_max_feed if tool is some(cutter) and feed_rate(block) is some(feed) => {
+    :machine_max_rpm => :at_most(speed_rate(highest), limits.max_rpm)
+    :machine_min_rpm if is_turning and has_known_lowest => {
+      :at_least(speed_rate(lowest), limits.min_rpm)
+    }
+    :tool_max_rpm if tool is some(cutter) => :at_most(speed_rate(highest), cutter.max_rpm)
+    :tool_min_rpm if is_cutting and tool is some(cutter) => {
+      :at_least(speed_rate(lowest), cutter.min_rpm)
+    }
+    :x_axis if block.axes.x => axis_demand(feed_rate(block, highest), limits.max_feed_x)
+    :y_axis if block.axes.y => axis_demand(feed_rate(block, highest), limits.max_feed_y)
+    :z_axis if block.axes.z => axis_demand(feed_rate(block, highest), limits.max_feed_z)
+    :tool_max_feed if tool is some(cutter) and feed_rate(block, highest) is some(feed) => {
       :at_most(feed, cutter.max_feed * nm_per_mm)
     }
-    :tool_min_feed if tool is some(cutter) and feed_rate(block) is some(feed) => {
+    :tool_min_feed if tool is some(cutter) and feed_rate(block, lowest) is some(feed) => {
       :at_least(feed, cutter.min_feed * nm_per_mm)
     }
     else => :nothing
   }
 }
 
-fn axis_demand(block: Block, max_feed: FeedRate?) -> Demand {
+fn axis_demand(feed: Rate?, max_feed: FeedRate?) -> Demand {
   most = max_feed else return :impossible
-  :at_most(feed_rate(block) else return :nothing, most * nm_per_mm)
+  :at_most(feed else return :nothing, most * nm_per_mm)
 }
 
-fn feed_rate(block: Block) -> Rate? {
+fn speed_rate(speed: Speed) -> Rate {
+  Rate { uncapped: speed.rpm, knobs: :spindle, at_cap: speed.cap }
+}
+
+fn feed_rate(block: Block, speed: Speed) -> Rate? {
   match try block.feed {
-    :per_minute(length) => Rate { programmed: length, knobs: :feed }
-    :per_revolution(length) => Rate { programmed: length * block.rpm, knobs: :both }
+    :per_minute(length) => Rate { uncapped: length, knobs: :feed }
+    :per_revolution(length) => Rate {
+      uncapped: i128(length) * speed.rpm,
+      knobs: :both,
+      at_cap: if speed.cap is some(cap) { length * cap } else { none },
+    }
   }
 }
 
@@ -67,8 +89,8 @@ pub fn Demand.is_met(self) -> Bool {
   match self {
     :nothing => true
     :impossible => false
-    :at_most(rate, bound) => rate.programmed <= bound
-    :at_least(rate, bound) => rate.programmed >= bound
+    :at_most(rate, bound) => rate.programmed() <= bound
+    :at_least(rate, bound) => rate.programmed() >= bound
   }
 }
 
@@ -83,9 +105,12 @@ pub spec fn Demand.is_met_at(self, feed: Int, spindle: Int) -> Bool {
 
 // The amount at these settings, times 10,000.
 pub spec fn Rate.scaled(self, feed: Int, spindle: Int) -> Int {
-  match @knobs {
-    :feed => @programmed * feed * 100
-    :spindle => @programmed * spindle * 100
-    :both => @programmed * (feed * spindle)
+  free = match @knobs {
+    :feed => @uncapped * feed * 100
+    :spindle => @uncapped * spindle * 100
+    :both => @uncapped * (feed * spindle)
   }
+
+  most = @at_cap else return free
+  min(free, if @knobs is :both { most * feed * 100 } else { most * 10_000 })
 }

@@ -45,7 +45,7 @@ pub spec fn block_of(so_far: [Command], line: Int) -> Block {
   Block {
     line,
     tool: loaded_tool(so_far),
-    rpm: if is_turning(so_far) { speed(so_far) else 0 } else { 0 },
+    spindle: :fixed(if is_turning(so_far) { speed(so_far) else 0 } else { 0 }),
     axes: moved_axes(so_far),
     feed: if cuts(so_far) { feed(so_far) } else { none },
   }

@@ -3,6 +3,7 @@ import ./block { Block }
 import ./limits { Bound, Demand, Knobs, Limit, Rate, demand }
 import ./machine { Machine, Percent, Settings, Tool, top_percent }
 import ./safety { are_safe, is_even_share, is_first_broken, is_safe, is_usable, keeps }
+import ./speeds { Speeds }
 
 // Any feed setting may be combined with any spindle setting.
 pub data Range { feed: Settings, spindle: Settings }
@@ -71,10 +72,18 @@ pub fn tool_in_use(block: Block, machine: Machine) -> Tool? { machine.tools.get(
 
 // ## The safe pairs
 // Each demand bounds the feed setting, the spindle setting or their product. So however long a
-// program is, three intervals describe all of its safe pairs.
+// program is, three intervals describe its safe pairs. The exception is a maximum feed under G96,
+// which bounds the product only at the feed settings where the cap alone isn't enough.
 
 data Interval { low: Int, high: Int }
-data Region { feed: Interval, spindle: Interval, product: Interval }
+
+data Region {
+  feed: Interval,
+  spindle: Interval,
+  product: Interval,
+  // For each feed setting, a maximum for the product that applies from that setting up.
+  product_from: [Int; top_percent + 1],
+}
 
 fn Interval.has(self, n: Int) -> Bool { @low <= n <= @high }
 
@@ -83,11 +92,15 @@ fn Region.of_knobs(feed: Settings, spindle: Settings) -> Region {
     feed: Interval { low: feed.min, high: feed.max },
     spindle: Interval { low: spindle.min, high: spindle.max },
     product: Interval { low: 0, high: top_percent * top_percent },
+    product_from: [top_percent * top_percent; top_percent + 1],
   }
 }
 
 fn Region.has(self, feed: Percent, spindle: Percent) -> Bool {
-  @feed.has(feed) and @spindle.has(spindle) and @product.has(feed * spindle)
+  @feed.has(feed)
+    and @spindle.has(spindle)
+    and @product.has(feed * spindle)
+    and @product_from[..feed + 1].all(most => feed * spindle <= most)
 }
 
 // Leaves only the pairs that suit the block too, or returns the first limit that it breaks.
@@ -101,7 +114,7 @@ fn Region.add_block(edit self, block: Block, machine: Machine) -> Limit? {
     }
   }
 
-  tool = tool_in_use(block, machine)
+  (speeds, tool) = (Speeds.of(block.spindle), tool_in_use(block, machine))
   for at, limit in Limit.all {
     // The limits so far are kept at 100%, so one that's broken now is the first.
     invariant every done in Limit.all[..at] { keeps(done, block, machine, 100, 100) }
@@ -113,7 +126,7 @@ fn Region.add_block(edit self, block: Block, machine: Machine) -> Limit? {
           and every done in Limit.all[..at] { keeps(done, block, machine, feed, spindle) })
     }
 
-    wanted = demand(limit, block, machine.limits, tool)
+    wanted = demand(limit, block, speeds, machine.limits, tool)
 
     // This is where the code's reading of each limit meets the definition in safety.stet.
     prove every feed: Percent, spindle: Percent {
@@ -135,15 +148,40 @@ fn Region.add_demand(edit self, wanted: Demand) {
 
   // No setting changes an amount that's 0, so it's still met.
   match wanted {
-    :at_most(rate, bound) if rate.programmed > 0 => {
-      edit interval = @interval_for(rate.knobs)
-      interval.high = min(interval.high, bound * unchanged(rate.knobs) / rate.programmed)
-    }
-    :at_least(rate, bound) if rate.programmed > 0 => {
-      edit interval = @interval_for(rate.knobs)
-      interval.low = max(interval.low, (bound * unchanged(rate.knobs)).ceil_div(rate.programmed))
-    }
+    :at_most(rate, bound) if rate.uncapped > 0 => @add_maximum(rate, bound)
+    :at_least(rate, bound) if rate.uncapped > 0 => @add_minimum(rate, bound)
     else => {}
+  }
+}
+
+// It's enough that either the uncapped amount or the one at the cap is within the maximum.
+fn Region.add_maximum(edit self, rate: Rate, bound: Bound) {
+  require rate.uncapped > 0
+
+  high = Int(bound * unchanged(rate.knobs) / rate.uncapped)
+  match rate.at_cap {
+    some(at_cap) if rate.knobs is :both => {
+      if at_cap > 0 and Percent.of(bound * 100 / at_cap + 1) is some(too_fast) {
+        @product_from[too_fast] = min(@product_from[too_fast], high)
+      }
+    }
+    some(at_cap) if at_cap <= bound => {}
+    else => {
+      edit interval = @interval_for(rate.knobs)
+      interval.high = min(interval.high, high)
+    }
+  }
+}
+
+// Both have to reach the minimum. No knob changes a speed's cap, so that already does.
+fn Region.add_minimum(edit self, rate: Rate, bound: Bound) {
+  require rate.uncapped > 0, rate.programmed() >= bound
+
+  edit interval = @interval_for(rate.knobs)
+  low = Int((bound * unchanged(rate.knobs) + rate.uncapped - 1) / rate.uncapped)
+  interval.low = max(interval.low, low)
+  if rate.knobs is :both and rate.at_cap is some(at_cap) and at_cap > 0 {
+    @feed.low = max(@feed.low, (bound * 100).ceil_div(at_cap))
   }
 }
 

@@ -1,4 +1,4 @@
-import ./block { Axes, Feed, nm_per_mm }
+import ./block { Axes, Cap, Diameters, Feed, Surface, nm_per_mm }
 import ./machine { Limits, Rpm }
 
 // It has no Y axis.
@@ -19,7 +19,7 @@ fn per_minute(mm: Int) -> Feed { :per_minute(mm * nm_per_mm) }
 fn per_revolution(microns: Int) -> Feed { :per_revolution(microns * 1_000) }
 
 fn cut(rpm: Rpm, feed: Feed, axes: Axes = Axes { z: true }) -> Block {
-  Block { line: 1, tool: 1, rpm, axes, feed }
+  Block { line: 1, tool: 1, spindle: :fixed(rpm), axes, feed }
 }
 
 fn safe(feed: (Percent, Percent), spindle: (Percent, Percent)) -> Verdict {
@@ -111,4 +111,71 @@ test "the largest feed per revolution at the highest speed doesn't overflow" {
   var fastest = lathe(Tool { max_rpm: machine.top_rpm, max_feed: machine.top_feed })
   fastest.limits.max_rpm = machine.top_rpm
   expect broken_limit(block, fastest) == :z_axis
+}
+
+// ## At constant surface speed
+
+// A cut at 200 m/min, between two diameters in millimeters.
+fn turn(least: Int, most: Int, cap: Cap = 2_500, feed: Feed = per_revolution(200)) -> Block {
+  diameters = Diameters { least: least * nm_per_mm, most: most * nm_per_mm }
+  Block { ..cut(0, feed), spindle: :surface(Surface { speed: 200_000_000_000, cap, diameters }) }
+}
+
+fn insert() -> Tool { Tool { max_rpm: 3_000, min_feed: 100, max_feed: 600 } }
+
+test "a speed is rounded up against a maximum, and down against a minimum" {
+  machine = lathe(Tool { min_rpm: 1_273, max_rpm: 1_274, max_feed: 600 })
+  expect judge([turn(50, 50)], machine) == safe((0, 200), (100, 100))
+  expect broken_limit(turn(50, 50), lathe(Tool { max_rpm: 1_273, max_feed: 600 })) == :tool_max_rpm
+  expect broken_limit(turn(50, 50), lathe(Tool { ..insert(), min_rpm: 1_274 })) == :tool_min_rpm
+}
+
+test "where the cap holds the speed, the spindle knob can open further" {
+  expect judge([turn(30, 80)], lathe(insert())) == safe((79, 120), (80, 150))
+
+  // This cap is too high to help, so the knobs share the room.
+  expect judge([turn(30, 80, cap: 3_500)], lathe(insert())) == safe((79, 119), (80, 118))
+}
+
+test "a cap that's only low enough at some feed settings holds at just those" {
+  machine = lathe(Tool { max_rpm: 3_000, max_feed: 600 })
+  expect judge([turn(40, 40, cap: 2_000)], machine) == safe((0, 150), (10, 150))
+  expect judge([turn(40, 40, cap: 2_200)], machine) == safe((0, 137), (10, 137))
+  expect judge([turn(0, 0, cap: 2_000), turn(40, 40, cap: 2_200)], machine)
+    == safe((0, 137), (10, 137))
+}
+
+test "at the center, the speed is the cap at every setting but 0" {
+  var machine = lathe(insert())
+  machine.limits.spindle_knob.min = 0
+  expect judge([turn(0, 0)], machine) == safe((20, 120), (1, 150))
+  expect broken_limit(turn(0, 50, cap: 3_001), machine) == :tool_max_rpm
+}
+
+test "a cap can hold the speed or the feed under a minimum" {
+  expect broken_limit(turn(50, 50, cap: 49), lathe(insert())) == :machine_min_rpm
+  expect broken_limit(turn(50, 50, cap: 499), lathe(insert())) == :tool_min_feed
+  expect judge([turn(50, 50, cap: 500)], lathe(insert())) == safe((100, 200), (40, 150))
+}
+
+test "a spindle that turns less than once a minute is under the machine's minimum" {
+  expect broken_limit(turn(50, each(64_000, 1_000_000_000)), lathe()) == :machine_min_rpm
+}
+
+test "with X unknown, the cap is held to each maximum and the machine's minimum isn't checked" {
+  idle = Block { ..cut(0, per_minute(1)), feed: none }
+  surface = Surface { speed: 1, cap: each(49, 3_000, 3_001), diameters: none }
+  verdict = judge([Block { ..idle, spindle: :surface(surface) }], lathe(insert()))
+  if surface.cap <= 3_000 {
+    expect verdict == safe((0, 200), (10, 150))
+  } else {
+    expect verdict is :unsafe(Offense { limit: :tool_max_rpm, .. })
+  }
+}
+
+test "the highest surface speed and feed, next to the center, don't overflow" {
+  diameters = Diameters { least: 1, most: 1 }
+  surface = Surface { speed: machine.top_rpm * 304_800_000, cap: 4_000, diameters }
+  block = cut(0, :per_revolution(machine.top_feed * nm_per_mm))
+  expect broken_limit(Block { ..block, spindle: :surface(surface) }, lathe()) == :z_axis
 }

@@ -1,19 +1,63 @@
 // What it means for a block to be safe, in exact arithmetic. The claims in overrides.stet are about
 // these terms, so they call none of the code that works out a range. `feed` and `spindle` are the
 // knobs' settings, in percent.
-import ./block { Block }
+import ./block { Block, Surface }
 import ./limits { Limit }
 import ./machine { FeedRate, Machine, Tool }
 
-// The spindle's actual speed, in hundredths of an rpm.
-pub spec fn actual_speed(block: Block, spindle: Int) -> Int { block.rpm * spindle }
+// ## Speeds, in hundredths of an rpm
 
-// The actual feed, in units of which 10^10 make one mm/min.
-pub spec fn actual_feed(block: Block, feed: Int, spindle: Int) -> Int {
+// The surface speed over π times the diameter, with π as 355/113, is rounded to whole rpm. The knob
+// scales that, and the cap applies last.
+pub spec fn speed_at(surface: Surface, diameter: Int, rounds_up: Bool, spindle: Int) -> Int {
+  if surface.speed == 0 or spindle == 0 { return 0 }
+  if diameter <= 0 { return surface.cap * 100 }
+  (over, under) = (surface.speed * 113, diameter * 355)
+  rpm = if rounds_up { over.ceil_div(under) } else { over / under }
+  min(rpm * spindle, surface.cap * 100)
+}
+
+// The speed that's held to each maximum. A tool whose X is unknown may be at the center.
+pub spec fn highest_speed(block: Block, spindle: Int) -> Int {
+  match block.spindle {
+    :fixed(rpm) => rpm * spindle
+    :surface(surface) => speed_at(surface, surface.diameters?.least else 0, true, spindle)
+  }
+}
+
+// The speed that's held to each minimum.
+pub spec fn lowest_speed(block: Block, spindle: Int) -> Int {
+  match block.spindle {
+    :fixed(rpm) => rpm * spindle
+    :surface(surface) => {
+      if surface.diameters is some(passed) {
+        speed_at(surface, passed.most, false, spindle)
+      } else {
+        0
+      }
+    }
+  }
+}
+
+pub spec fn turns(block: Block) -> Bool {
+  match block.spindle {
+    :fixed(rpm) => rpm > 0
+    :surface(surface) => surface.speed > 0
+  }
+}
+
+pub spec fn lacks_diameter(block: Block) -> Bool {
+  block.spindle is :surface(surface) and surface.diameters is none
+}
+
+// ## Limits
+
+// The actual feed while the spindle turns at `speed`, in units of which 10^10 make one mm/min.
+pub spec fn actual_feed(block: Block, feed: Int, speed: Int) -> Int {
   match block.feed {
     none => 0
     some(:per_minute(length)) => length * feed * 100
-    some(:per_revolution(length)) => length * feed * actual_speed(block, spindle)
+    some(:per_revolution(length)) => length * feed * speed
   }
 }
 
@@ -28,22 +72,24 @@ pub spec fn suits_axis(moves: Bool, max_feed: FeedRate?, rate: Int) -> Bool {
 }
 
 pub spec fn keeps(limit: Limit, block: Block, machine: Machine, feed: Int, spindle: Int) -> Bool {
-  speed = actual_speed(block, spindle)
-  rate = actual_feed(block, feed, spindle)
+  (speed, least_speed) = (highest_speed(block, spindle), lowest_speed(block, spindle))
+  (rate, least_rate) = (actual_feed(block, feed, speed), actual_feed(block, feed, least_speed))
   cuts = block.feed is not none
   tool = listed_tool(block, machine)
   match limit {
-    :tool_table => tool is not none or (block.rpm == 0 and not cuts)
+    :tool_table => tool is not none or (not turns(block) and not cuts)
     :machine_max_rpm => speed <= machine.limits.max_rpm * 100
-    :machine_min_rpm => block.rpm == 0 or speed >= machine.limits.min_rpm * 100
+    :machine_min_rpm => {
+      not turns(block) or lacks_diameter(block) or least_speed >= machine.limits.min_rpm * 100
+    }
     :tool_max_rpm => if tool is some(it) { speed <= it.max_rpm * 100 } else { true }
-    :tool_min_rpm => if cuts and tool is some(it) { speed >= it.min_rpm * 100 } else { true }
+    :tool_min_rpm => if cuts and tool is some(it) { least_speed >= it.min_rpm * 100 } else { true }
     :x_axis => suits_axis(block.axes.x, machine.limits.max_feed_x, rate)
     :y_axis => suits_axis(block.axes.y, machine.limits.max_feed_y, rate)
     :z_axis => suits_axis(block.axes.z, machine.limits.max_feed_z, rate)
     :tool_max_feed => if tool is some(it) { rate <= in_feed_units(it.max_feed) } else { true }
     :tool_min_feed => {
-      if cuts and tool is some(it) { rate >= in_feed_units(it.min_feed) } else { true }
+      if cuts and tool is some(it) { least_rate >= in_feed_units(it.min_feed) } else { true }
     }
   }
 }

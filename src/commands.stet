@@ -5,12 +5,31 @@ import ./machine { Rpm, ToolNumber }
 import ./vocabulary { both, clash, command_of, is_listed, is_understood, meaning_of }
 import ./words { Number, Refusal, Word }
 
-pub type Motion = rapid | straight | arc | drilling
+pub type Motion = rapid | straight | arc(Direction) | drilling
+pub type Direction = clockwise | counterclockwise
 pub type Plane = xy | zx | yz
 pub type Units = inches | millimeters
 pub type FeedMode = per_minute | per_revolution
+pub type Distance = absolute | incremental
+pub type XMode = diameter | radius
 
-// What a line doesn't mention is none or false.
+// The length of a Number's last decimal place.
+pub fn Units.nm_per_last_place(self) -> Int {
+  match self {
+    :inches => 254
+    :millimeters => 10
+  }
+}
+
+// What a line says in words that only G96 relies on. Other programs may contradict themselves in
+// these, so that isn't refused here.
+pub type Given<T> = absent | just(T) | conflicting
+
+pub fn Given.value<T: Plain>(self) -> T? {
+  if self is :just(value) { value } else { none }
+}
+
+// What a line doesn't mention is none, false or absent.
 pub data Command {
   units: Units? = none,
   feed_mode: FeedMode? = none,
@@ -27,6 +46,22 @@ pub data Command {
   axes: Axes = Axes {},
   has_arc_or_cycle_words: Bool = false,
   ends_program: Bool = false,
+  geometry: Geometry = Geometry {},
+}
+
+// The words that say where the tool goes.
+pub data Geometry {
+  distance: Given<Distance> = :absent,
+  center_distance: Given<Distance> = :absent,  // For an arc's I and K.
+  x_mode: Given<XMode> = :absent,
+  x: Given<Number> = :absent,
+  z: Given<Number> = :absent,
+  i: Given<Number> = :absent,
+  k: Given<Number> = :absent,
+  r: Given<Number> = :absent,
+  has_p: Bool = false,
+  changes_offsets: Bool = false,
+  ignores_offsets: Bool = false,
 }
 
 pub fn read(words: [Word]) -> Command {
@@ -57,23 +92,39 @@ fn Command.add(edit self, word: Word) {
     'T' if word.whole_number() is some(n) and (n == 0 or ToolNumber.of(n) is not none) => {
       set_once(edit @next_tool, ToolNumber.of(n), word)
     }
-    'X' => @axes.x = true
+    'X' => {
+      @axes.x = true
+      give(edit @geometry.x, word.number)
+    }
     'Y' => @axes.y = true
-    'Z' => @axes.z = true
-    'I' | 'J' | 'K' | 'R' => @has_arc_or_cycle_words = true
-    // Offsets, repeats, labels, dwells and pecks.
-    'D' | 'H' | 'L' | 'N' | 'O' | 'P' | 'Q' => {}
+    'Z' => {
+      @axes.z = true
+      give(edit @geometry.z, word.number)
+    }
+    'I' | 'J' | 'K' | 'R' => {
+      @has_arc_or_cycle_words = true
+      if word.letter == 'I' { give(edit @geometry.i, word.number) }
+      if word.letter == 'K' { give(edit @geometry.k, word.number) }
+      if word.letter == 'R' { give(edit @geometry.r, word.number) }
+    }
+    'P' => @geometry.has_p = true
+    // Offsets, repeats, labels and pecks.
+    'D' | 'H' | 'L' | 'N' | 'O' | 'Q' => {}
     else => fail unsupported(word)
   }
 }
 
 fn Command.add_g_code(edit self, word: Word) {
-  if word.number == 90.1 or word.number == 91.1 { return }  // How an arc's center is given.
+  if word.number == 90.1 or word.number == 91.1 {
+    give(edit @geometry.center_distance, if word.number == 90.1 { :absolute } else { :incremental })
+    return
+  }
 
   match word.whole_number() else fail unsupported(word) {
     0 => set_once(edit @motion, :rapid, word)
     1 => set_once(edit @motion, :straight, word)
-    2 | 3 => set_once(edit @motion, :arc, word)
+    2 => set_once(edit @motion, :arc(:clockwise), word)
+    3 => set_once(edit @motion, :arc(:counterclockwise), word)
     73 | 81 | 82 | 83 | 85 | 89 => set_once(edit @motion, :drilling, word)
     80 => @cancels_motion = true
     17 => set_once(edit @plane, :xy, word)
@@ -86,8 +137,14 @@ fn Command.add_g_code(edit self, word: Word) {
     41 | 42 => set_once(edit @compensates, true, word)
     94 => set_once(edit @feed_mode, :per_minute, word)
     95 => set_once(edit @feed_mode, :per_revolution, word)
-    // These only dwell or change where a move ends, apart from G97, the one spindle mode allowed.
-    4 | 7 | 8 | 43 | 49 | 53..=59 | 61 | 64 | 90 | 91 | 97 | 98 | 99 => {}
+    7 => give(edit @geometry.x_mode, :diameter)
+    8 => give(edit @geometry.x_mode, :radius)
+    90 => give(edit @geometry.distance, :absolute)
+    91 => give(edit @geometry.distance, :incremental)
+    43 | 49 | 54..=59 => @geometry.changes_offsets = true
+    53 => @geometry.ignores_offsets = true
+    // Dwells, blending, the one spindle mode allowed, and where a drilling cycle retracts to.
+    4 | 61 | 64 | 97 | 98 | 99 => {}
     else => fail unsupported(word)
   }
 }
@@ -109,6 +166,10 @@ fn set_once<T>(edit slot: T?, take value: T, word: Word) {
   }
 
   slot = some(value)
+}
+
+fn give<T: Plain + Equal>(edit slot: Given<T>, value: T) {
+  slot = if slot is :absent or slot == :just(value) { :just(value) } else { :conflicting }
 }
 
 fn unsupported(word: Word) -> Refusal {

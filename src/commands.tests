@@ -12,12 +12,31 @@ test "a line's words make one command" {
     plane: :zx,
     motion: :straight,
     axes: Axes { x: true, z: true },
+    geometry: Geometry { x: :just(2), z: :just(-1) },
   }
 }
 
 expect command("T0").next_tool == some(none)
 expect command("G0 G80") == Command { motion: :rapid, cancels_motion: true }
-expect command("G54 G90 G91.1 G43 H1 G97") == Command {}
+expect command("G4 G61 G98 H1 G97") == Command {}
+
+expect command("G54 G90 G91.1 G7 I1 K2 R3 P4").geometry == Geometry {
+  distance: :just(:absolute),
+  center_distance: :just(:incremental),
+  x_mode: :just(:diameter),
+  i: :just(1),
+  k: :just(2),
+  r: :just(3),
+  has_p: true,
+  changes_offsets: true,
+}
+
+test "words that only place the tool may be repeated, and then have a value only if they agree" {
+  expect command("X1 X1 G91 G91").geometry
+    == Geometry { x: :just(1), distance: :just(:incremental) }
+  expect command("X1 X2 X1 G90 G91").geometry
+    == Geometry { x: :conflicting, distance: :conflicting }
+}
 
 test "a word that could change a speed or a feed unseen is refused" {
   word = each(

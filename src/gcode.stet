@@ -165,12 +165,8 @@ fn Controller.set_feed(edit self, command: Command) {
 fn to_feed(number: Number, units: Units, mode: FeedMode) -> Feed? {
   if number == 0 { return none }
 
-  nm_per_last_place = match units {
-    :inches => 254
-    :millimeters => 10
-  }
-
-  some(some(length)) = number.units.checked_mul(nm_per_last_place).map(nm => Nanometers.of(nm))
+  some(some(length)) = number.units.checked_mul(units.nm_per_last_place())
+      .map(nm => Nanometers.of(nm))
     else fail Refusal { reason: "has a feed of over a kilometer" }
   match mode {
     :per_minute => :per_minute(length)
@@ -212,7 +208,7 @@ fn Controller.move(edit self, command: Command) -> (Axes, Feed?) {
   // These move axes that the line needn't name.
   var axes = command.axes
   axes.add(@off_path)
-  if motion is :arc or @compensates { axes.add(along(@known_plane())) }
+  if motion is :arc(_) or @compensates { axes.add(along(@known_plane())) }
   if motion is :drilling { axes.add(across(@known_plane())) }
   @off_path = if @compensates { along(@known_plane()) } else { Axes {} }
 
@@ -222,8 +218,8 @@ fn Controller.move(edit self, command: Command) -> (Axes, Feed?) {
 // A full circle, or a hole where the tool already is, names no axis.
 fn Controller.is_move(self, command: Command) -> Bool {
   command.axes != Axes {}
-    or command.motion is some(:arc | :drilling)
-    or (command.has_arc_or_cycle_words and @motion is some(:arc | :drilling))
+    or command.motion is some(:arc(_) | :drilling)
+    or (command.has_arc_or_cycle_words and @motion is some(:arc(_) | :drilling))
 }
 
 fn Controller.known_plane(self) -> Plane { @plane else fail needs("a plane (G17, G18 or G19)") }

@@ -62,7 +62,8 @@ pub spec fn needs_no_guess(lines: [List<u8>]) -> Bool {
 
 pub spec fn has_what_it_needs(so_far: [Command]) -> Bool {
   line = so_far.last() else return true
-  uses_plane = moves(so_far) and (motion(so_far) is some(:arc | :drilling) or compensates(so_far))
+  uses_plane =
+    moves(so_far) and (motion(so_far) is some(:arc(_) | :drilling) or compensates(so_far))
   (line.feed is none or (units(so_far) is not none and units(so_far) == units(earlier(so_far))))
     and (not line.changes_tool or selected_tool(so_far) is not none)
     and (not is_turning(so_far) or speed(so_far) is not none)
@@ -161,7 +162,7 @@ pub spec fn motion(so_far: [Command]) -> Motion? {
 // A return to home doesn't count, since it has a path and a speed of its own.
 pub spec fn moves(so_far: [Command]) -> Bool {
   line = so_far.last() else return false
-  is_arc_or_hole = motion(so_far) is some(:arc | :drilling)
+  is_arc_or_hole = motion(so_far) is some(:arc(_) | :drilling)
     and (line.motion is not none or line.has_arc_or_cycle_words)
   not line.goes_home and (line.axes.x or line.axes.y or line.axes.z or is_arc_or_hole)
 }
@@ -190,6 +191,6 @@ spec fn moved_axes(so_far: [Command]) -> Axes {
 spec fn moves_unnamed(so_far: [Command], normal: Plane) -> Bool {
   moves(so_far)
     and ((motion(so_far) == :drilling and plane(so_far) == normal)
-      or ((motion(so_far) == :arc or compensates(so_far)) and plane(so_far) != normal)
+      or ((motion(so_far) is some(:arc(_)) or compensates(so_far)) and plane(so_far) != normal)
       or (offset_plane(earlier(so_far)) is some(left_in) and left_in != normal))
 }

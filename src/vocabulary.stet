@@ -1,9 +1,9 @@
 // What a line's words ask for, in whatever order they come. The claims in commands.stet are about
 // these terms, so they call none of the code that reads a command.
 import ./block { Axes }
-import ./commands { Command }
+import ./commands { Command, Geometry, Given }
 import ./machine { Rpm, ToolNumber }
-import ./words { Word }
+import ./words { Number, Word }
 
 pub spec fn command_of(line: [Word]) -> Command {
   word = line.last() else return Command {}
@@ -28,7 +28,28 @@ pub spec fn both(a: Command, b: Command) -> Command {
     axes: Axes { x: a.axes.x or b.axes.x, y: a.axes.y or b.axes.y, z: a.axes.z or b.axes.z },
     has_arc_or_cycle_words: a.has_arc_or_cycle_words or b.has_arc_or_cycle_words,
     ends_program: a.ends_program or b.ends_program,
+    geometry: both_geometries(a.geometry, b.geometry),
   }
+}
+
+spec fn both_geometries(a: Geometry, b: Geometry) -> Geometry {
+  Geometry {
+    distance: agreed(a.distance, b.distance),
+    center_distance: agreed(a.center_distance, b.center_distance),
+    x_mode: agreed(a.x_mode, b.x_mode),
+    x: agreed(a.x, b.x),
+    z: agreed(a.z, b.z),
+    i: agreed(a.i, b.i),
+    k: agreed(a.k, b.k),
+    r: agreed(a.r, b.r),
+    has_p: a.has_p or b.has_p,
+    changes_offsets: a.changes_offsets or b.changes_offsets,
+    ignores_offsets: a.ignores_offsets or b.ignores_offsets,
+  }
+}
+
+spec fn agreed<T: Plain + Equal>(a: Given<T>, b: Given<T>) -> Given<T> {
+  if a is :absent { b } else if b is :absent or a == b { a } else { :conflicting }
 }
 
 // Whether both set the same thing, so that one would have to be ignored.
@@ -53,17 +74,25 @@ pub spec fn is_understood(line: [Word]) -> Bool {
 
 pub spec fn meaning_of(word: Word) -> Command {
   code = word.number.units / one
+  given: Given<Number> = :just(word.number)
   match (word.letter, code) {
     ('F', _) => Command { feed: word.number }
     ('S', _) => Command { speed: Rpm.of(code) }
     ('T', _) => Command { next_tool: some(ToolNumber.of(code)) }
-    ('X', _) => Command { axes: Axes { x: true } }
+    ('X', _) => Command { axes: Axes { x: true }, geometry: Geometry { x: given } }
     ('Y', _) => Command { axes: Axes { y: true } }
-    ('Z', _) => Command { axes: Axes { z: true } }
-    ('I' | 'J' | 'K' | 'R', _) => Command { has_arc_or_cycle_words: true }
+    ('Z', _) => Command { axes: Axes { z: true }, geometry: Geometry { z: given } }
+    ('I', _) => Command { has_arc_or_cycle_words: true, geometry: Geometry { i: given } }
+    ('J', _) => Command { has_arc_or_cycle_words: true }
+    ('K', _) => Command { has_arc_or_cycle_words: true, geometry: Geometry { k: given } }
+    ('R', _) => Command { has_arc_or_cycle_words: true, geometry: Geometry { r: given } }
+    ('P', _) => Command { geometry: Geometry { has_p: true } }
     ('G', 0) => Command { motion: :rapid }
     ('G', 1) => Command { motion: :straight }
-    ('G', 2 | 3) => Command { motion: :arc }
+    ('G', 2) => Command { motion: :arc(:clockwise) }
+    ('G', 3) => Command { motion: :arc(:counterclockwise) }
+    ('G', 7) => Command { geometry: Geometry { x_mode: :just(:diameter) } }
+    ('G', 8) => Command { geometry: Geometry { x_mode: :just(:radius) } }
     ('G', 17) => Command { plane: :xy }
     ('G', 18) => Command { plane: :zx }
     ('G', 19) => Command { plane: :yz }
@@ -72,8 +101,18 @@ pub spec fn meaning_of(word: Word) -> Command {
     ('G', 28 | 30) => Command { goes_home: true }
     ('G', 40) => Command { compensates: false }
     ('G', 41 | 42) => Command { compensates: true }
+    ('G', 43 | 49 | 54..=59) => Command { geometry: Geometry { changes_offsets: true } }
+    ('G', 53) => Command { geometry: Geometry { ignores_offsets: true } }
     ('G', 73 | 81..=83 | 85 | 89) => Command { motion: :drilling }
     ('G', 80) => Command { cancels_motion: true }
+    ('G', 90) if word.number == 90.1 => {
+      Command { geometry: Geometry { center_distance: :just(:absolute) } }
+    }
+    ('G', 91) if word.number == 91.1 => {
+      Command { geometry: Geometry { center_distance: :just(:incremental) } }
+    }
+    ('G', 90) => Command { geometry: Geometry { distance: :just(:absolute) } }
+    ('G', 91) => Command { geometry: Geometry { distance: :just(:incremental) } }
     ('G', 94) => Command { feed_mode: :per_minute }
     ('G', 95) => Command { feed_mode: :per_revolution }
     ('M', 2 | 30) => Command { ends_program: true }

@@ -34,7 +34,10 @@ pub data Command {
   units: Units? = none,
   feed_mode: FeedMode? = none,
   feed: Number? = none,
-  speed: Rpm? = none,
+  speed: Rpm? = none,  // Under G96 it's a surface speed, with the same limits.
+  starts_surface_speed: Bool = false,
+  ends_surface_speed: Bool = false,
+  d: Given<Number> = :absent,  // Beside G96 it's the cap.
   runs_spindle: Bool? = none,
   next_tool: ToolNumber?? = none,  // T0 selects no tool.
   changes_tool: Bool = false,
@@ -107,9 +110,10 @@ fn Command.add(edit self, word: Word) {
       if word.letter == 'K' { give(edit @geometry.k, word.number) }
       if word.letter == 'R' { give(edit @geometry.r, word.number) }
     }
+    'D' => give(edit @d, word.number)
     'P' => @geometry.has_p = true
     // Offsets, repeats, labels and pecks.
-    'D' | 'H' | 'L' | 'N' | 'O' | 'Q' => {}
+    'H' | 'L' | 'N' | 'O' | 'Q' => {}
     else => fail unsupported(word)
   }
 }
@@ -137,14 +141,16 @@ fn Command.add_g_code(edit self, word: Word) {
     41 | 42 => set_once(edit @compensates, true, word)
     94 => set_once(edit @feed_mode, :per_minute, word)
     95 => set_once(edit @feed_mode, :per_revolution, word)
+    96 => @starts_surface_speed = true
+    97 => @ends_surface_speed = true
     7 => give(edit @geometry.x_mode, :diameter)
     8 => give(edit @geometry.x_mode, :radius)
     90 => give(edit @geometry.distance, :absolute)
     91 => give(edit @geometry.distance, :incremental)
     43 | 49 | 54..=59 => @geometry.changes_offsets = true
     53 => @geometry.ignores_offsets = true
-    // Dwells, blending, the one spindle mode allowed, and where a drilling cycle retracts to.
-    4 | 61 | 64 | 97 | 98 | 99 => {}
+    // Dwells, blending, and where a drilling cycle retracts to.
+    4 | 61 | 64 | 98 | 99 => {}
     else => fail unsupported(word)
   }
 }

@@ -18,7 +18,9 @@ test "a line's words make one command" {
 
 expect command("T0").next_tool == some(none)
 expect command("G0 G80") == Command { motion: :rapid, cancels_motion: true }
-expect command("G4 G61 G98 H1 G97") == Command {}
+expect command("G4 G61 G98 H1") == Command {}
+expect command("G97 G97") == Command { ends_surface_speed: true }
+expect command("G96 D2500") == Command { starts_surface_speed: true, d: :just(2_500) }
 
 expect command("G54 G90 G91.1 G7 I1 K2 R3 P4").geometry == Geometry {
   distance: :just(:absolute),
@@ -40,7 +42,6 @@ test "words that only place the tool may be repeated, and then have a value only
 
 test "a word that could change a speed or a feed unseen is refused" {
   word = each(
-    "G96",
     "G93",
     "G50",
     "G33",

@@ -1,9 +1,10 @@
 // Reads a part program, following its modes from line to line as a controller does. No mode is
 // assumed, since what a controller starts in depends on how it's set up.
-import ./block { Axes, Block, Feed, Nanometers }
+import ./block { Axes, Block, Cap, Feed, Nanometers, Spindle, Surface }
 import ./commands { Command, FeedMode, Motion, Plane, Units }
 import ./machine { Rpm, ToolNumber }
 import ./meaning { block_of, blocks_in, blocks_of, commands_in, cuts, lines_of, needs_no_guess }
+import ./positions { Tracker }
 import ./words { Number, Refusal }
 
 pub const max_lines = 1_000_000
@@ -81,6 +82,7 @@ type Controller {
   units: Units? = none,
   feed_mode: FeedMode? = none,
   feed: Feed? = none,
+  cap: Cap? = none,  // None unless G96 is in force.
   speed: Rpm? = none,
   runs_spindle: Bool = false,
   next_tool: ToolNumber?? = none,
@@ -91,6 +93,7 @@ type Controller {
   // comes after G40 or in another plane.
   off_path: Axes = Axes {},
   motion: Motion? = none,
+  tracker: Tracker = Tracker {},
   has_ended: Bool = false,
 }
 
@@ -127,25 +130,87 @@ fn Controller.run(
 
   if @has_ended { fail Refusal { reason: "comes after the program's end" } }
 
+  @set_speed(command)  // This needs the units from before the line.
   @set_feed(command)
   @set_spindle(command)
   @set_path(command)
   @has_ended = command.ends_program
 
-  rpm = if @runs_spindle { @speed else fail needs("a speed (S)") } else { 0 }
+  speed = if @runs_spindle { @speed else fail needs("a speed (S)") } else { 0 }
   (axes, feed) = @move(command)
-  Block { line, tool: @tool, spindle: :fixed(rpm), axes, feed }
+  Block { line, tool: @tool, spindle: @spindle(command, speed), axes, feed }
+}
+
+fn Controller.set_speed(edit self, command: Command) {
+  changes_units = command.units is not none and command.units != @units
+  if @cap is not none and (command.ends_surface_speed or changes_units) { @speed = none }
+  if command.ends_surface_speed { @cap = none }
+  if command.starts_surface_speed { @cap = read_cap(command) }
+
+  if @cap is not none and command.speed is not none {
+    if changes_units { fail read_before_units("an S") }
+    if @units is none { fail needs("units (G20 or G21)") }
+  }
+
+  @speed = command.speed else @speed
+}
+
+// For a line that has G96.
+fn read_cap(command: Command) -> Cap {
+  if command.ends_surface_speed {
+    fail Refusal { reason: "has both G96 and G97, so remove one" }
+  }
+
+  if command.compensates == true {
+    fail Refusal {
+      reason: "has G96 beside G41 or G42, which also read D, so give each its own line",
+    }
+  }
+
+  if command.speed is none {
+    fail Refusal { reason: "needs a surface speed (S) beside its G96" }
+  }
+
+  if command.d is :just(number)
+      and words.to_whole(number) is some(rpm)
+      and Cap.of(rpm) is some(cap) {
+    return cap
+  }
+
+  fail Refusal { reason: "needs one cap (D) beside its G96, in whole rpm from 1 to 1000000" }
+}
+
+// Follows the tool through the line, since under G96 the speed depends on where it goes.
+fn Controller.spindle(edit self, command: Command, speed: Rpm) -> Spindle {
+  motion = if not command.goes_home and @is_move(command) { @motion } else { none }
+  move = @tracker.follow(command, @units, motion)
+  cap = @cap else return :fixed(speed)
+
+  diameters = match motion {
+    none | some(:rapid) => move.diameters()
+    some(:straight) => some(move.diameters() else fail unknown_x())
+    some(:arc(_)) => fail Refusal { reason: "has an arc under G96, which isn't supported" }
+    some(:drilling) => {
+      fail Refusal { reason: "has a drilling cycle under G96, so give it a fixed speed with G97" }
+    }
+  }
+
+  if not @runs_spindle { return :fixed(0) }
+  nm_per_unit = if @units is some(:inches) { 304_800_000 } else { 1_000_000_000 }
+  :surface(Surface { speed: speed * nm_per_unit, cap, diameters })
+}
+
+fn unknown_x() -> Refusal {
+  Refusal {
+    reason: "cuts under G96 where X is unknown, so first give X in a G90 move, with units and G7 or G8 set",
+  }
 }
 
 fn Controller.set_feed(edit self, command: Command) {
   (units, mode) = (command.units else @units, command.feed_mode else @feed_mode)
 
   // RS274/NGC reads this F in the old units, or in whichever the controller was left in.
-  if command.feed is not none and units != @units {
-    fail Refusal {
-      reason: "has an F that would be read before its G20 or G21, so set the units on an earlier line",
-    }
-  }
+  if command.feed is not none and units != @units { fail read_before_units("an F") }
 
   // Controllers disagree on what the last F means after such a change.
   if units != @units or mode != @feed_mode { @feed = none }
@@ -175,7 +240,6 @@ fn to_feed(number: Number, units: Units, mode: FeedMode) -> Feed? {
 }
 
 fn Controller.set_spindle(edit self, command: Command) {
-  @speed = command.speed else @speed
   if command.next_tool is not none { @next_tool = command.next_tool }
   if command.changes_tool {
     @tool = @next_tool else fail needs("a tool (T)")
@@ -226,5 +290,11 @@ fn Controller.known_plane(self) -> Plane { @plane else fail needs("a plane (G17,
 
 fn along(plane: Plane) -> Axes { Axes { x: plane != :yz, y: plane != :zx, z: plane != :xy } }
 fn across(plane: Plane) -> Axes { Axes { x: plane == :yz, y: plane == :zx, z: plane == :xy } }
+
+fn read_before_units(word: Str) -> Refusal {
+  Refusal {
+    reason: "has {word} that would be read before its G20 or G21, so set the units on an earlier line",
+  }
+}
 
 fn needs(what: Str) -> Refusal { Refusal { reason: "needs {what} to be set" } }

@@ -216,9 +216,9 @@ test "a program that can't be read is refused with its line, and the last one st
   with_server(() => {
     ann = open_shop("ann")
     _ = ann.put_program("shaft")
-    refused = ann.put_program("shaft", shaft.replace("S1000", "G96 S180"))
+    refused = ann.put_program("shaft", shaft.replace("S1000", "G33 S180"))
     expect refused.status() == 422 and refused.text_at("code") == "unreadable_program"
-    expect refused.text_at("error") == "line 3 has G96, which isn't supported"
+    expect refused.text_at("error") == "line 3 has G33, which isn't supported"
     expect ann.put_program("shaft", "").status() == 422
     latin1 = concat(["M30 (", [u8(0xf6)], ")"])
     expect ann.client.call_with_bytes("PUT", "{ann.path}/programs/shaft", latin1).status() == 422
@@ -332,10 +332,10 @@ test "a program that got into the database unread is never given a range" {
   with_server(() => {
     (ann, machine) = stocked_shop("ann")
     expect ann.get("{machine}/ranges/shaft").text_at("status") == "safe"
-    by_hand("update program set revision = 2, source = {shaft.replace("S1000", "G96 S180")}")
+    by_hand("update program set revision = 2, source = {shaft.replace("S1000", "G33 S180")}")
     refused = ann.get("{machine}/ranges/shaft")
     expect refused.status() == 422 and refused.text_at("code") == "unreadable_program"
-    expect refused.text_at("error") == "line 3 has G96, which isn't supported"
+    expect refused.text_at("error") == "line 3 has G33, which isn't supported"
   })
 }
 

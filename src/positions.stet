@@ -1,4 +1,5 @@
 // Follows the tool's X and Z from line to line, as far as the program says where they are.
+import ./block { Diameters }
 import ./commands { Command, Distance, Given, Motion, Units, XMode }
 import ./words { Number }
 
@@ -10,6 +11,20 @@ pub data Position { x: Coordinate? = none, z: Coordinate? = none }
 
 // A line that doesn't move usually ends where it starts.
 pub data Move { start: Position, end: Position }
+
+// For a move that goes straight. Returns none if X is unknown at either end.
+pub fn Move.diameters(self) -> Diameters? {
+  (start, end) = (try @start.x, try @end.x)
+  diameters_between(min(start, end), max(start, end))
+}
+
+// A negative X counts by its size.
+fn diameters_between(low: i128, high: i128) -> Diameters {
+  require -(1 << 121) <= low <= high <= 1 << 121
+
+  nearest = if low <= 0 <= high { 0 } else { min(low.abs(), high.abs()) }
+  Diameters { least: 2 * nearest, most: 2 * max(low.abs(), high.abs()) }
+}
 
 pub data Tracker {
   distance: Given<Distance> = :absent,

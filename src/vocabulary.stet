@@ -17,6 +17,9 @@ pub spec fn both(a: Command, b: Command) -> Command {
     feed_mode: a.feed_mode else b.feed_mode,
     feed: a.feed else b.feed,
     speed: a.speed else b.speed,
+    starts_surface_speed: a.starts_surface_speed or b.starts_surface_speed,
+    ends_surface_speed: a.ends_surface_speed or b.ends_surface_speed,
+    d: agreed(a.d, b.d),
     runs_spindle: a.runs_spindle else b.runs_spindle,
     next_tool: if a.next_tool is none { b.next_tool } else { a.next_tool },
     changes_tool: a.changes_tool or b.changes_tool,
@@ -86,6 +89,7 @@ pub spec fn meaning_of(word: Word) -> Command {
     ('J', _) => Command { has_arc_or_cycle_words: true }
     ('K', _) => Command { has_arc_or_cycle_words: true, geometry: Geometry { k: given } }
     ('R', _) => Command { has_arc_or_cycle_words: true, geometry: Geometry { r: given } }
+    ('D', _) => Command { d: given }
     ('P', _) => Command { geometry: Geometry { has_p: true } }
     ('G', 0) => Command { motion: :rapid }
     ('G', 1) => Command { motion: :straight }
@@ -115,6 +119,8 @@ pub spec fn meaning_of(word: Word) -> Command {
     ('G', 91) => Command { geometry: Geometry { distance: :just(:incremental) } }
     ('G', 94) => Command { feed_mode: :per_minute }
     ('G', 95) => Command { feed_mode: :per_revolution }
+    ('G', 96) => Command { starts_surface_speed: true }
+    ('G', 97) => Command { ends_surface_speed: true }
     ('M', 2 | 30) => Command { ends_program: true }
     ('M', 3 | 4) => Command { runs_spindle: true }
     ('M', 5) => Command { runs_spindle: false }
@@ -129,7 +135,7 @@ pub spec fn is_listed(word: Word) -> Bool {
     'G' if not is_whole => word.number == 90.1 or word.number == 91.1
     'G' => {
       code is 0..=4 | 7 | 8 | 17..=21 | 28 | 30 | 40..=43 | 49 | 53..=59 | 61 | 64 | 73
-        or code is 80..=83 | 85 | 89..=91 | 94 | 95 | 97..=99
+        or code is 80..=83 | 85 | 89..=91 | 94..=99
     }
     'M' => is_whole and code is 0..=9 | 30
     'F' => word.number >= 0

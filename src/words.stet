@@ -109,9 +109,10 @@ fn with_digit(number: Int, digit: u8) -> Int? {
   (try number.checked_mul(10)).checked_add(try digit.to_digit(10))
 }
 
-pub fn Word.whole_number(self) -> Int? {
-  whole = @number.to_int(:down)
-  if @number.units % 100_000 == 0 { whole } else { none }
+pub fn to_whole(number: Number) -> Int? {
+  if number.units % 100_000 == 0 { number.to_int(:down) } else { none }
 }
+
+pub fn Word.whole_number(self) -> Int? { to_whole(@number) }
 
 pub fn Word.text(self) -> Text { "{Char(@letter)}{@number.text().without_trailing_zeros()}" }

@@ -1,0 +1,79 @@
+// Programs that turn at constant surface speed, on the lathe in README.md.
+import ./findings
+import ./gcode
+import ./machine { Limits, Machine, Settings, Tool }
+
+fn lathe() -> Machine {
+  limits = Limits {
+    min_rpm: 50,
+    max_rpm: 4_000,
+    max_feed_x: 3_000,
+    max_feed_z: 6_000,
+    feed_knob: Settings { min: 0, max: 200 },
+    spindle_knob: Settings { min: 50, max: 150 },
+  }
+
+  insert = Tool { max_rpm: 3_000, min_feed: 100, max_feed: 600 }
+  Machine { limits, tools: Map.of_pairs([(2, insert)]) }
+}
+
+// A slash stands for a line feed.
+fn outcome(steps: Str, modes: Str = "G18 G21 G7 G90 G91.1 G95") -> Text {
+  source = "{modes}/T2 M6/{steps}/M30".replace("/", "\n")
+  finding = findings.find(source, lathe()) catch gcode.Unreadable { line, .. } {
+    return "refused at {line}"
+  }
+
+  match finding {
+    :safe(range) => "{range.feed.min}-{range.feed.max} {range.spindle.min}-{range.spindle.max}"
+    :unsafe(problem) => "{problem.limit.name} at {problem.line}: {problem.reason}"
+  }
+}
+
+test "a cut at one diameter has the range of that speed, however the tool got there" {
+  approach = each("G0 X50 Z2", "G8 G0 X25 Z2", "G0 X60 Z2/G91 X-10")
+  expect outcome("{approach}/G96 D2500 S200 M3/G1 Z-30 F0.2") == "63-156 63-150"
+  expect outcome("{approach}/G96 D2500 S200 M3/G1 Z-30 F0.2/G97 S2400") == "63-188 63-125"
+}
+
+test "facing to the center reaches the cap" {
+  expect outcome("G96 D2500 S200 M3/G0 X50 Z0/G1 X-1 F0.2") == "63-120 63-150"
+  expect outcome("G96 D3500 S200 M3/G0 X50 Z0/G1 X-1 F0.2")
+    == "tool_max_rpm at 3: 3500 rpm is over the maximum of 3000 rpm"
+}
+
+test "a cap that's only reached under an override still opens the range" {
+  expect outcome("G0 X50 Z2/G96 D2500 S200 M3/G1 X30 F0.2/G1 X80") == "79-120 80-150"
+}
+
+test "an unsafe line's reason gives its worst speed or feed" {
+  expect outcome("G0 X50 Z0/G96 D2500 S200 M3/G1 X-50 F0.25")
+    == "tool_max_feed at 5: 625 mm/min is over the maximum of 600 mm/min"
+  expect outcome("G0 X50 Z0/G96 D2500 S200 M3/G1 X160 F0.25")
+    == "tool_min_feed at 5: 99.25 mm/min is under the minimum of 100 mm/min"
+  expect outcome("G0 X50 Z0/G96 D5000 S200 M3/X20")
+    == "tool_max_rpm at 5: 3184 rpm is over the maximum of 3000 rpm"
+  expect outcome("G0 X50 Z0/G96 D2500 S200 M3/X90000000000000")
+    == "machine_min_rpm at 5: 0 rpm is under the minimum of 50 rpm"
+}
+
+test "a surface speed may be in feet, and a feed may be by the minute" {
+  expect outcome("G20/G0 X2 Z0.1/G96 D2500 S600 M3/G1 Z-1 F0.01") == "59-144 59-143"
+  expect outcome("G0 X50 Z2/G96 D2500 S200 M3/G94 G1 Z-30 F300") == "34-200 50-150"
+}
+
+test "S0 stops the spindle, wherever the tool is" {
+  expect outcome("G96 D9000 S0 M3/G0 X0 Z0") == "0-200 50-150"
+  expect outcome("G0 X0 Z0/G96 D2500 S0 M3/G1 Z-1 F0.2")
+    == "tool_min_rpm at 5: 0 rpm is under the minimum of 1 rpm"
+}
+
+test "no range rests on a guess" {
+  expect outcome("G96 S200 M3") == "refused at 3"
+  expect outcome("G96 D2500 S200 M3/G1 X50 Z2 F0.2") == "refused at 4"
+  expect outcome("G0 X50 Z2/G96 D2500 S200 M3/G55/G1 Z-30 F0.2") == "refused at 6"
+  expect outcome("G0 X50 Z2/G96 D2500 S200 M3/G97") == "refused at 5"
+  expect outcome("G0 X50 Z2/G96 D2500 S200 M3/G2 X50 Z-30 R10 F0.2") == "refused at 5"
+  expect outcome("G0 X50 Z2/G96 D2500 S200 M3/G1 Z-30 F0.2", modes: "G18 G21 G90 G91.1 G95")
+    == "refused at 5"
+}

@@ -1,10 +1,11 @@
 // Reads a part program, following its modes from line to line as a controller does. No mode is
 // assumed, since what a controller starts in depends on how it's set up.
-import ./block { Axes, Block, Cap, Feed, Nanometers, Spindle, Surface }
-import ./commands { Command, FeedMode, Motion, Plane, Units }
+import ./arcs { Arc, Circle, Length, Offset }
+import ./block { Axes, Block, Cap, Diameters, Feed, Nanometers, Spindle, Surface }
+import ./commands { Command, Direction, FeedMode, Geometry, Motion, Plane, Units }
 import ./machine { Rpm, ToolNumber }
 import ./meaning { block_of, blocks_in, blocks_of, commands_in, cuts, lines_of, needs_no_guess }
-import ./positions { Tracker }
+import ./positions { Move, Tracker, diameters_between, length_of }
 import ./words { Number, Refusal }
 
 pub const max_lines = 1_000_000
@@ -189,7 +190,7 @@ fn Controller.spindle(edit self, command: Command, speed: Rpm) -> Spindle {
   diameters = match motion {
     none | some(:rapid) => move.diameters()
     some(:straight) => some(move.diameters() else fail unknown_x())
-    some(:arc(_)) => fail Refusal { reason: "has an arc under G96, which isn't supported" }
+    some(:arc(direction)) => some(@arc_diameters(command.geometry, move, direction))
     some(:drilling) => {
       fail Refusal { reason: "has a drilling cycle under G96, so give it a fixed speed with G97" }
     }
@@ -199,6 +200,43 @@ fn Controller.spindle(edit self, command: Command, speed: Rpm) -> Spindle {
   nm_per_unit = if @units is some(:inches) { 304_800_000 } else { 1_000_000_000 }
   :surface(Surface { speed: speed * nm_per_unit, cap, diameters })
 }
+
+fn Controller.arc_diameters(self, said: Geometry, move: Move, direction: Direction) -> Diameters {
+  (some(start_x), some(end_x)) = (move.start.x, move.end.x) else fail unknown_x()
+  (some(start_z), some(end_z)) = (move.start.z, move.end.z)
+    else fail bad_arc("where Z is unknown, so first give Z in a G90 move")
+  if @plane != :zx { fail bad_arc("outside the ZX plane, so set G18") }
+  if said.has_p { fail bad_arc("with P, so give each turn its own line") }
+
+  end = Offset { x: arc_length(end_x - start_x), z: arc_length(end_z - start_z) }
+  match Arc { end, circle: @circle(said), direction }.path() {
+    :within(reach) => diameters_between(start_x + reach.low, start_x + reach.high)
+    :off_its_circle => fail bad_arc("whose end is over 0.05 mm off its circle, so mend one of them")
+    :on_any_circle => fail bad_arc("that ends where it starts, so give it I and K in place of R")
+  }
+}
+
+fn Controller.circle(self, said: Geometry) -> Circle {
+  match (length_of(said.r, @units), length_of(said.i, @units), length_of(said.k, @units)) {
+    (some(radius), _, _) if said.i is :absent and said.k is :absent => {
+      :with_radius(arc_length(radius))
+    }
+    (_, some(x), some(z)) if said.r is :absent => {
+      if @tracker.center_distance != :just(:incremental) {
+        fail bad_arc("with I and K, so set G91.1")
+      }
+
+      :around(Offset { x: arc_length(x), z: arc_length(z) })
+    }
+    else => fail bad_arc("that needs either one R, or one I and one K")
+  }
+}
+
+fn arc_length(nanometers: i128) -> Length {
+  Length.of(nanometers) else fail bad_arc("of over a million kilometers")
+}
+
+fn bad_arc(fault: Str) -> Refusal { Refusal { reason: "has an arc under G96 {fault}" } }
 
 fn unknown_x() -> Refusal {
   Refusal {

@@ -197,6 +197,39 @@ test "a cut with X unknown at either end is refused, and so is a drilling cycle"
   expect refusal(turned("G97 S900/G81 Z-5 R1/G80 G96 D9 S1/G1 Z1")).starts_with("7 cuts under G96")
 }
 
+test "an arc passes through its bulge, and its I, K and R are never diameters" {
+  expect spindle_in("G2 Z-18 {each("R10", "I0 K-10")}") == "200000 at 30-50 up to 2500"
+  expect spindle_in("G3 X50 Z-18 R10/G91 Z-10 R5") == "200000 at 50-60 up to 2500"
+  expect spindle_in(each("G2 I-5 K0", "G8 G3 I-5 K0")) == "200000 at 30-50 up to 2500"
+  expect spindle_in("G2 Z-78 R40") == "200000 at 0-50 up to 2500"
+  expect spindle_in("X-50/G2 Z-18 R10") == "200000 at 50-70 up to 2500"
+  expect spindle_in("G20 M5/S1 M3 F1 G91 G3 Z-2 R1") == "304 at 50-100 up to 2500"
+}
+
+fn arc_fault(steps: Str) -> Text { refusal(turned(steps)).replace("has an arc under G96 ", "") }
+
+test "an arc under G96 is refused unless its whole path is known" {
+  expect arc_fault("G55 X50/G2 X50 Z-18 R10")
+    == "5 where Z is unknown, so first give Z in a G90 move"
+  expect arc_fault("G55 Z2/G2 X50 Z-18 R10").starts_with("5 cuts under G96 where X is unknown")
+  expect arc_fault("G1{each(7, 9)} G2 Z-18 R10") == "4 outside the ZX plane, so set G18"
+  expect arc_fault("G2 Z-18 R10 P1") == "4 with P, so give each turn its own line"
+  expect arc_fault("{each("G90.1", "G90.1 G91.1")} G2 I0 K-10") == "4 with I and K, so set G91.1"
+  expect refusal(turned("G2 I0 K-10").replace("G91.1", "")).ends_with("so set G91.1")
+  expect arc_fault("G90.1 G2 Z-18 R10") == "none"
+  expect arc_fault(
+    "G2 Z-18 {each("", "K-10", "I0", "R10 I0 K-10", "R10 K-10", "R10 R11", "I0 K-10 K1")}"
+  ) == "4 that needs either one R, or one I and one K"
+  expect arc_fault("G2 R10") == "4 that ends where it starts, so give it I and K in place of R"
+  expect arc_fault("G2 Z-18.11 {each("R10", "I0 K-10")}")
+    == "4 whose end is over 0.05 mm off its circle, so mend one of them"
+  expect arc_fault("G2 Z-18 R1000000000001") == "4 of over a million kilometers"
+}
+
+test "an arc before G96 only has to say where it ends" {
+  expect spindle_in("G97 S1/G17 G2 X40 R1 P2/G96 D9 S1") == "1000 at 40-40 up to 9"
+}
+
 test "without G96, nothing about a position is refused" {
   steps = each(
     "G90 G91 G7 G8 G1 X1 X2 D1 D2.5",

@@ -19,7 +19,7 @@ pub fn Move.diameters(self) -> Diameters? {
 }
 
 // A negative X counts by its size.
-fn diameters_between(low: i128, high: i128) -> Diameters {
+pub fn diameters_between(low: i128, high: i128) -> Diameters {
   require -(1 << 121) <= low <= high <= 1 << 121
 
   nearest = if low <= 0 <= high { 0 } else { min(low.abs(), high.abs()) }
@@ -48,7 +48,7 @@ pub fn Tracker.follow(edit self, command: Command, units: Units?, motion: Motion
   } else {
     Position {
       x: if said.x is :absent { start.x } else { @moved(start.x, @radius(said.x, units)) },
-      z: if said.z is :absent { start.z } else { @moved(start.z, length(said.z, units)) },
+      z: if said.z is :absent { start.z } else { @moved(start.z, length_of(said.z, units)) },
     }
   }
 
@@ -64,12 +64,12 @@ fn Tracker.moved(self, from: Coordinate?, named: Coordinate?) -> Coordinate? {
 
 fn Tracker.radius(self, x: Given<Number>, units: Units?) -> Coordinate? {
   match try @x_mode.value() {
-    :diameter => (try length(x, units)) / 2  // A length is always even.
-    :radius => length(x, units)
+    :diameter => (try length_of(x, units)) / 2  // A length is always even.
+    :radius => length_of(x, units)
   }
 }
 
 // In nanometers.
-pub fn length(word: Given<Number>, units: Units?) -> Coordinate? {
+pub fn length_of(word: Given<Number>, units: Units?) -> Coordinate? {
   i128((try word.value()).units) * (try units).nm_per_last_place()
 }

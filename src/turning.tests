@@ -57,6 +57,14 @@ test "an unsafe line's reason gives its worst speed or feed" {
     == "machine_min_rpm at 5: 0 rpm is under the minimum of 50 rpm"
 }
 
+test "an arc is checked at its bulge" {
+  circle = each("R10", "I0 K-10")
+  expect outcome("G0 X60 Z0/G96 D2500 S160 M3/G2 X60 Z-20 {circle} F0.2") == "77-156 77-150"
+  expect outcome("G0 X60 Z0/G96 D2500 S160 M3/G3 X60 Z-20 {circle} F0.2") == "89-200 89-150"
+  expect outcome("G0 X60 Z0/G96 D2500 S160 M3/G2 X60 Z-20 {circle} F0.5")
+    == "tool_max_feed at 5: 637 mm/min is over the maximum of 600 mm/min"
+}
+
 test "a surface speed may be in feet, and a feed may be by the minute" {
   expect outcome("G20/G0 X2 Z0.1/G96 D2500 S600 M3/G1 Z-1 F0.01") == "59-144 59-143"
   expect outcome("G0 X50 Z2/G96 D2500 S200 M3/G94 G1 Z-30 F300") == "34-200 50-150"

@@ -19,8 +19,8 @@ pub data Diameters { least: i128, most: i128 } where 0 <= least <= most
 // none if X is unknown at either end.
 pub data Surface { speed: SurfaceSpeed, cap: Cap, diameters: Diameters? }
 
-// A spindle that's stopped is fixed at 0.
-pub type Spindle = fixed(Rpm) | surface(Surface)
+// A spindle that's stopped is fixed at 0. The box keeps a long program without G96 small.
+pub type Spindle = fixed(Rpm) | surface(Box<Surface>)
 
 pub data Axes { x: Bool = false, y: Bool = false, z: Bool = false }
 

@@ -198,7 +198,7 @@ fn Controller.spindle(edit self, command: Command, speed: Rpm) -> Spindle {
 
   if not @runs_spindle { return :fixed(0) }
   nm_per_unit = if @units is some(:inches) { 304_800_000 } else { 1_000_000_000 }
-  :surface(Surface { speed: speed * nm_per_unit, cap, diameters })
+  :surface(Box.of(Surface { speed: speed * nm_per_unit, cap, diameters }))
 }
 
 fn Controller.arc_diameters(self, said: Geometry, move: Move, direction: Direction) -> Diameters {

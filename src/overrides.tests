@@ -118,7 +118,8 @@ test "the largest feed per revolution at the highest speed doesn't overflow" {
 // A cut at 200 m/min, between two diameters in millimeters.
 fn turn(least: Int, most: Int, cap: Cap = 2_500, feed: Feed = per_revolution(200)) -> Block {
   diameters = Diameters { least: least * nm_per_mm, most: most * nm_per_mm }
-  Block { ..cut(0, feed), spindle: :surface(Surface { speed: 200_000_000_000, cap, diameters }) }
+  surface = Surface { speed: 200_000_000_000, cap, diameters }
+  Block { ..cut(0, feed), spindle: :surface(Box.of(surface)) }
 }
 
 fn insert() -> Tool { Tool { max_rpm: 3_000, min_feed: 100, max_feed: 600 } }
@@ -165,7 +166,7 @@ test "a spindle that turns less than once a minute is under the machine's minimu
 test "with X unknown, the cap is held to each maximum and the machine's minimum isn't checked" {
   idle = Block { ..cut(0, per_minute(1)), feed: none }
   surface = Surface { speed: 1, cap: each(49, 3_000, 3_001), diameters: none }
-  verdict = judge([Block { ..idle, spindle: :surface(surface) }], lathe(insert()))
+  verdict = judge([Block { ..idle, spindle: :surface(Box.of(surface)) }], lathe(insert()))
   if surface.cap <= 3_000 {
     expect verdict == safe((0, 200), (10, 150))
   } else {
@@ -177,5 +178,5 @@ test "the highest surface speed and feed, next to the center, don't overflow" {
   diameters = Diameters { least: 1, most: 1 }
   surface = Surface { speed: machine.top_rpm * 304_800_000, cap: 4_000, diameters }
   block = cut(0, :per_revolution(machine.top_feed * nm_per_mm))
-  expect broken_limit(Block { ..block, spindle: :surface(surface) }, lathe()) == :z_axis
+  expect broken_limit(Block { ..block, spindle: :surface(Box.of(surface)) }, lathe()) == :z_axis
 }

@@ -1,7 +1,10 @@
 // Programs that turn at constant surface speed, on the lathe in README.md.
 import ./findings
 import ./gcode
+import ./lathe_model { Program, Step }
 import ./machine { Limits, Machine, Settings, Tool }
+import ./overrides { Range }
+import ./plain_model { Setup }
 
 fn lathe() -> Machine {
   limits = Limits {
@@ -70,6 +73,12 @@ test "a surface speed may be in feet, and a feed may be by the minute" {
   expect outcome("G0 X50 Z2/G96 D2500 S200 M3/G94 G1 Z-30 F300") == "34-200 50-150"
 }
 
+test "the machine's minimum is checked again on the line after X becomes known" {
+  expect outcome("G96 D2500 S10 M3/G0 X66/M5") == "0-200 50-150"
+  expect outcome("G96 D2500 S10 M3/G0 X66")
+    == "machine_min_rpm at 5: 48 rpm is under the minimum of 50 rpm"
+}
+
 test "S0 stops the spindle, wherever the tool is" {
   expect outcome("G96 D9000 S0 M3/G0 X0 Z0") == "0-200 50-150"
   expect outcome("G0 X0 Z0/G96 D2500 S0 M3/G1 Z-1 F0.2")
@@ -84,4 +93,47 @@ test "no range rests on a guess" {
   expect outcome("G0 X50 Z2/G96 D2500 S200 M3/G2 X50 Z-30 R10 F0.2") == "refused at 5"
   expect outcome("G0 X50 Z2/G96 D2500 S200 M3/G1 Z-30 F0.2", modes: "G18 G21 G90 G91.1 G95")
     == "refused at 5"
+}
+
+// ## Against a plain model
+
+fn expect_widest_safe(range: Range, program: Program) {
+  Range { feed, spindle } = range
+  expect program.allows(feed.max, spindle.max) and program.allows(feed.min, spindle.min)
+  expect not program.allows(feed.max + 1, spindle.max)
+  expect not program.allows(feed.max, spindle.max + 1)
+  expect not program.allows(feed.min - 1, spindle.min)
+  expect not program.allows(feed.min, spindle.min - 1)
+}
+
+// A step that's refused or unsafe is checked and then left out, so that the later ones count too.
+test "a finding agrees with a plain model at every diameter on the tool's way" (
+  has_narrow_spindle: Bool,
+  has_slow_x: Bool,
+  steps: [Step; 40],
+) {
+  x: plain_model.Axis = if has_slow_x { :medium } else { :fast }
+  machine = Setup { has_narrow_spindle, x, y: :fast, z: :fast }.machine()
+  var program = Program.on(machine)
+  for step in steps {
+    var longer = copy program
+    is_readable = longer.add(step)
+    (source, last_line) = (longer.source(), longer.lines.size)
+    if not is_readable {
+      expect findings.find(source, machine) fails gcode.Unreadable { line, .. }
+        and line == last_line
+    } else if longer.limit_broken_by_last_line() is some(limit) {
+      expect findings.find(source, machine) is :unsafe(problem)
+        and (problem.line, problem.limit) == (last_line, limit)
+    } else {
+      :safe(range) = findings.find(source, machine) else panic("the model finds it safe")
+      expect_widest_safe(range, longer)
+      program = longer
+    }
+  }
+
+  :safe(range) = findings.find(program.source(), machine) else panic("the model finds it safe")
+  for feed in range.feed.min..=range.feed.max {
+    for spindle in range.spindle.min..=range.spindle.max { expect program.allows(feed, spindle) }
+  }
 }

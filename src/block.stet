@@ -9,8 +9,8 @@ pub type Feed = per_minute(Nanometers) | per_revolution(Nanometers)
 
 pub type Cap = Int where 1 <= it <= top_rpm
 
-// In nanometers a minute. The most is S1000000 in feet.
-pub type SurfaceSpeed = Int where 0 <= it <= top_rpm * 304_800_000
+// In nanometers a minute. The most is S1000000 in meters.
+pub type SurfaceSpeed = Int where 0 <= it <= top_rpm * 1_000_000_000
 
 // Every diameter from `least` to `most`, in nanometers.
 pub data Diameters { least: i128, most: i128 } where 0 <= least <= most

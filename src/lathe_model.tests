@@ -205,7 +205,14 @@ fn Program.go_to_z(edit self, to: Int) {
   if @z is not none or not @is_incremental { @z = to }
 }
 
-fn Program.arc(edit self, from: Spoke, radius: Int, quarters: Int, is_clockwise: Bool, has_r: Bool) -> Bool {
+fn Program.arc(
+  edit self,
+  from: Spoke,
+  radius: Int,
+  quarters: Int,
+  is_clockwise: Bool,
+  has_r: Bool,
+) -> Bool {
   is_placed = @x is not none and @z is not none
   (center_x, center_z) = ((@x else 0) - radius * from.x, (@z else 0) - radius * from.z)
   spokes = List.filled_by(quarters + 1, n => {

@@ -176,7 +176,7 @@ test "with X unknown, the cap is held to each maximum and the machine's minimum 
 
 test "the highest surface speed and feed, next to the center, don't overflow" {
   diameters = Diameters { least: 1, most: 1 }
-  surface = Surface { speed: machine.top_rpm * 304_800_000, cap: 4_000, diameters }
+  surface = Surface { speed: machine.top_rpm * 1_000_000_000, cap: 4_000, diameters }
   block = cut(0, :per_revolution(machine.top_feed * nm_per_mm))
   expect broken_limit(Block { ..block, spindle: :surface(Box.of(surface)) }, lathe()) == :z_axis
 }

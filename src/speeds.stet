@@ -3,7 +3,7 @@ import ./block { Cap, Spindle, Surface }
 import ./machine { top_rpm }
 
 // Near the center, a surface speed can ask for far more than any spindle does.
-pub type Wanted = Int where 0 <= it <= top_rpm * 100_000_000
+pub type Wanted = Int where 0 <= it <= top_rpm * 1_000_000_000
 
 // The spindle knob scales `rpm`, and then any cap applies.
 pub data Speed { rpm: Wanted, cap: Cap? = none } where cap is not none or rpm <= top_rpm

@@ -85,6 +85,10 @@ test "S0 stops the spindle, wherever the tool is" {
     == "tool_min_rpm at 5: 0 rpm is under the minimum of 1 rpm"
 }
 
+test "the highest S is held to the cap, at the smallest diameter that can be written" {
+  expect outcome("G0 X0.00001 Z0/G96 D2500 S1000000 M3/G1 Z-1 F0.2") == "20-120 50-150"
+}
+
 test "no range rests on a guess" {
   expect outcome("G96 S200 M3") == "refused at 3"
   expect outcome("G96 D2500 S200 M3/G1 X50 Z2 F0.2") == "refused at 4"

@@ -386,6 +386,30 @@ test "a stored program whose first F has no units has no range, until it's mende
   })
 }
 
+// It faces to the center.
+const facing: Str =
+  "G18 G21 G7 G90 G91.1 G95\nT2 M6\nG96 D2500 S200 M3\nG0 X50 Z0\nG1 X-1 F0.2\nM30\n"
+
+test "turning at constant surface speed has a range, or an unsafe line, on both routes" {
+  with_server(() => {
+    ann = open_shop("ann")
+    insert = `"tools":[{"number":2,"max_rpm":3000,"min_feed":100,"max_feed":600},`
+    machine = ann.add_machine(lathe.replace(`"min":10`, `"min":50`).replace(`"tools":[`, insert))
+    fetchers = Caller.all.map(caller => fetcher(caller, ann, machine))
+    _ = ann.put_program("shaft", facing)
+    for asker in fetchers { expect outcome(asker.fetch()) == "63-120 63-150" }
+
+    _ = ann.put_program("shaft", facing.replace("D2500", "D3500"))
+    for asker in fetchers {
+      expect outcome(asker.fetch()) == "tool_max_rpm" and asker.fetch().int_at("line") == 3
+    }
+
+    refused = ann.put_program("shaft", facing.replace(" G7", ""))
+    expect refused.status() == 422 and refused.text_at("code") == "unreadable_program"
+    expect refused.text_at("error").starts_with("line 5 cuts under G96 where X is unknown")
+  })
+}
+
 // Half of this edit would give a third range: the spindle's minimum comes from the machine's
 // limits, and its maximum from the tool's.
 fn narrowed() -> Text {

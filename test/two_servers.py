@@ -104,6 +104,29 @@ def check_largest_inputs():
     call(1, "DELETE", lathe, token=token, status=204)
 
 
+def check_long_turning():
+    """Every line of these is under G96, and the first has a new diameter on each."""
+    token, shop = open_shop("cy")
+    body = machine(5000)
+    body["limits"]["max_feed_x"] = 3000
+    body["tools"] = [{"number": 2, "max_rpm": 3000, "min_feed": 100, "max_feed": 600}]
+    lathe = f"{shop}/machines/{call(0, 'POST', f'{shop}/machines', body, token, 201)['id']}"
+
+    def check(name, steps, feed, spindle):
+        source = f"G18 G21 G7 G90 G91.1 G95\nT2 M6\n{steps}M30\n"
+        call(0, "PUT", f"{shop}/programs/{name}", source, token)
+        began = time.monotonic()
+        report = call(1, "GET", f"{lathe}/ranges/{name}", token=token)
+        assert [(report[knob]["min"], report[knob]["max"]) for knob in ["feed", "spindle"]] == [feed, spindle]
+        return time.monotonic() - began
+
+    taper = "".join(f"X{n // 10_000}.{n % 10_000:04}\n" for n in range(300_001, 800_001))
+    assert check("taper", f"G0 X30 Z2\nG96 D2500 S200 M3\nG1 F0.2\n{taper}", (79, 120), (80, 150)) < 10
+
+    grooves = "G2Z-20R10\nG3Z0I0K10\n" * ((MAX_LINES - 6) // 2)
+    check("grooves", f"G0 X60 Z0\nG96 D2500 S160 M3\nF0.2\n{grooves}", (77, 156), (77, 150))
+
+
 def check_crowd():
     """Many callers store a program that's slow to read at once, and then ask for its ranges."""
     token, shop = open_shop("bo")
@@ -133,6 +156,7 @@ try:
     for server in range(2):
         wait_until_up(server)
     check_largest_inputs()
+    check_long_turning()
     check_crowd()
 finally:
     for process in servers:

@@ -22,6 +22,10 @@ pub data Reach { low: Int, high: Int } where low <= high
 pub type Path = within(Reach) | off_its_circle | on_any_circle
 
 pub fn Arc.path(self) -> Path {
+  claim never panics
+  claim terminates
+  claim if result is :within(reach) { reach.low <= min(0, @end.x) and reach.high >= max(0, @end.x) }
+
   ends = Reach { low: min(0, @end.x), high: max(0, @end.x) }
   match @circle {
     :with_radius(radius) => @path_with_radius(radius, ends)

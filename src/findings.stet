@@ -6,7 +6,7 @@ import ./limits { Limit, Rate, demand }
 import ./machine { Machine }
 import ./meaning { blocks_of, lines_of }
 import ./overrides { Offense, Range }
-import ./safety { are_safe, is_first_broken }
+import ./safety { are_safe, is_first_broken, is_safe_all_along, lacks_diameter }
 import ./speeds { Speeds }
 
 pub type Finding = safe(Range) | unsafe(Problem)
@@ -30,6 +30,21 @@ pub fn find(source: Str, machine: Machine) -> Finding {
     range.is_safe_for(blocks, machine)
       and range.is_widest_for(blocks, machine)
       and range.is_shared_for(blocks, machine)
+  }
+
+  // Under G96 that goes for every diameter on a line's way, and each cut's diameters are known.
+  claim if succeeds and result is :safe(range) {
+    every block in blocks {
+      every feed in range.feed.min..=range.feed.max {
+        every spindle in range.spindle.min..=range.spindle.max {
+          is_safe_all_along(block, machine, feed, spindle)
+        }
+      }
+    }
+  }
+
+  claim if succeeds {
+    every block in blocks { block.feed is none or not lacks_diameter(block) }
   }
 
   // Otherwise it's the first unsafe line that's reported, with the first limit that it breaks.
@@ -59,7 +74,7 @@ spec fn Problem.is_about(self, block: Block, source: Str, machine: Machine) -> B
 }
 
 fn reason(limit: Limit, block: Block, machine: Machine) -> Text {
-  (speeds, tool) = (Speeds.of(block.spindle), overrides.tool_in_use(block, machine))
+  (speeds, tool) = (Speeds.of(block), overrides.tool_in_use(block, machine))
   match demand(limit, block, speeds, machine.limits, tool) {
     :at_most(rate, most) => {
       "{quantity(rate.programmed(), rate)} is over the maximum of {quantity(most, rate)}"

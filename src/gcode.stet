@@ -6,6 +6,7 @@ import ./commands { Command, Direction, FeedMode, Geometry, Motion, Plane, Units
 import ./machine { Rpm, ToolNumber }
 import ./meaning { block_of, blocks_in, blocks_of, commands_in, cuts, lines_of, needs_no_guess }
 import ./positions { Move, Tracker, diameters_between, length_of }
+import ./travel
 import ./words { Number, Refusal }
 
 pub const max_lines = 1_000_000
@@ -103,6 +104,7 @@ spec fn Controller.follows(self, so_far: [Command]) -> Bool {
   @units == meaning.units(so_far)
     and @feed_mode == meaning.feed_mode(so_far)
     and @feed == meaning.feed(so_far)
+    and @cap == meaning.cap(so_far)
     and @speed == meaning.speed(so_far)
     and @runs_spindle == meaning.is_turning(so_far)
     and @next_tool == meaning.selected_tool(so_far)
@@ -112,6 +114,10 @@ spec fn Controller.follows(self, so_far: [Command]) -> Bool {
     and @off_path
       == if meaning.offset_plane(so_far) is some(plane) { along(plane) } else { Axes {} }
     and @motion == meaning.motion(so_far)
+    and @tracker.distance == travel.distance(so_far)
+    and @tracker.center_distance == travel.center_distance(so_far)
+    and @tracker.x_mode == travel.x_mode(so_far)
+    and @tracker.position == travel.end(so_far)
     and @has_ended == so_far.any(command => command.ends_program)
     and (@feed is none or @units is not none)
     and (not @runs_spindle or @speed is not none)

@@ -1,6 +1,7 @@
 // What each limit of a machine or a tool demands of a block.
 import ./block { Block, Nanometers, nm_per_mm }
-import ./machine { FeedRate, Limits, Rpm, Tool, top_feed, top_rpm }
+import ./machine { FeedRate, Limits, Percent, Rpm, Tool, top_feed, top_rpm }
+import ./safety { actual_feed }
 import ./speeds { Speed, Speeds }
 
 // A block that breaks several is reported with the first.
@@ -70,10 +71,21 @@ fn axis_demand(feed: Rate?, max_feed: FeedRate?) -> Demand {
 }
 
 fn speed_rate(speed: Speed) -> Rate {
+  claim every feed: Percent, spindle: Percent {
+    result.scaled(feed, spindle) == speed.at(spindle) * 100
+  }
+
   Rate { uncapped: speed.rpm, knobs: :spindle, at_cap: speed.cap }
 }
 
 fn feed_rate(block: Block, speed: Speed) -> Rate? {
+  claim (result is none) == (block.feed is none)
+  claim if result is some(rate) {
+    every feed: Percent, spindle: Percent {
+      rate.scaled(feed, spindle) == actual_feed(block, feed, speed.at(spindle))
+    }
+  }
+
   match try block.feed {
     :per_minute(length) => Rate { uncapped: length, knobs: :feed }
     :per_revolution(length) => Rate {

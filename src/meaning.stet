@@ -1,9 +1,11 @@
 // What a part program asks of a machine on each line. The claims in gcode.stet are about these
 // terms, so they call none of the code that reads a program. They keep no state: each looks back
 // through `so_far`, which is the program up to and including the line in question.
-import ./block { Axes, Block, Feed, Nanometers }
+import ./block { Axes, Block, Cap, Feed, Nanometers, Spindle, Surface }
 import ./commands { Command, FeedMode, Motion, Plane, Units }
 import ./machine { Rpm, ToolNumber }
+import ./safety { lacks_diameter }
+import ./travel { diameters }
 import ./vocabulary { command_of, is_understood }
 import ./wording { words_of }
 import ./words { Number }
@@ -25,6 +27,9 @@ pub spec fn without_last(text: [u8], byte: u8) -> List<u8> {
 pub spec fn blocks_in(lines: [List<u8>]) -> [Block] {
   require lines.size <= Int.max_value()
   claim every block in result { 1 <= block.line <= lines.size }
+  claim if needs_no_guess(lines) {
+    every block in result { block.feed is none or not lacks_diameter(block) }
+  }
 
   last = lines.last() else return []
   before = blocks_in(lines[..lines.size - 1])
@@ -45,7 +50,7 @@ pub spec fn block_of(so_far: [Command], line: Int) -> Block {
   Block {
     line,
     tool: loaded_tool(so_far),
-    spindle: :fixed(if is_turning(so_far) { speed(so_far) else 0 } else { 0 }),
+    spindle: spindle(so_far),
     axes: moved_axes(so_far),
     feed: if cuts(so_far) { feed(so_far) } else { none },
   }
@@ -70,9 +75,21 @@ pub spec fn has_what_it_needs(so_far: [Command]) -> Bool {
     and (not moves(so_far) or motion(so_far) is not none)
     and (not uses_plane or plane(so_far) is not none)
     and (not cuts(so_far) or feed(so_far) is not none)
+    and has_what_g96_needs(so_far)
 }
 
-spec fn earlier(so_far: [Command]) -> [Command] { so_far[..max(so_far.size - 1, 0)] }
+// Its cap is given, its S has units from an earlier line, and every cut's diameters are known.
+pub spec fn has_what_g96_needs(so_far: [Command]) -> Bool {
+  line = so_far.last() else return true
+  is_complete = line.speed is not none and cap_of(line) is not none
+  clashes = line.ends_surface_speed or line.compensates == true
+  has_units = units(so_far) is not none and units(so_far) == units(earlier(so_far))
+  (not line.starts_surface_speed or (is_complete and not clashes))
+    and (cap(so_far) is none or line.speed is none or has_units)
+    and (cap(so_far) is none or not cuts(so_far) or diameters(so_far) is not none)
+}
+
+pub spec fn earlier(so_far: [Command]) -> [Command] { so_far[..max(so_far.size - 1, 0)] }
 
 // What the last line to mention a setting said.
 spec fn latest<T: Exact>(so_far: [Command], said: fn(Command) -> T?) -> T? {
@@ -88,7 +105,6 @@ pub spec fn selected_tool(so_far: [Command]) -> ToolNumber?? {
   latest(so_far, line => line.next_tool)
 }
 
-pub spec fn speed(so_far: [Command]) -> Rpm? { latest(so_far, line => line.speed) }
 pub spec fn units(so_far: [Command]) -> Units? { latest(so_far, line => line.units) }
 pub spec fn feed_mode(so_far: [Command]) -> FeedMode? { latest(so_far, line => line.feed_mode) }
 
@@ -107,6 +123,50 @@ pub spec fn is_turning(so_far: [Command]) -> Bool {
   } else {
     line.runs_spindle
   }) == true
+}
+
+// The D of the last G96, unless G97 has ended that mode.
+pub spec fn cap(so_far: [Command]) -> Cap? {
+  decreases so_far.size
+
+  line = so_far.last() else return none
+  if line.starts_surface_speed { return cap_of(line) }
+  if line.ends_surface_speed { none } else { cap(earlier(so_far)) }
+}
+
+spec fn cap_of(line: Command) -> Cap? {
+  :just(number) = line.d else return none
+  if number.units % 100_000 == 0 { Cap.of(number.units / 100_000) } else { none }
+}
+
+// The last S, unless it was a surface speed and the mode or the units have changed since.
+pub spec fn speed(so_far: [Command]) -> Rpm? {
+  decreases so_far.size
+
+  line = so_far.last() else return none
+  before = earlier(so_far)
+  if line.speed is not none { return line.speed }
+  has_changed = line.ends_surface_speed or units(so_far) != units(before)
+  if cap(before) is not none and has_changed { none } else { speed(before) }
+}
+
+// Under G96, S is in meters or feet a minute.
+pub spec fn spindle(so_far: [Command]) -> Spindle {
+  if not is_turning(so_far) { return :fixed(0) }
+  number = speed(so_far) else 0
+  most = cap(so_far) else return :fixed(number)
+  nanometers = number * if units(so_far) == :inches { 12 * 25_400_000 } else { 1_000_000_000 }
+  :surface(Box.of(Surface { speed: nanometers, cap: most, diameters: diameters(so_far) }))
+}
+
+// A program without G96 turns at its last S, and can't be refused for what G96 needs.
+pub proof fn only_g96_needs_positions(so_far: [Command]) {
+  require every line in so_far { not line.starts_surface_speed }
+  claim cap(so_far) is none and has_what_g96_needs(so_far)
+  claim speed(so_far) == latest(so_far, line => line.speed)
+  claim spindle(so_far) == :fixed(if is_turning(so_far) { speed(so_far) else 0 } else { 0 })
+
+  if not so_far.is_empty() { only_g96_needs_positions(earlier(so_far)) }
 }
 
 // The last F, unless the units or the mode have changed since it was read. RS274/NGC reads an F

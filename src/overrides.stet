@@ -114,7 +114,7 @@ fn Region.add_block(edit self, block: Block, machine: Machine) -> Limit? {
     }
   }
 
-  (speeds, tool) = (Speeds.of(block.spindle), tool_in_use(block, machine))
+  (speeds, tool) = (Speeds.of(block), tool_in_use(block, machine))
   for at, limit in Limit.all {
     // The limits so far are kept at 100%, so one that's broken now is the first.
     invariant every done in Limit.all[..at] { keeps(done, block, machine, 100, 100) }

@@ -1,7 +1,7 @@
 // What it means for a block to be safe, in exact arithmetic. The claims in overrides.stet are about
 // these terms, so they call none of the code that works out a range. `feed` and `spindle` are the
 // knobs' settings, in percent.
-import ./block { Block, Surface }
+import ./block { Block, Diameters, Surface }
 import ./limits { Limit }
 import ./machine { FeedRate, Machine, Tool }
 
@@ -96,6 +96,60 @@ pub spec fn keeps(limit: Limit, block: Block, machine: Machine, feed: Int, spind
 
 pub spec fn is_safe(block: Block, machine: Machine, feed: Int, spindle: Int) -> Bool {
   every limit: Limit { keeps(limit, block, machine, feed, spindle) }
+}
+
+// The block would be safe with the tool standing at any one of the diameters that it passes.
+pub spec fn is_safe_all_along(block: Block, machine: Machine, feed: Int, spindle: Int) -> Bool {
+  :surface(surface) = block.spindle else return true
+  passed = surface.diameters else return true
+  every diameter in passed.least..=passed.most {
+    is_safe(standing_at(block, surface, diameter), machine, feed, spindle)
+  }
+}
+
+spec fn standing_at(block: Block, surface: Surface, diameter: i128) -> Block {
+  require diameter >= 0
+
+  diameters = Diameters { least: diameter, most: diameter }
+  Block { ..block, spindle: :surface(Box.of(Surface { ..surface, diameters })) }
+}
+
+// `keeps` only looks at the least and the greatest diameter, and this is why that's enough.
+pub proof fn extremes_are_worst(block: Block, machine: Machine, feed: Int, spindle: Int) {
+  about is_safe_all_along(block, machine, feed, spindle)
+
+  require feed >= 0, spindle >= 0, is_safe(block, machine, feed, spindle)
+
+  claim is_safe_all_along(block, machine, feed, spindle)
+
+  if block.spindle is :surface(surface) and surface.diameters is some(passed) {
+    prove every diameter in passed.least..=passed.most {
+      is_safe(standing_at(block, surface, diameter), machine, feed, spindle)
+    } by {
+      slows_outward(surface, passed.least, diameter, true, spindle)
+      slows_outward(surface, diameter, passed.most, false, spindle)
+      keeps_within(block, standing_at(block, surface, diameter), machine, feed, spindle)
+    }
+  }
+}
+
+proof fn slows_outward(surface: Surface, inner: Int, outer: Int, rounds_up: Bool, spindle: Int) {
+  require 0 <= inner <= outer, spindle >= 0
+  claim speed_at(surface, outer, rounds_up, spindle) <= speed_at(surface, inner, rounds_up, spindle)
+}
+
+proof fn keeps_within(block: Block, part: Block, machine: Machine, feed: Int, spindle: Int) {
+  require feed >= 0, is_safe(block, machine, feed, spindle)
+  require part.tool == block.tool, part.axes == block.axes, part.feed == block.feed
+  require turns(part) == turns(block), not lacks_diameter(block)
+  require highest_speed(part, spindle) <= highest_speed(block, spindle)
+  require lowest_speed(part, spindle) >= lowest_speed(block, spindle)
+  claim is_safe(part, machine, feed, spindle)
+
+  prove every limit: Limit { keeps(limit, part, machine, feed, spindle) } by {
+    prove keeps(limit, block, machine, feed, spindle)
+    cases limit
+  }
 }
 
 // Of the limits that the block breaks with both knobs at 100%, this one is listed first.

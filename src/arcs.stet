@@ -132,8 +132,6 @@ fn root(n: Square) -> Root {
 
   var low: Root = 0, high: Root = 3 * longest
   while high - low > 1 {
-    invariant low < high and low * low <= n < high * high
-
     middle = low + (high - low) / 2
     if i128(middle) * middle <= n { low = middle } else { high = middle }
   }

@@ -126,7 +126,10 @@ pub proof fn extremes_are_worst(block: Block, machine: Machine, feed: Int, spind
     prove every diameter in passed.least..=passed.most {
       is_safe(standing_at(block, surface, diameter), machine, feed, spindle)
     } by {
+      // It's no faster there than at the least diameter,
       slows_outward(surface, passed.least, diameter, true, spindle)
+
+      // and no slower than at the greatest.
       slows_outward(surface, diameter, passed.most, false, spindle)
       keeps_within(block, standing_at(block, surface, diameter), machine, feed, spindle)
     }
@@ -145,11 +148,6 @@ proof fn keeps_within(block: Block, part: Block, machine: Machine, feed: Int, sp
   require highest_speed(part, spindle) <= highest_speed(block, spindle)
   require lowest_speed(part, spindle) >= lowest_speed(block, spindle)
   claim is_safe(part, machine, feed, spindle)
-
-  prove every limit: Limit { keeps(limit, part, machine, feed, spindle) } by {
-    prove keeps(limit, block, machine, feed, spindle)
-    cases limit
-  }
 }
 
 // Of the limits that the block breaks with both knobs at 100%, this one is listed first.

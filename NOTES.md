@@ -15,7 +15,7 @@
 7. The digest in a report is that of the very text the report was worked out from, even when the program is replaced during the fetch.
 8. Under G96, every pair in my range is safe at every diameter that the tool passes through, and not only at the ends of its moves.
 9. I never get a range that rests on a guess at a cut's diameter.
-10. A program without G96 gets the same answer whatever its positions are, and none of G96's refusals.
+10. A program without G96 gets the same answer as it did before G96 was supported.
 
 ## Other rules
 - A range is in whole percentages, rounded inward, and always includes 100% on both knobs.

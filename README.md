@@ -67,25 +67,41 @@ Programs are read as RS274/NGC, LinuxCNC's dialect. So a tool is in use only aft
 
 | For | Words |
 |-|-|
-| Feeds and speeds | F, S, G20, G21, G94, G95, G97, M3, M4, M5 |
+| Feeds and speeds | F, S, G20, G21, G94, G95, G96, G97, M3, M4, M5 |
 | Tools | T, M6, G40, G41, G42 |
 | Moves | X, Y, Z, I, J, K, R, G0 to G3, G17 to G19, G28, G30 |
 | Drilling | G73, G80 to G83, G85, G89 |
-| Accepted, with no effect on a range | D, H, L, N, O, P, Q, G4, G7, G8, G43, G49, G53 to G59, G61, G64, G90, G90.1, G91, G91.1, G98, G99, M0, M1, M7 to M9, `%`, and comments in `( )` or after `;` |
+| Only matter under G96 | D, P, G7, G8, G43, G49, G53 to G59, G90, G90.1, G91, G91.1 |
+| Accepted, with no effect on a range | H, L, N, O, Q, G4, G61, G64, G98, G99, M0, M1, M7 to M9, `%`, and comments in `( )` or after `;` |
+
+### Constant surface speed
+`G96 D2500 S200` turns at 200 meters a minute, or feet under G20, up to a cap of 2,500 rpm. The line needs both, as whole numbers, and can't have G41, G42 or G97. A later S keeps the cap. As with F, its units come from an earlier line, and a change of units forgets it. So does G97, which ends the mode.
+
+The rpm is the surface speed over π times the diameter, with π as 355/113, rounded up against a maximum and down against a minimum. The spindle knob scales that, and the cap applies last. At the center the speed is the cap, unless S or the knob is 0. Each line is checked at every diameter that it passes through, and an unsafe one's reason gives its worst speed or feed.
+
+- X0 is the center, and a negative X counts by its size. X is a diameter under G7, and a radius under G8.
+- X and Z are unknown at the start, and after M6, G28, G30, G43, G49, G53 to G59 or a drilling cycle. A G90 move makes the axes that it names known, once the units are set, and for X, G7 or G8.
+- A cut with X unknown at either end is refused, and so is a drilling cycle. On any other such line, the highest speed is the cap, and the machine's minimum isn't checked.
+- An arc needs G18, a known Z, and either R, or both I and K under G91.1. It can't have P, or end over 0.05 mm off its circle. Its bulge may be overstated by up to 0.1 mm.
+
+**Diameters are the programmed ones, with nothing added for cutter compensation.** Under G41 or G42 the real diameter can differ from them, and the range doesn't allow for that.
 
 ## What's proved
-**From a program's text to its range,** for any text and any machine. "Safe" is defined in src/safety.stet, and what G-code means in src/wording.stet, src/vocabulary.stet and src/meaning.stet.
+**From a program's text to its range,** for any text and any machine. "Safe" is defined in src/safety.stet, and what G-code means in src/wording.stet, src/vocabulary.stet, src/meaning.stet and src/travel.stet.
 - Every line that has words is read as one block, with the tool, speed, feed and axes that are in force on it. No cut is dropped or taken for a rapid move.
 - No cut uses an F that was read before a change of units or feed mode.
 - A program can be read only if each F has its units from an earlier line. So a cut's feed is the same whichever units the controller was left in.
 - A program can be read only if all of its words are listed above, it sets all that it relies on, and it has an M2 or M30.
 - Every pair of whole percentages in a range keeps every block within the limits of the machine and the tool in use, with both overrides counted in feed-per-revolution blocks.
+- Under G96, that holds at every diameter between a straight move's ends, across the center too, and at every diameter within the reach that's found for an arc. That reach includes the arc's ends. Finding its bulge is only tested.
+- A program can be read only if X is known at both ends of each cut under G96, each arc there has all that it needs, and each surface speed has its units from an earlier line.
+- Until a program has a G96, its speed is its last S in rpm, wherever the tool is.
 - A program that can be read gets a range exactly when every block is safe with both knobs at 100%. Otherwise it's reported with the number, text and tool of its first unsafe line, and the first limit which that line breaks.
 - No end of a range could move out by one point without letting in an unsafe pair, or passing the end of a knob.
 - The knobs share the room. If both can safely be set to one percentage, the range has that pair. The same goes for a pair whose feed is one point further from 100%.
 - Working that out always ends, and never panics.
 
-These stop at the definitions. Nothing here shows that a real controller reads G-code as they do. They leave out axis travel, and hold each axis that a move uses to its whole feed.
+These stop at the definitions. Nothing here shows that a real controller reads G-code as they do. They leave out axis travel and the offset of cutter compensation, and hold each axis that a move uses to its whole feed.
 
 **In the server,** these stop at the database, the cache and the JSON:
 - A fetch answers only when a look at the database, taken after it got the range, finds the same program and machine that it asked the cache about. The reply has their revisions, and the digest that the database gave for that program.
@@ -97,6 +113,10 @@ These stop at the definitions. Nothing here shows that a real controller reads G
 - That a valid program can be read, and that one which can't is refused when it's stored, with its line and the reason. So are the refusals of a byte order mark, control characters, nested or unclosed comments, long lines and programs, words after the end, and a cut toward home.
 - The wording of an unsafe block's `reason`, and turning a finding into JSON.
 - That findings agree with a plain model, written apart from the definitions, on generated machines and programs. Those have tool changes, a stopped spindle, every kind of move, cutter compensation, and both feed modes in both units.
+- That findings under G96 agree with a second plain model, which walks the tool along each move and tries the limits on the way.
+- That an arc's bulge is never understated, or overstated by more than 0.1 mm, against trigonometry on generated arcs. So is the refusal of an arc that ends off its circle.
+- That a program without G96 is never refused for its positions.
+- That 500,000 lines under G96 get their range in under 10 seconds.
 - That an edit is saved whole or not at all, through crashes, lost replies and races.
 - That the cache keeps a range, and returns the right one. So it's only tested that none from before an edit is served after it: to a programmer or a controller, on any copy of the server, when the edit commits during a fetch, and after a restore.
 - That a digest is the SHA-256 of the bytes that were sent, and that a report's is that of the text it was worked out from: when the program is replaced during the fetch, and when it was stored before there were digests.

@@ -161,6 +161,7 @@ test "a cap can hold the speed or the feed under a minimum" {
 
 test "a spindle that turns less than once a minute is under the machine's minimum" {
   expect broken_limit(turn(50, each(64_000, 1_000_000_000)), lathe()) == :machine_min_rpm
+  expect broken_limit(turn(1_000_000_000, 1_000_000_000), lathe()) == :machine_min_rpm
 }
 
 test "with X unknown, the cap is held to each maximum and the machine's minimum isn't checked" {

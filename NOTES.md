@@ -1,9 +1,8 @@
 # Notes
 
 ## Open questions
-- **May an arc under G96 leave out an I or a K that's 0?** LinuxCNC allows that, but the ticket says "I and K", so it's refused for now.
-- **How far off its circle is an arc whose R is too small to span its ends?** For now it's measured as LinuxCNC does, from the point halfway between them. So R may be 0.05 mm under half of their distance.
-- **Is S0 under G96 held to the cap where X is unknown?** For now it isn't, since the spindle stands still at every diameter.
+- **Should a program be held to its limits with its optional lines skipped, too?** The ticket only asks to read them as if they had no slash. But after `F0.3` and `/F0.2`, a cut runs at F0.3 with the block-delete switch on, and a range for F0.2 would break rule 1. So for now a program is checked both ways, which can narrow its range, make it unsafe, or have it refused.
+- **May an operator move the block-delete switch partway through a program?** For now it's taken to be set before the start, as RS274/NGC advises, so a range doesn't cover a run that skips only some optional lines. Covering those would make `/M5`, `/M0`, `/M3` before a cut unsafe, since the M3 alone might be skipped.
 
 ## Rules that must always hold
 1. Any pair of percentages inside my range keeps every block within the limits of the machine and the tool in use. In a feed-per-revolution block, both overrides count.
@@ -15,7 +14,9 @@
 7. The digest in a report is that of the very text the report was worked out from, even when the program is replaced during the fetch.
 8. Under G96, every pair in my range is safe at every diameter that the tool passes through, and not only at the ends of its moves.
 9. I never get a range that rests on a guess at a cut's diameter.
-10. A program without G96 gets the same answer as it did before G96 was supported.
+10. An optional line that breaks a limit never gets past the check.
+11. My program is stored, returned and digested with its slashes.
+12. A program with no optional line gets the same answer as it did before they were accepted, apart from an arc under G96 that leaves out I or K.
 
 ## Other rules
 - A range is in whole percentages, rounded inward, and always includes 100% on both knobs.
@@ -32,7 +33,12 @@
 - M6, G43, G49 and G54 to G59 act before their line's move, so that move starts from an unknown X. After a G53 line both axes are unknown, whatever it names.
 - A line that gives two different values for X, Z, G7 or G8, G90 or G91, or G90.1 or G91.1 leaves that unknown. Two different Ds on a G96 line are refused, and so are two different Is, Ks or Rs on an arc under G96.
 - Under G96, an arc is refused if it has R as well as I or K, if it has R and ends where it starts, or if it's over a million kilometers in size. One with I and K that ends in line with its start, on the same side of the center, is a full circle.
+- Under G96, an I or a K that an arc leaves out is 0, so long as it has the other.
+- An R that's too small to span its arc's ends is measured from the point halfway between them. So it may be 0.05 mm under half of their distance.
+- S0 under G96 is a stopped spindle, so it isn't held to the cap, even where X is unknown.
 - An arc whose end is a little off its circle is checked on both the circle through its start and the one through its end.
+- A fault with every line run is reported ahead of one that only comes with the optional lines skipped, even if that's on an earlier line.
+- An optional M2 or M30 can't end a program. If it's skipped there's no end, and if it isn't, no words may follow it.
 - A stored program that can't be read, as when an earlier release accepted it, has no range. A fetch gets the 422 that storing it would. It can still be listed, read, replaced and removed.
 - G-code outside README.md's subset is refused, including tapping, subprograms and rotary axes. So is a program that's ended only by `%`.
 - A program, or any line of it, that begins with a byte order mark is refused, with a reason that names the mark.

@@ -82,7 +82,7 @@ The rpm is the surface speed over π times the diameter, with π as 355/113, rou
 - X0 is the center, and a negative X counts by its size. X is a diameter under G7, and a radius under G8.
 - X and Z are unknown at the start, and after M6, G28, G30, G43, G49, G53 to G59 or a drilling cycle. A G90 move makes the axes that it names known, once the units are set, and for X, G7 or G8.
 - A cut with X unknown at either end is refused, and so is a drilling cycle. On any other such line, the highest speed is the cap, and the machine's minimum isn't checked.
-- An arc needs G18, a known Z, and either R, or both I and K under G91.1. It can't have P, or end over 0.05 mm off its circle. Its bulge may be overstated by up to 0.1 mm.
+- An arc needs G18, a known Z, and either R, or I and K under G91.1. One of I and K may be left out, and is then 0. An arc can't have P, or end over 0.05 mm off its circle. Its bulge may be overstated by up to 0.1 mm.
 
 **Diameters are the programmed ones, with nothing added for cutter compensation.** Under G41 or G42 the real diameter can differ from them, and the range doesn't allow for that.
 

@@ -2,10 +2,10 @@
 // assumed, since what a controller starts in depends on how it's set up.
 import ./arcs { Arc, Circle, Length, Offset }
 import ./block { Axes, Block, Cap, Diameters, Feed, Nanometers, Spindle, Surface }
-import ./commands { Command, Direction, FeedMode, Geometry, Motion, Plane, Units }
+import ./commands { Command, Direction, FeedMode, Geometry, Given, Motion, Plane, Units }
 import ./machine { Rpm, ToolNumber }
 import ./meaning { block_of, blocks_in, blocks_of, commands_in, cuts, lines_of, needs_no_guess }
-import ./positions { Move, Tracker, diameters_between, length_of }
+import ./positions { Coordinate, Move, Tracker, diameters_between, length_of }
 import ./travel
 import ./words { Number, Refusal }
 
@@ -223,11 +223,10 @@ fn Controller.arc_diameters(self, said: Geometry, move: Move, direction: Directi
 }
 
 fn Controller.circle(self, said: Geometry) -> Circle {
-  match (length_of(said.r, @units), length_of(said.i, @units), length_of(said.k, @units)) {
-    (some(radius), _, _) if said.i is :absent and said.k is :absent => {
-      :with_radius(arc_length(radius))
-    }
-    (_, some(x), some(z)) if said.r is :absent => {
+  has_center = said.i is not :absent or said.k is not :absent
+  match (length_of(said.r, @units), @to_center(said.i), @to_center(said.k)) {
+    (some(radius), _, _) if not has_center => :with_radius(arc_length(radius))
+    (_, some(x), some(z)) if has_center and said.r is :absent => {
       if @tracker.center_distance != :just(:incremental) {
         fail bad_arc("with I and K, so set G91.1")
       }
@@ -236,6 +235,11 @@ fn Controller.circle(self, said: Geometry) -> Circle {
     }
     else => fail bad_arc("that needs either one R, or one I and one K")
   }
+}
+
+// An I or a K that's left out is 0.
+fn Controller.to_center(self, word: Given<Number>) -> Coordinate? {
+  if word is :absent { 0 } else { length_of(word, @units) }
 }
 
 fn arc_length(nanometers: i128) -> Length {

@@ -206,6 +206,14 @@ test "an arc passes through its bulge, and its I, K and R are never diameters" {
   expect spindle_in("G20 M5/S1 M3 F1 G91 G3 Z-2 R1") == "304 at 50-100 up to 2500"
 }
 
+test "an arc may leave out its I or its K, which is then 0" {
+  expect spindle_in(each("G2 Z-18 K-10", "G2 I-5", "G3 Z-18 I0 K-10/G2 I-5"))
+    == "200000 at 30-50 up to 2500"
+  expect arc_fault("G2 Z-18 I0")
+    == "4 whose end is over 0.05 mm off its circle, so mend one of them"
+  expect arc_fault("G90.1 G2 {each("K-10", "I-5")}") == "4 with I and K, so set G91.1"
+}
+
 fn arc_fault(steps: Str) -> Text { refusal(turned(steps)).replace("has an arc under G96 ", "") }
 
 test "an arc under G96 is refused unless its whole path is known" {
@@ -217,13 +225,16 @@ test "an arc under G96 is refused unless its whole path is known" {
   expect arc_fault("{each("G90.1", "G90.1 G91.1")} G2 I0 K-10") == "4 with I and K, so set G91.1"
   expect refusal(turned("G2 I0 K-10").replace("G91.1", "")).ends_with("so set G91.1")
   expect arc_fault("G90.1 G2 Z-18 R10") == "none"
-  expect arc_fault(
-    "G2 Z-18 {each("", "K-10", "I0", "R10 I0 K-10", "R10 K-10", "R10 R11", "I0 K-10 K1")}"
-  ) == "4 that needs either one R, or one I and one K"
   expect arc_fault("G2 R10") == "4 that ends where it starts, so give it I and K in place of R"
   expect arc_fault("G2 Z-18.11 {each("R10", "I0 K-10")}")
     == "4 whose end is over 0.05 mm off its circle, so mend one of them"
   expect arc_fault("G2 Z-18 R1000000000001") == "4 of over a million kilometers"
+}
+
+test "an arc under G96 needs one circle, and two values for a word aren't taken for 0" {
+  circle =
+    each("", "J1", "R10 I0 K-10", "R10 K-10", "R10 I0", "R10 R11", "I0 K-10 K1", "I0 I1 K-10")
+  expect arc_fault("G2 Z-18 {circle}") == "4 that needs either one R, or one I and one K"
 }
 
 test "an arc before G96 only has to say where it ends" {

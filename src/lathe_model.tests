@@ -33,11 +33,14 @@ pub table Loss | code: Str | spares_move: Bool {
   home         | "G28"     | false
 }
 
+// How an arc's circle is written.
+pub type Form = radius | i_and_k | i_or_k
+
 pub type Step =
   | cut_to(Notches)
   | rapid_to(Notches, Notches)
   | cut_along(Notches)
-  | arc(Spoke, Radius, Quarters, Bool, Bool)
+  | arc(Spoke, Radius, Quarters, Bool, Form)
   | surface_speed(Tens, CapHundreds)
   | speed(Tens)
   | fixed_speed(Tens?)
@@ -108,8 +111,8 @@ pub fn Program.add(edit self, step: Step) -> Bool {
       @go_to_z(z)
       return @pass([@x], "Z", cuts: true)
     }
-    :arc(from, radius, quarters, is_clockwise, has_r) => {
-      return @arc(from, radius, quarters, is_clockwise, has_r)
+    :arc(from, radius, quarters, is_clockwise, form) => {
+      return @arc(from, radius, quarters, is_clockwise, form)
     }
     :surface_speed(tens, hundreds) => {
       (@speed, @cap) = (tens * 10, hundreds * 100)
@@ -211,7 +214,7 @@ fn Program.arc(
   radius: Int,
   quarters: Int,
   is_clockwise: Bool,
-  has_r: Bool,
+  form: Form,
 ) -> Bool {
   is_placed = @x is not none and @z is not none
   (center_x, center_z) = ((@x else 0) - radius * from.x, (@z else 0) - radius * from.z)
@@ -220,14 +223,15 @@ fn Program.arc(
   })
 
   (x, z) = (center_x + radius * spokes[quarters].x, center_z + radius * spokes[quarters].z)
-  circle = if has_r {
-    "R{@length(if quarters > 2 { -radius } else { radius })}"
-  } else {
-    "I{@length(-radius * from.x)} K{@length(-radius * from.z)}"
+  (i, k) = ("I{@length(-radius * from.x)}", "K{@length(-radius * from.z)}")
+  circle = match form {
+    :radius => "R{@length(if quarters > 2 { -radius } else { radius })}"
+    :i_and_k => "{i} {k}"
+    :i_or_k => if from.x == 0 { k } else { i }
   }
 
   @lines.push("G{if is_clockwise { 2 } else { 3 }} {@x_word(x)} {@z_word(z)} {circle}")
-  if @cap is not none and (not is_placed or (has_r and quarters == 4)) { return false }
+  if @cap is not none and (not is_placed or (form is :radius and quarters == 4)) { return false }
 
   // X only turns back where a quarter ends.
   walked = spokes.flat_map(spoke => @go_to_x(center_x + radius * spoke.x))

@@ -125,8 +125,8 @@ spec fn circle(so_far: [Command]) -> Circle? {
   }
 
   if said.r is not :absent or center_distance(so_far) != :just(:incremental) { return none }
-  x = as_length(nanometers(so_far, said.i)) else return none
-  z = as_length(nanometers(so_far, said.k)) else return none
+  x = as_length(if said.i is :absent { 0 } else { nanometers(so_far, said.i) }) else return none
+  z = as_length(if said.k is :absent { 0 } else { nanometers(so_far, said.k) }) else return none
   :around(Offset { x, z })
 }
 

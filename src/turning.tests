@@ -61,11 +61,16 @@ test "an unsafe line's reason gives its worst speed or feed" {
 }
 
 test "an arc is checked at its bulge" {
-  circle = each("R10", "I0 K-10")
+  circle = each("R10", "I0 K-10", "K-10")
   expect outcome("G0 X60 Z0/G96 D2500 S160 M3/G2 X60 Z-20 {circle} F0.2") == "77-156 77-150"
   expect outcome("G0 X60 Z0/G96 D2500 S160 M3/G3 X60 Z-20 {circle} F0.2") == "89-200 89-150"
   expect outcome("G0 X60 Z0/G96 D2500 S160 M3/G2 X60 Z-20 {circle} F0.5")
     == "tool_max_feed at 5: 637 mm/min is over the maximum of 600 mm/min"
+}
+
+test "an arc needs only one of I and K" {
+  expect outcome("G0 X60 Z0/G96 D2500 S160 M3/G2 X80 Z-10 I10 F0.2") == "89-200 89-150"
+  expect outcome("G0 X60 Z0/G96 D2500 S160 M3/G2 X60 Z-20 F0.2") == "refused at 5"
 }
 
 test "a surface speed may be in feet, and a feed may be by the minute" {

@@ -410,6 +410,30 @@ test "turning at constant surface speed has a range, or an unsafe line, on both 
   })
 }
 
+test "a program is stored, returned, digested and checked with its slashes" {
+  with_server(() => {
+    ann = open_shop("ann")
+    machine = ann.add_machine(lathe.replace(`"min":10`, `"min":50`))
+    fetchers = Caller.all.map(caller => fetcher(caller, ann, machine))
+    source = "G21 G95\nT1 M6\nS1000 M3\n/M8\nG1 Z-30 F0.2\n/M1\nM30\n"
+    expect ann.put_program("shaft", source).text_at("sha256") == digest_of(source)
+    expect ann.get("/programs/shaft").body == source
+    for report in expect_digest(ann, fetchers, digest_of(source)) {
+      expect outcome(report) == "80-120 80-120"
+    }
+
+    _ = ann.put_program("shaft", source.replace("/M1", "/G1 Z-32 F0.3"))
+    for report in fetchers.map(asker => asker.fetch()) {
+      expect outcome(report) == "tool_max_feed" and report.int_at("line") == 6
+      expect report.text_at("block") == "/G1 Z-32 F0.3"
+    }
+
+    refused = ann.put_program("shaft", source.replace("/M1", "/2 M9"))
+    expect refused.status() == 422 and refused.text_at("code") == "unreadable_program"
+    expect refused.text_at("error") == "line 6 has something other than words such as G1 and X2.5"
+  })
+}
+
 // Half of this edit would give a third range: the spindle's minimum comes from the machine's
 // limits, and its maximum from the tool's.
 fn narrowed() -> Text {

@@ -6,7 +6,7 @@ import ./machine { Limits, Machine, Settings, Tool }
 import ./overrides { Range }
 import ./plain_model { Setup }
 
-fn lathe() -> Machine {
+pub fn lathe() -> Machine {
   limits = Limits {
     min_rpm: 50,
     max_rpm: 4_000,
@@ -17,7 +17,10 @@ fn lathe() -> Machine {
   }
 
   insert = Tool { max_rpm: 3_000, min_feed: 100, max_feed: 600 }
-  Machine { limits, tools: Map.of_pairs([(2, insert)]) }
+  Machine {
+    limits,
+    tools: Map.of_pairs([(1, Tool { max_rpm: 3_000, min_feed: 128, max_feed: 288 }), (2, insert)]),
+  }
 }
 
 // A slash stands for a line feed.

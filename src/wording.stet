@@ -4,8 +4,19 @@ import ./words { Number, Word }
 
 // Returns none unless all of the line's code is words.
 pub spec fn words_of(line: [u8]) -> List<Word>? {
-  code = code_of(line)
+  code = code_of(without_slash(line))
   if code == "%".bytes { [] } else { words_in(code) }
+}
+
+// An optional line begins with a slash, after any spaces or tabs.
+pub spec fn is_optional(line: [u8]) -> Bool { line.get(indent(line)) == '/' }
+
+pub spec fn without_slash(line: [u8]) -> [u8] {
+  if is_optional(line) { line[indent(line) + 1..] } else { line }
+}
+
+spec fn indent(line: [u8]) -> Int {
+  line.find_where(byte => byte != ' ' and byte != '\t') else line.size
 }
 
 // What's left without comments and spaces, in upper case.

@@ -1,5 +1,7 @@
 // Splits a line of G-code into words, such as G1 and F0.25.
-import ./wording { after_comment, are_digits, code_of, number_of, words_in, words_of }
+import ./wording {
+  after_comment, are_digits, code_of, is_optional, number_of, without_slash, words_in, words_of,
+}
 
 pub const max_line_bytes = 1_000
 
@@ -13,10 +15,12 @@ pub data Word { letter: u8, number: Number }
 pub data Refusal { reason: Text }
 
 pub fn split(line: Str) -> List<Word> {
-  // No word is lost, made up or misread, and nothing but comments and spaces is skipped.
+  // No word is lost, made up or misread, and nothing is skipped but comments, spaces and an
+  // optional line's slash.
   claim if succeeds { words_of(line.bytes) == some(result) }
 
-  if line.starts_with("\u{feff}") {
+  rest = after_slash(line) else line
+  if rest.starts_with("\u{feff}") {
     fail Refusal {
       reason: "begins with a byte order mark, so save the program as UTF-8 without one",
     }
@@ -31,12 +35,12 @@ pub fn split(line: Str) -> List<Word> {
     fail Refusal { reason: "has a control character" }
   }
 
-  code = without_comments(line)
+  code = without_comments(rest)
   if code == "%".bytes { return [] }
 
   var words = List<Word>(), at = 0
   while at < code.size {
-    invariant if words_in(code[at..]) is some(rest) { words_in(code) == some(words + rest) }
+    invariant if words_in(code[at..]) is some(later) { words_in(code) == some(words + later) }
 
     letter = code[at]
     if not letter.is_letter() {
@@ -54,6 +58,15 @@ pub fn split(line: Str) -> List<Word> {
 }
 
 const number_bytes = ascii_set("0123456789.+-")
+const blanks = ascii_set(" \t")
+
+// Returns none unless the line is optional.
+pub fn after_slash(line: Str) -> Str? {
+  claim (result is not none) == is_optional(line.bytes)
+  claim (result else line).bytes == without_slash(line.bytes)
+
+  line.trim_start_chars(blanks).strip_prefix("/")
+}
 
 // Also drops spaces, which mean nothing even inside a number, and turns letters to upper case.
 fn without_comments(line: Str) -> List<u8> {

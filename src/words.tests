@@ -8,7 +8,6 @@ expect shown(each("", "  ", "%", "(only a comment)")) == ""
 
 test "what isn't a plain word is refused" {
   line = each(
-    "/G1 X1",
     "F#1",
     "F[1+2]",
     "F1+2",
@@ -28,6 +27,32 @@ test "what isn't a plain word is refused" {
     "G1 (\0)",
   )
   expect split(line) fails Refusal { .. }
+}
+
+test "a line may begin with one slash, after any spaces or tabs" {
+  slash = each("/", "  /", "\t/ ", " \t /")
+  expect shown("{slash}N5 G1 X1 (1/2) ; a/b") == "N5 G1 X1"
+  expect shown("{slash}{each("", "%", "(measure here)", "; measure here")}") == ""
+}
+
+test "any other slash is refused, and so is a numbered switch" {
+  line = each("//M9", "/ /M9", "/2 M9", "/ 2", "N5 /M9", "(a) /M9", "/M9/", "Z-64/2", "%/", "\r/M9")
+  expect split(line) fails Refusal { .. }
+}
+
+fn words_or_reason(line: Str) -> Text {
+  shown(line) catch Refusal { reason } { reason }
+}
+
+test "what follows the slash is read as it is without one" (line: Text) {
+  if line.size >= max_line_bytes or line.trim_start().starts_with("/") { return }
+  expect words_or_reason("/{line}") == words_or_reason(line)
+}
+
+test "a slash counts toward a line's 1,000 bytes, and so do the spaces before it" {
+  line = each("/X1", "  /X1")
+  expect shown(line.pad_end(1_000)) == "X1"
+  expect words_or_reason(line.pad_end(1_001)) == "is over 1000 bytes long"
 }
 
 test "a line may have 1,000 bytes" {

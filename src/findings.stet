@@ -54,15 +54,23 @@ pub fn find(source: Str, machine: Machine) -> Finding {
     }
   }
 
-  match overrides.judge(gcode.read(source), machine) {
+  program = gcode.read(source)
+  match overrides.judge(program, machine) {
     :safe(range) => :safe(range)
-    :unsafe(Offense { block, limit }) => :unsafe(Problem {
-      line: block.line,
-      block: gcode.text_of(block, source),
-      tool: block.tool,
-      limit,
-      reason: reason(limit, block, machine),
-    })
+    :unsafe(Offense { block, limit }) => {
+      why = reason(limit, block, machine)
+      :unsafe(Problem {
+        line: block.line,
+        block: gcode.text_of(block, source),
+        tool: block.tool,
+        limit,
+        reason: if gcode.needs_skipping(block, program) {
+          "{why} {gcode.when_skipping}"
+        } else {
+          why
+        },
+      })
+    }
   }
 }
 

@@ -4,7 +4,9 @@ import ./arcs { Arc, Circle, Length, Offset }
 import ./block { Axes, Block, Cap, Diameters, Feed, Nanometers, Spindle, Surface }
 import ./commands { Command, Direction, FeedMode, Geometry, Given, Motion, Plane, Units }
 import ./machine { Rpm, ToolNumber }
-import ./meaning { block_of, blocks_in, blocks_of, commands_in, cuts, lines_of, needs_no_guess }
+import ./meaning {
+  block_of, blocks_in, blocks_of, commands_in, cuts, lines_of, lines_run, needs_no_guess,
+}
 import ./positions { Coordinate, Move, Tracker, diameters_between, length_of }
 import ./travel
 import ./words { Number, Refusal }
@@ -13,20 +15,50 @@ pub const max_lines = 1_000_000
 
 pub data Unreadable { line: Int, reason: Text }
 
-// Returns a block for each line that has any words.
+// The operator's block-delete switch. When it's on, the controller skips every optional line.
+pub type Switch = off | on
+
+// Returns a block for each line that has any words. Skipping a line can change the tool, speed,
+// feed or diameter of those after it, so if any is optional, the blocks with the switch on follow.
 pub fn read(source: Str) -> List<Block> {
-  spec all = lines_of(source)
+  claim if succeeds { result == blocks_of(source) }
+
+  // Nothing has to be guessed, whichever way the switch is set.
+  claim if succeeds {
+    every switch: Switch { is_whole(lines_run(source, switch)) }
+  }
+
+  var blocks = read_run(source, :off)
+  if lines(source).any(text => is_optional(text)) {
+    skipping = read_run(source, :on) catch Unreadable { line, reason } {
+      fail Unreadable { line, reason: "{reason} {when_skipping}" }
+    }
+
+    blocks.append(skipping)
+  }
+
+  blocks
+}
+
+// Ends the reason for a fault that only comes with the switch on.
+pub const when_skipping: Str = "(with optional lines skipped)"
+
+// Whether one of `read`'s blocks only comes with the switch on. A line's first is with it off.
+pub fn needs_skipping(block: Block, blocks: [Block]) -> Bool {
+  blocks.first_where(first => first.line == block.line) != block
+}
+
+fn read_run(source: Str, switch: Switch) -> List<Block> {
+  spec all = lines_run(source, switch)
 
   // Each block has the tool, speed, feed and axes that are in force on its line.
-  claim if succeeds { result == blocks_of(source) }
+  claim if succeeds { result == blocks_in(all) }
 
   // No cut is dropped, or taken for a rapid move.
   claim if succeeds { has_every_cut(result, all) }
 
   // A program is refused if any of it would have to be guessed, or if it was cut short.
-  claim if succeeds {
-    needs_no_guess(all) and commands_in(all).any(command => command.ends_program)
-  }
+  claim if succeeds { is_whole(all) }
 
   var blocks = List<Block>(), controller = Controller {}, line = 0
   for text in lines(source) {
@@ -40,6 +72,8 @@ pub fn read(source: Str) -> List<Block> {
     if line > max_lines {
       fail Unreadable { line, reason: "is past the most lines allowed" }
     }
+
+    if switch is :on and is_optional(text) { continue }
 
     {
       found = words.split(text.trim_suffix("\r"))
@@ -61,6 +95,10 @@ pub fn read(source: Str) -> List<Block> {
   blocks
 }
 
+spec fn is_whole(texts: [List<u8>]) -> Bool {
+  needs_no_guess(texts) and commands_in(texts).any(command => command.ends_program)
+}
+
 spec fn has_every_cut(blocks: [Block], texts: [List<u8>]) -> Bool {
   every line in 1..=texts.size {
     if cuts(commands_in(texts[..line])) {
@@ -79,6 +117,8 @@ pub fn text_of(block: Block, source: Str) -> Str {
 }
 
 fn lines(source: Str) -> Parts { source.trim_suffix("\n").split('\n') }
+
+fn is_optional(text: Str) -> Bool { words.after_slash(text.trim_suffix("\r")) is not none }
 
 type Controller {
   units: Units? = none,

@@ -434,6 +434,23 @@ test "a program is stored, returned, digested and checked with its slashes" {
   })
 }
 
+test "a program that's only safe or readable with its optional lines run is never given a range" {
+  with_server(() => {
+    (ann, machine) = stocked_shop("ann")
+    source = "G21 G95\nT1 M6\nS1000 M3 F0.3\n/F0.2\nG1 Z-30\nM30\n"
+    _ = ann.put_program("shaft", source)
+    for caller in Caller.all {
+      report = fetcher(caller, ann, machine).fetch()
+      expect outcome(report) == "tool_max_feed" and report.int_at("line") == 5
+    }
+
+    refused = ann.put_program("shaft", source.replace(" F0.3", ""))
+    expect refused.status() == 422 and refused.text_at("code") == "unreadable_program"
+    expect refused.text_at("error")
+      == "line 5 needs a feed (F) to be set (with optional lines skipped)"
+  })
+}
+
 // Half of this edit would give a third range: the spindle's minimum comes from the machine's
 // limits, and its maximum from the tool's.
 fn narrowed() -> Text {

@@ -3,16 +3,30 @@
 // through `so_far`, which is the program up to and including the line in question.
 import ./block { Axes, Block, Cap, Feed, Nanometers, Spindle, Surface }
 import ./commands { Command, FeedMode, Motion, Plane, Units }
+import ./gcode { Switch }
 import ./machine { Rpm, ToolNumber }
 import ./safety { lacks_diameter }
 import ./travel { diameters }
 import ./vocabulary { command_of, is_understood }
-import ./wording { words_of }
+import ./wording { is_optional, words_of }
 import ./words { Number }
 
 // ## Programs
 
-pub spec fn blocks_of(source: Str) -> [Block] { blocks_in(lines_of(source)) }
+// Those with the block-delete switch off, and then those with it on, if it has any line to skip.
+pub spec fn blocks_of(source: Str) -> [Block] {
+  blocks = blocks_in(lines_run(source, :off))
+  if has_optional_line(source) { blocks + blocks_in(lines_run(source, :on)) } else { blocks }
+}
+
+pub spec fn has_optional_line(source: Str) -> Bool {
+  lines_of(source).any(line => is_optional(line))
+}
+
+// A line that's skipped is as good as empty.
+pub spec fn lines_run(source: Str, switch: Switch) -> [List<u8>] {
+  lines_of(source).map(line => if switch is :on and is_optional(line) { [] } else { line })
+}
 
 // A line ends with LF or CR LF, which the last one may leave out.
 pub spec fn lines_of(source: Str) -> [List<u8>] {

@@ -127,6 +127,23 @@ def check_long_turning():
     check("grooves", f"G0 X60 Z0\nG96 D2500 S160 M3\nF0.2\n{grooves}", (77, 156), (77, 150))
 
 
+def check_long_optional():
+    """The largest program that's read both ways, whose last cut is faster if a line is skipped."""
+    token, shop = open_shop("di")
+    lathe, issued = add_lathe(token, shop, 288)
+    ending = "F0.24\n/F0.2\nZ0\n"
+    source = padded(program(MAX_LINES - 2).replace("Z0 F0.2\n", ending), MAX_BYTES)
+    assert (len(source), source.count("\n")) == (MAX_BYTES, MAX_LINES)
+    call(0, "PUT", f"{shop}/programs/shaft", source, token)
+    assert call(1, "GET", f"{shop}/programs/shaft", token=token) == source
+    for report in [
+        call(0, "GET", f"{lathe}/ranges/shaft", token=token),
+        call(1, "GET", "/controller/ranges/shaft", token=issued["key"]),
+    ]:
+        assert (report["feed"]["max"], report["spindle"]["max"]) == (110, 109)
+        assert report["program_sha256"] == hashlib.sha256(source.encode()).hexdigest()
+
+
 def check_crowd():
     """Many callers store a program that's slow to read at once, and then ask for its ranges."""
     token, shop = open_shop("bo")
@@ -157,6 +174,7 @@ try:
         wait_until_up(server)
     check_largest_inputs()
     check_long_turning()
+    check_long_optional()
     check_crowd()
 finally:
     for process in servers:

@@ -1,10 +1,10 @@
 // A verdict on a program, in the form that callers are sent.
 import json { Json }
 import ./block { Block }
-import ./gcode
+import ./gcode { Switch }
 import ./limits { Limit, Rate, demand }
 import ./machine { Machine }
-import ./meaning { blocks_of, lines_of }
+import ./meaning { blocks_in, blocks_of, lines_of, lines_run }
 import ./overrides { Offense, Range }
 import ./safety { are_safe, is_first_broken, is_safe_all_along, lacks_diameter }
 import ./speeds { Speeds }
@@ -30,6 +30,13 @@ pub fn find(source: Str, machine: Machine) -> Finding {
     range.is_safe_for(blocks, machine)
       and range.is_widest_for(blocks, machine)
       and range.is_shared_for(blocks, machine)
+  }
+
+  // Whichever way the operator sets the block-delete switch, no line that runs breaks a limit.
+  claim if succeeds and result is :safe(range) {
+    every switch: Switch {
+      range.is_safe_for(blocks_in(lines_run(source, switch)), machine)
+    }
   }
 
   // Under G96 that goes for every diameter on a line's way, and each cut's diameters are known.

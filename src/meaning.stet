@@ -28,6 +28,13 @@ pub spec fn lines_run(source: Str, switch: Switch) -> [List<u8>] {
   lines_of(source).map(line => if switch is :on and is_optional(line) { [] } else { line })
 }
 
+// The switch makes no difference to a program without an optional line.
+pub proof fn only_optional_lines_are_skipped(source: Str, switch: Switch) {
+  require not has_optional_line(source)
+  claim lines_run(source, switch) == lines_of(source)
+  claim blocks_of(source) == blocks_in(lines_of(source))
+}
+
 // A line ends with LF or CR LF, which the last one may leave out.
 pub spec fn lines_of(source: Str) -> [List<u8>] {
   without_last(source.bytes, '\n').parts('\n').map(line => without_last(line, '\r'))

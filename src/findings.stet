@@ -5,7 +5,7 @@ import ./gcode { Switch }
 import ./limits { Limit, Rate, demand }
 import ./machine { Machine }
 import ./meaning { blocks_in, blocks_of, lines_of, lines_run }
-import ./overrides { Offense, Range }
+import ./overrides { Offense, Range, Region, Verdict }
 import ./safety { are_safe, is_first_broken, is_safe_all_along, lacks_diameter }
 import ./speeds { Speeds }
 
@@ -18,7 +18,7 @@ pub fn find(source: Str, machine: Machine) -> Finding {
   spec blocks = blocks_of(source)
 
   // Any program that could be stored gets a finding.
-  claim succeeds == (gcode.read(source) succeeds)
+  claim succeeds == (gcode.check(source) succeeds)
   claim never panics
   claim terminates
 
@@ -61,23 +61,32 @@ pub fn find(source: Str, machine: Machine) -> Finding {
     }
   }
 
-  program = gcode.read(source)
-  match overrides.judge(program, machine) {
-    :safe(range) => :safe(range)
-    :unsafe(Offense { block, limit }) => {
-      why = reason(limit, block, machine)
-      :unsafe(Problem {
-        line: block.line,
-        block: gcode.text_of(block, source),
-        tool: block.tool,
-        limit,
-        reason: if gcode.needs_skipping(block, program) {
-          "{why} {gcode.when_skipping}"
-        } else {
-          why
-        },
-      })
+  // One run's blocks are dropped before the next is read, since a request has no room for both.
+  var region = Region.of_knobs(machine)
+  verdict = region.judge(gcode.read(source, :off), machine, proof_only([]))
+  if gcode.has_optional_line(source) {
+    skipping = gcode.read(source, :on)
+    if verdict is :safe(_) {
+      both = region.judge(skipping, machine, proof_only(blocks_in(lines_run(source, :off))))
+      return finding_of(both, source, :on, machine)
     }
+  }
+
+  finding_of(verdict, source, :off, machine)
+}
+
+fn finding_of(verdict: Verdict, source: Str, switch: Switch, machine: Machine) -> Finding {
+  proved require if verdict is :unsafe(offense) { 1 <= offense.block.line <= lines_of(source).size }
+
+  match verdict {
+    :safe(range) => :safe(range)
+    :unsafe(Offense { block, limit }) => :unsafe(Problem {
+      line: block.line,
+      block: gcode.text_of(block, source),
+      tool: block.tool,
+      limit,
+      reason: switch.explain(reason(limit, block, machine)),
+    })
   }
 }
 

@@ -4,9 +4,7 @@ import ./arcs { Arc, Circle, Length, Offset }
 import ./block { Axes, Block, Cap, Diameters, Feed, Nanometers, Spindle, Surface }
 import ./commands { Command, Direction, FeedMode, Geometry, Given, Motion, Plane, Units }
 import ./machine { Rpm, ToolNumber }
-import ./meaning {
-  block_of, blocks_in, blocks_of, commands_in, cuts, lines_of, lines_run, needs_no_guess,
-}
+import ./meaning { block_of, blocks_in, commands_in, cuts, lines_of, lines_run, needs_no_guess }
 import ./positions { Coordinate, Move, Tracker, diameters_between, length_of }
 import ./travel
 import ./words { Number, Refusal }
@@ -18,37 +16,30 @@ pub data Unreadable { line: Int, reason: Text }
 // The operator's block-delete switch. When it's on, the controller skips every optional line.
 pub type Switch = off | on
 
-// Returns a block for each line that has any words. Skipping a line can change the tool, speed,
-// feed or diameter of those after it, so if any is optional, the blocks with the switch on follow.
-pub fn read(source: Str) -> List<Block> {
-  claim if succeeds { result == blocks_of(source) }
+pub fn Switch.explain(self, reason: Str) -> Text {
+  if self is :on { "{reason} (with optional lines skipped)" } else { reason }
+}
 
+// Skipping a line can change the tool, speed, feed or diameter of those after it, so a program has
+// to be readable both ways.
+pub fn check(source: Str) {
   // Nothing has to be guessed, whichever way the switch is set.
   claim if succeeds {
     every switch: Switch { is_whole(lines_run(source, switch)) }
   }
 
-  var blocks = read_run(source, :off)
-  if lines(source).any(text => is_optional(text)) {
-    skipping = read_run(source, :on) catch Unreadable { line, reason } {
-      fail Unreadable { line, reason: "{reason} {when_skipping}" }
-    }
-
-    blocks.append(skipping)
-  }
-
-  blocks
+  _ = read(source, :off)
+  if has_optional_line(source) { _ = read(source, :on) }
 }
 
-// Ends the reason for a fault that only comes with the switch on.
-pub const when_skipping: Str = "(with optional lines skipped)"
+pub fn has_optional_line(source: Str) -> Bool {
+  claim result == meaning.has_optional_line(source)
 
-// Whether one of `read`'s blocks only comes with the switch on. A line's first is with it off.
-pub fn needs_skipping(block: Block, blocks: [Block]) -> Bool {
-  blocks.first_where(first => first.line == block.line) != block
+  lines(source).any(text => is_optional(text))
 }
 
-fn read_run(source: Str, switch: Switch) -> List<Block> {
+// Returns a block for each line that's run and has any words.
+pub fn read(source: Str, switch: Switch) -> List<Block> {
   spec all = lines_run(source, switch)
 
   // Each block has the tool, speed, feed and axes that are in force on its line.
@@ -83,13 +74,16 @@ fn read_run(source: Str, switch: Switch) -> List<Block> {
         )
       }
     } catch refusal {
-      fail Unreadable { line, reason: refusal.reason }
+      fail Unreadable { line, reason: switch.explain(refusal.reason) }
     }
   }
 
   // A program that was cut short would get a range that's too wide for the whole of it.
   if not controller.has_ended {
-    fail Unreadable { line, reason: "is the last, and no M2 or M30 has ended the program" }
+    fail Unreadable {
+      line,
+      reason: switch.explain("is the last, and no M2 or M30 has ended the program"),
+    }
   }
 
   blocks

@@ -2,7 +2,7 @@ const preamble: Str = "G21 G94 G17\nT1 M6 S1000 M3 F100"
 
 // Returns the block of the last of `steps`, which follow the preamble.
 fn last_block(steps: Str) -> Block {
-  blocks = read("{preamble}\n{steps}\nM30")
+  blocks = read("{preamble}\n{steps}\nM30", :off)
   blocks[blocks.size - 2]
 }
 
@@ -12,7 +12,7 @@ fn moved(steps: Str) -> Text {
 }
 
 fn refusal(source: Str) -> Text {
-  _ = read(source) catch e { return "{e.line} {e.reason}" }
+  check(source) catch e { return "{e.line} {e.reason}" }
   "none"
 }
 
@@ -115,7 +115,7 @@ test "a program has one end" {
 
 test "a block's text is its line" {
   source = "%\r\n\r\n  N5 G0 X1 (clear)\r\nM2"
-  expect text_of(read(source)[0], source) == "N5 G0 X1 (clear)"
+  expect text_of(read(source, :off)[0], source) == "N5 G0 X1 (clear)"
 }
 
 // ## Constant surface speed
@@ -127,7 +127,7 @@ fn turned(steps: Str) -> Text { "{turning}/{steps}/M30".replace("/", "\n") }
 
 // Describes the spindle in the last of `steps`, in millimeters.
 fn spindle_in(steps: Str) -> Text {
-  blocks = read(turned(steps))
+  blocks = read(turned(steps), :off)
   match blocks[blocks.size - 2].spindle {
     :fixed(rpm) => "{rpm} rpm"
     :surface(Surface { speed, cap, diameters }) => {

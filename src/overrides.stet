@@ -40,32 +40,39 @@ pub data Offense { block: Block, limit: Limit }
 
 pub type Verdict = safe(Range) | unsafe(Offense)
 
-pub fn judge(blocks: [Block], machine: Machine) -> Verdict {
+// Leaves only the pairs that suit `more` too, and judges those blocks along with the earlier ones.
+pub fn Region.judge(
+  edit self,
+  more: [Block],
+  machine: Machine,
+  earlier: ProofOnly<List<Block>>,
+) -> Verdict {
+  spec blocks = earlier + more
+
+  proved require @suits(earlier, machine)
+
   // A program gets a range exactly when it's safe with both knobs at 100%.
   claim (result is :safe(_)) == are_safe(blocks, machine, 100, 100)
 
   claim if result is :safe(range) { range.is_safe_for(blocks, machine) }
   claim if result is :safe(range) { range.is_widest_for(blocks, machine) }
   claim if result is :safe(range) { range.is_shared_for(blocks, machine) }
+  claim if result is :safe(_) { @suits(blocks, machine) }
 
   // The offending block is the first unsafe one, and the limit is the first that it breaks.
   claim if result is :unsafe(Offense { block, limit }) {
-    is_first_broken(limit, block, machine) and any at in 0..blocks.size {
-      blocks[at] == block and are_safe(blocks[..at], machine, 100, 100)
+    is_first_broken(limit, block, machine) and any at in 0..more.size {
+      more[at] == block and are_safe(earlier + more[..at], machine, 100, 100)
     }
   }
 
-  var region = Region.of_knobs(machine.limits.feed_knob, machine.limits.spindle_knob)
-  for at, block in blocks {
-    invariant region.has(100, 100)
-    invariant every feed: Percent, spindle: Percent {
-      region.has(feed, spindle) == is_usable(blocks[..at], machine, feed, spindle)
-    }
+  for at, block in more {
+    invariant @suits(earlier + more[..at], machine)
 
-    if region.add_block(block, machine) is some(limit) { return :unsafe(Offense { block, limit }) }
+    if @add_block(block, machine) is some(limit) { return :unsafe(Offense { block, limit }) }
   }
 
-  :safe(region.range())
+  :safe(@range())
 }
 
 pub fn tool_in_use(block: Block, machine: Machine) -> Tool? { machine.tools.get(try block.tool) }
@@ -77,7 +84,7 @@ pub fn tool_in_use(block: Block, machine: Machine) -> Tool? { machine.tools.get(
 
 data Interval { low: Int, high: Int }
 
-data Region {
+pub type Region {
   feed: Interval,
   spindle: Interval,
   product: Interval,
@@ -87,7 +94,17 @@ data Region {
 
 fn Interval.has(self, n: Int) -> Bool { @low <= n <= @high }
 
-fn Region.of_knobs(feed: Settings, spindle: Settings) -> Region {
+// It has just the pairs that these blocks allow, which include 100% on both knobs.
+pub spec fn Region.suits(self, blocks: [Block], machine: Machine) -> Bool {
+  @has(100, 100) and every feed: Percent, spindle: Percent {
+    @has(feed, spindle) == is_usable(blocks, machine, feed, spindle)
+  }
+}
+
+pub fn Region.of_knobs(machine: Machine) -> Region {
+  claim result.suits([], machine)
+
+  (feed, spindle) = (machine.limits.feed_knob, machine.limits.spindle_knob)
   Region {
     feed: Interval { low: feed.min, high: feed.max },
     spindle: Interval { low: spindle.min, high: spindle.max },

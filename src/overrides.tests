@@ -29,6 +29,11 @@ fn safe(feed: (Percent, Percent), spindle: (Percent, Percent)) -> Verdict {
   })
 }
 
+fn judge(blocks: [Block], machine: Machine) -> Verdict {
+  var region = Region.of_knobs(machine)
+  region.judge(blocks, machine, proof_only([]))
+}
+
 fn broken_limit(block: Block, machine: Machine) -> Limit? {
   :unsafe(offense) = judge([block], machine) else return none
   offense.limit

@@ -50,7 +50,7 @@ fn check_upload(
 ) -> Upload {
   source = body.bytes.utf8() else fail error.new(422, "it isn't UTF-8", code: "unreadable_program")
   request.compute(() => {
-    _ = gcode.read(source) catch e { fail refusal(e) }
+    gcode.check(source) catch e { fail refusal(e) }
   })
 
   Upload { name, source }

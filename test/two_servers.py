@@ -126,6 +126,10 @@ def check_long_turning():
     grooves = "G2Z-20R10\nG3Z0I0K10\n" * ((MAX_LINES - 6) // 2)
     check("grooves", f"G0 X60 Z0\nG96 D2500 S160 M3\nF0.2\n{grooves}", (77, 156), (77, 150))
 
+    # Its blocks are the largest, and there isn't room for them twice over.
+    grooves = grooves.replace("I0K10", "K10")
+    check("optional", f"G0 X60 Z0\nG96 D2500 S160 M3 F0.2\n/S150\n{grooves}", (79, 156), (80, 150))
+
 
 def check_long_optional():
     """The largest program that's read both ways, whose last cut is faster if a line is skipped."""

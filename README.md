@@ -74,6 +74,13 @@ Programs are read as RS274/NGC, LinuxCNC's dialect. So a tool is in use only aft
 | Only matter under G96 | D, P, G7, G8, G43, G49, G53 to G59, G90, G90.1, G91, G91.1 |
 | Accepted, with no effect on a range | H, L, N, O, Q, G4, G61, G64, G98, G99, M0, M1, M7 to M9, `%`, and comments in `( )` or after `;` |
 
+### Optional lines
+A line may begin with one `/`, after any spaces or tabs, so that the operator can skip it with the block-delete switch. The rest is read and checked like any other line, and may be empty or only a comment. The slash is stored and digested, counts toward the line's 1,000 bytes, and stays in a report's `block`. Outside a comment, any other `/` is refused, and so is a numbered switch such as `/2`.
+
+Skipping a line can change the lines after it. After `F0.3` and `/F0.2`, a cut runs at either feed. So a program is checked with every line run, and again with every optional line skipped. It has to be readable and safe both ways, and its range suits both. If a fault only comes the second way, its reason ends in "(with optional lines skipped)".
+
+**Set the switch before the program starts.** A range doesn't cover a run that skips some optional lines and not others.
+
 ### Constant surface speed
 `G96 D2500 S200` turns at 200 meters a minute, or feet under G20, up to a cap of 2,500 rpm. The line needs both, as whole numbers, and can't have G41, G42 or G97. A later S keeps the cap. As with F, its units come from an earlier line, and a change of units forgets it. So does G97, which ends the mode.
 
@@ -88,15 +95,16 @@ The rpm is the surface speed over π times the diameter, with π as 355/113, rou
 
 ## What's proved
 **From a program's text to its range,** for any text and any machine. "Safe" is defined in src/safety.stet, and what G-code means in src/wording.stet, src/vocabulary.stet, src/meaning.stet and src/travel.stet.
-- Every line that has words is read as one block, with the tool, speed, feed and axes that are in force on it. No cut is dropped or taken for a rapid move.
+- Every line that's run and has words is read as one block, optional or not, with the tool, speed, feed and axes that are in force on it. No cut is dropped or taken for a rapid move.
 - No cut uses an F that was read before a change of units or feed mode.
 - A program can be read only if each F has its units from an earlier line. So a cut's feed is the same whichever units the controller was left in.
 - A program can be read only if all of its words are listed above, it sets all that it relies on, and it has an M2 or M30.
 - Every pair of whole percentages in a range keeps every block within the limits of the machine and the tool in use, with both overrides counted in feed-per-revolution blocks.
-- Under G96, that holds at every diameter between a straight move's ends, across the center too, and at every diameter within the reach that's found for an arc. That reach includes the arc's ends. Finding its bulge is only tested.
+- That holds with every line run, and with every optional line skipped. A program can be read only if it sets all that it relies on, and has an end, both ways. The switch makes no difference to a program with no optional line.
+- Under G96, a range is safe at every diameter between a straight move's ends, across the center too, and at every diameter within the reach that's found for an arc. That reach includes the arc's ends. Finding its bulge is only tested.
 - A program can be read only if X is known at both ends of each cut under G96, each arc there has all that it needs, and each surface speed has its units from an earlier line.
 - Until a program has a G96, its speed is its last S in rpm, wherever the tool is.
-- A program that can be read gets a range exactly when every block is safe with both knobs at 100%. Otherwise it's reported with the number, text and tool of its first unsafe line, and the first limit which that line breaks.
+- A program that can be read gets a range exactly when every block is safe with both knobs at 100%. Otherwise it's reported with the number, text and tool of its first unsafe line, and the first limit which that line breaks. The run that skips nothing is looked at first.
 - No end of a range could move out by one point without letting in an unsafe pair, or passing the end of a knob.
 - The knobs share the room. If both can safely be set to one percentage, the range has that pair. The same goes for a pair whose feed is one point further from 100%.
 - Working that out always ends, and never panics.
@@ -114,11 +122,13 @@ These stop at the definitions. Nothing here shows that a real controller reads G
 - The wording of an unsafe block's `reason`, and turning a finding into JSON.
 - That findings agree with a plain model, written apart from the definitions, on generated machines and programs. Those have tool changes, a stopped spindle, every kind of move, cutter compensation, and both feed modes in both units.
 - That findings under G96 agree with a second plain model, which walks the tool along each move and tries the limits on the way.
+- That findings agree with both models when steps are made optional, with the switch off and on.
 - That an arc's bulge is never understated, or overstated by more than 0.1 mm, against trigonometry on generated arcs. So is the refusal of an arc that ends off its circle.
 - That a program without G96 is never refused for its positions.
 - That 500,000 lines under G96 get their range in under 10 seconds.
 - That an edit is saved whole or not at all, through crashes, lost replies and races.
 - That the cache keeps a range, and returns the right one. So it's only tested that none from before an edit is served after it: to a programmer or a controller, on any copy of the server, when the edit commits during a fetch, and after a restore.
+- That a program is stored, returned and digested with its slashes.
 - That a digest is the SHA-256 of the bytes that were sent, and that a report's is that of the text it was worked out from: when the program is replaced during the fetch, and when it was stored before there were digests.
 - That a copy of the server works out at most 16 ranges at once, and 4 for one shop, and that one shop's fetches don't hold up another's.
 - That 40 callers can store a program of a million lines at once, and then fetch its ranges at once.

@@ -101,18 +101,21 @@ The rpm is the surface speed over π times the diameter, with π as 355/113, rou
 - A program can be read only if all of its words are listed above, it sets all that it relies on, and it has an M2 or M30.
 - Every pair of whole percentages in a range keeps every block within the limits of the machine and the tool in use, with both overrides counted in feed-per-revolution blocks.
 - That holds with every line run, and with every optional line skipped. A program can be read only if it sets all that it relies on, and has an end, both ways. The switch makes no difference to a program with no optional line.
-- Under G96, a range is safe at every diameter between a straight move's ends, across the center too, and at every diameter within the reach that's found for an arc. That reach includes the arc's ends. Finding its bulge is only tested.
+- Under G96, a range is safe at every diameter between a move's ends, across the center too. For an arc, it's also safe as far as the arc is found to bulge. Finding that bulge is only tested.
 - A program can be read only if X is known at both ends of each cut under G96, each arc there has all that it needs, and each surface speed has its units from an earlier line.
 - Until a program has a G96, its speed is its last S in rpm, wherever the tool is.
 - A program that can be read gets a range exactly when every block is safe with both knobs at 100%. Otherwise it's reported with the number, text and tool of its first unsafe line, and the first limit which that line breaks. The run that skips nothing is looked at first.
 - No end of a range could move out by one point without letting in an unsafe pair, or passing the end of a knob.
-- The knobs share the room. If both can safely be set to one percentage, the range has that pair. The same goes for a pair whose feed is one point further from 100%.
-- Working that out always ends, and never panics.
+- The knobs share the room. If both can safely be set to one percentage, such as 110, the range has that pair. If the feed can go one point further from 100%, to 111, it has that pair too.
+- Working a range out always ends, and never panics. The time and memory that it takes aren't proved, so the server may still stop a request.
 
-These stop at the definitions. Nothing here shows that a real controller reads G-code as they do. They leave out axis travel and the offset of cutter compensation, and hold each axis that a move uses to its whole feed.
+Nothing here shows that a real controller reads G-code as those files do. They hold each axis that a move uses to the move's whole feed, and their "safe" doesn't cover:
+- A run that skips some optional lines and not others.
+- Axis travel, or the offset of cutter compensation.
+- The machine's lowest speed under G96, on a line that doesn't cut and has X unknown at either end.
 
-**In the server,** these stop at the database, the cache and the JSON:
-- A fetch answers only when a look at the database, taken after it got the range, finds the same program and machine that it asked the cache about. The reply has their revisions, and the digest that the database gave for that program.
+**In the server,** four steps are proved. They trust the database, the cache and the JSON. It's only tested that the routes give them the right program, machine and revision, and that a range is worked out from that program and machine.
+- Once a fetch has a range, it looks at the database again, and sends that range only if the program and the machine haven't changed. The reply has their revisions, and the program's digest from the database.
 - A controller is sent a range only if its key was checked again after the fetch got that range.
 - The tool table that's built from a request has just the tools that were sent, each with its own limits.
 - An edit to a machine is accepted only from its latest revision, and raises that as it replaces both the limits and the tools.

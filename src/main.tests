@@ -386,6 +386,12 @@ test "a stored program whose first F has no units has no range, until it's mende
   })
 }
 
+// The lathe in README.md, with more tools that allow 100 to 600 mm/min.
+fn lathe_with(numbers: [Int]) -> Text {
+  more = numbers.map(n => `{"number":` + "{n}" + `,"max_rpm":3000,"min_feed":100,"max_feed":600},`)
+  lathe.replace(`"min":10`, `"min":50`).replace(`"tools":[`, `"tools":[` + more.join(""))
+}
+
 // It faces to the center.
 const facing: Str =
   "G18 G21 G7 G90 G91.1 G95\nT2 M6\nG96 D2500 S200 M3\nG0 X50 Z0\nG1 X-1 F0.2\nM30\n"
@@ -393,8 +399,7 @@ const facing: Str =
 test "turning at constant surface speed has a range, or an unsafe line, on both routes" {
   with_server(() => {
     ann = open_shop("ann")
-    insert = `"tools":[{"number":2,"max_rpm":3000,"min_feed":100,"max_feed":600},`
-    machine = ann.add_machine(lathe.replace(`"min":10`, `"min":50`).replace(`"tools":[`, insert))
+    machine = ann.add_machine(lathe_with([2]))
     fetchers = Caller.all.map(caller => fetcher(caller, ann, machine))
     _ = ann.put_program("shaft", facing)
     for asker in fetchers { expect outcome(asker.fetch()) == "63-120 63-150" }
@@ -448,6 +453,44 @@ test "a program that's only safe or readable with its optional lines run is neve
     expect refused.status() == 422 and refused.text_at("code") == "unreadable_program"
     expect refused.text_at("error")
       == "line 5 needs a feed (F) to be set (with optional lines skipped)"
+  })
+}
+
+// It cuts with tool 2, before and after `line_5`.
+fn two_cuts(line_5: Str) -> Text {
+  "G21 G95\nT2 M6\nS1000 M3\nG1 Z-5 F0.2\n{line_5}\nG1 Z-30 F0.5\nM30\n"
+}
+
+test "a T without M6 is unsafe if the machine doesn't have its tool, on both routes" {
+  with_server(() => {
+    ann = open_shop("ann")
+    machine = ann.add_machine(lathe_with([2]))
+    fetchers = Caller.all.map(caller => fetcher(caller, ann, machine))
+    for (block, tool) in [("T0101", 101), ("/T7", 7), ("T7", 7)] {
+      expect ann.put_program("shaft", two_cuts(block)).status() == 200
+      for report in fetchers.map(asker => asker.fetch()) {
+        expect outcome(report) == "tool_table" and report.int_at("line") == 5
+        expect report.text_at("block") == block and report.int_at("tool") == tool
+        expect report.text_at("reason") == "tool {tool} isn't in the tool table"
+      }
+    }
+
+    expect ann.put(machine, revised(1, lathe_with([2, 7]))).status() == 200
+    for asker in fetchers { expect outcome(asker.fetch()) == "71-110 71-109" }
+  })
+}
+
+test "T0, or a T that's in the tool table, changes nothing until M6" {
+  with_server(() => {
+    ann = open_shop("ann")
+    path = "{ann.add_machine(lathe_with([2]))}/ranges/shaft"
+    for block in ["T1", "T2", "T0"] {
+      _ = ann.put_program("shaft", two_cuts(block))
+      expect outcome(ann.get(path)) == "71-110 71-109"
+    }
+
+    _ = ann.put_program("shaft", two_cuts("T7 M6"))
+    expect outcome(ann.get(path)) == "tool_table" and ann.get(path).int_at("line") == 6
   })
 }
 

@@ -4,7 +4,7 @@ import ./block { Block }
 import ./gcode { Switch }
 import ./limits { Limit, Rate, demand }
 import ./machine { Machine }
-import ./meaning { blocks_in, blocks_of, lines_of, lines_run }
+import ./meaning { blocks_in, blocks_of, commands_in, lines_of, lines_run }
 import ./overrides { Offense, Range, Region, Verdict }
 import ./safety { are_safe, is_first_broken, is_safe_all_along, lacks_diameter }
 import ./speeds { Speeds }
@@ -52,6 +52,15 @@ pub fn find(source: Str, machine: Machine) -> Finding {
 
   claim if succeeds {
     every block in blocks { block.feed is none or not lacks_diameter(block) }
+  }
+
+  // No range comes from a program that has a T, with no M6 on its line, for a tool that's missing.
+  claim if succeeds and result is :safe(_) {
+    every line in commands_in(lines_run(source, :off)) {
+      if line.next_tool is some(some(number)) and not line.changes_tool {
+        machine.tools.has(number)
+      }
+    }
   }
 
   // Otherwise it's the first unsafe line that's reported, with the first limit that it breaks.

@@ -39,6 +39,29 @@ expect why("G0 Y1") == "the machine doesn't have that axis"
 expect why("T2 M6 S100 M3") == "tool 2 isn't in the tool table"
 expect why("T1 S100 M3") == "no tool has been loaded with M6"
 
+// Returns the line, the tool and the reason of a fault in the tool table.
+fn missing_tool(steps: Str) -> Text {
+  :unsafe(problem) = found(steps) else return "safe"
+  expect problem.limit == :tool_table
+  "{problem.line} T{problem.tool else 0}: {problem.reason}"
+}
+
+test "a T without M6 that isn't in the table is reported ahead of its line's other faults" {
+  rest = each("", "G1 Z1 F0.2", "G1 Z1 F9", "S9000", "G0 Y1", "M5")
+  expect missing_tool("T1 M6 S1000 M3\nT7 {rest}") == "3 T7: tool 7 isn't in the tool table"
+  expect missing_tool("T99999999") == "2 T99999999: tool 99999999 isn't in the tool table"
+  expect missing_tool("T7\nM6") == "2 T7: tool 7 isn't in the tool table"
+}
+
+test "if the tool in use fails the tool table too, that's the one that's reported" {
+  expect missing_tool("T2 M6\nT7 S100 M3") == "3 T2: tool 2 isn't in the tool table"
+  expect missing_tool("T7 G1 Z1 F0.2") == "2 T0: no tool has been loaded with M6"
+
+  // One that's idle doesn't.
+  expect missing_tool("T2 M6") == "safe"
+  expect missing_tool("T2 M6\nT7") == "3 T7: tool 7 isn't in the tool table"
+}
+
 test "an F that RS274/NGC reads as 200 inches a minute doesn't get the range of 200 mm" {
   source = "G20 G94\nT1 M6 S1000 M3\nG21 F200\nG1 Z1\nM30"
   expect find(source, lathe()) fails gcode.Unreadable { line: 3, .. }
@@ -70,7 +93,8 @@ test "a finding agrees with a plain model at every pair in its range" (
       expect find(source, machine) fails gcode.Unreadable { line, .. } and line == last_line
     } else if longer.limit_broken_by_last_line() is some(limit) {
       expect find(source, machine) is :unsafe(problem)
-        and (problem.line, problem.tool, problem.limit) == (last_line, longer.tool, limit)
+        and (problem.line, problem.tool, problem.limit)
+          == (last_line, longer.tool_blamed_for_last_line(), limit)
         and problem.block == longer.lines[last_line - 1]
     } else {
       :safe(range) = find(source, machine) else panic("the model finds it safe")

@@ -88,8 +88,9 @@ pub type Step =
   | go_home(Named)
   | comment
 
-// What the machine does on one line. `nanometers` is none unless it cuts.
-data Action { tool: Int?, rpm: Int, axes: Text, nanometers: Int?, is_by_turn: Bool }
+// What the machine does on one line. `nanometers` is none unless it cuts, and `pocket` is 0 unless
+// it has a T and no M6.
+data Action { tool: Int?, pocket: Int, rpm: Int, axes: Text, nanometers: Int?, is_by_turn: Bool }
 
 pub type Program {
   machine: Machine,
@@ -100,7 +101,7 @@ pub type Program {
   speed: Int = 1_000,
   is_turning: Bool = true,
   selected: Int = 1,
-  pub readonly tool: Int? = 1,
+  tool: Int? = 1,
   plane: Plane = :xy,
   motion: Motion? = :straight,
   compensates: Bool = false,
@@ -141,7 +142,11 @@ pub fn Program.add(edit self, step: Step) -> Bool {
     }
     :speed(hundreds) => @speed = hundreds * 100
     :spindle(is_on) => @is_turning = is_on
-    :select_tool(pocket) => @selected = pocket
+    :select_tool(pocket) => {
+      @selected = pocket
+      @record("", none, pocket)
+      return true
+    }
     :load_selected_tool => @load(@selected, starts: false)
     :load_tool_and_start(pocket) => @load(pocket, starts: true)
     :plane(plane) => @plane = plane
@@ -207,10 +212,10 @@ fn Program.move(edit self, named: Named) -> Bool {
   true
 }
 
-fn Program.record(edit self, axes: Str, nanometers: Int?) {
+fn Program.record(edit self, axes: Str, nanometers: Int?, pocket: Int = 0) {
   rpm = if @is_turning { @speed } else { 0 }
   is_by_turn = @mode is some(mode) and mode.is_by_turn
-  @actions.push_unique(Action { tool: @tool, rpm, axes, nanometers, is_by_turn })
+  @actions.push_unique(Action { tool: @tool, pocket, rpm, axes, nanometers, is_by_turn })
 }
 
 // ## Limits
@@ -218,6 +223,11 @@ fn Program.record(edit self, axes: Str, nanometers: Int?) {
 // Every earlier line has to be safe.
 pub fn Program.limit_broken_by_last_line(self) -> Limit? {
   @actions.filter_map(action => action.broken_limit(@machine, 100, 100)).first()
+}
+
+// Every earlier line has to be safe, so a missing pocket can only be the last one's.
+pub fn Program.tool_blamed_for_last_line(self) -> Int? {
+  @actions.first_where(action => action.lacks_pocket(@machine))?.pocket else @tool
 }
 
 pub fn Program.allows(self, feed: Int, spindle: Int) -> Bool {
@@ -238,6 +248,7 @@ fn Action.broken_limit(self, machine: Machine, feed: Int, spindle: Int) -> Limit
   tool = machine.tools.get(@tool else 0)
 
   if tool is none and (cuts or @rpm > 0) { return :tool_table }
+  if @lacks_pocket(machine) { return :tool_table }
   if speed > limits.max_rpm * 100 { return :machine_max_rpm }
   if @rpm > 0 and speed < limits.min_rpm * 100 { return :machine_min_rpm }
   if tool is some(it) and speed > it.max_rpm * 100 { return :tool_max_rpm }
@@ -248,6 +259,10 @@ fn Action.broken_limit(self, machine: Machine, feed: Int, spindle: Int) -> Limit
   if tool is some(it) and rate > it.max_feed * feed_scale { return :tool_max_feed }
   if cuts and tool is some(it) and rate < it.min_feed * feed_scale { return :tool_min_feed }
   none
+}
+
+fn Action.lacks_pocket(self, machine: Machine) -> Bool {
+  @pocket != 0 and not machine.tools.has(@pocket)
 }
 
 fn is_too_fast(rate: Int, axis_limit: FeedRate?) -> Bool {

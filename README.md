@@ -74,6 +74,11 @@ Programs are read as RS274/NGC, LinuxCNC's dialect. So a tool is in use only aft
 | Only matter under G96 | D, P, G7, G8, G43, G49, G53 to G59, G90, G90.1, G91, G91.1 |
 | Accepted, with no effect on a range | H, L, N, O, Q, G4, G61, G64, G98, G99, M0, M1, M7 to M9, `%`, and comments in `( )` or after `;` |
 
+### A T without M6
+Many lathes change tools at a T alone, such as `T0101`, and the text doesn't say which kind of controller it's for. So a line that has a T and no M6 is unsafe, for `tool_table`, unless the T is 0 or is in the machine's tool table. The report's `tool` and `reason` name that T's number, here 101, unless the line already fails `tool_table` for the tool in use.
+
+**A T that's in the tool table changes nothing until M6.** If your lathe changes tools at `T1`, or your table has a tool 101, the cuts after it are still checked against the tool that the last M6 loaded. So put M6 on each tool change.
+
 ### Optional lines
 A line may begin with one `/`, after any spaces or tabs, so that the operator can skip it with the block-delete switch. The rest is read and checked like any other line, and may be empty or only a comment. The slash is stored and digested, counts toward the line's 1,000 bytes, and stays in a report's `block`. Outside a comment, any other `/` is refused, and so is a numbered switch such as `/2`.
 
@@ -105,12 +110,14 @@ The rpm is the surface speed over π times the diameter, with π as 355/113, rou
 - A program can be read only if X is known at both ends of each cut under G96, each arc there has all that it needs, and each surface speed has its units from an earlier line.
 - Until a program has a G96, its speed is its last S in rpm, wherever the tool is.
 - A program that can be read gets a range exactly when every block is safe with both knobs at 100%. Otherwise it's reported with the number, text and tool of its first unsafe line, and the first limit which that line breaks. The run that skips nothing is looked at first.
+- A program never gets a range if it has a T, with no M6 on its line, for a tool that the machine doesn't have. That goes for an optional line too. The report for such a line has that T as its `tool`, unless the line runs a tool that's missing too, or none.
 - No end of a range could move out by one point without letting in an unsafe pair, or passing the end of a knob.
 - The knobs share the room. If both can safely be set to one percentage, such as 110, the range has that pair. If the feed can go one point further from 100%, to 111, it has that pair too.
 - Working a range out always ends, and never panics. The time and memory that it takes aren't proved, so the server may still stop a request.
 
 Nothing here shows that a real controller reads G-code as those files do. They hold each axis that a move uses to the move's whole feed, and their "safe" doesn't cover:
 - A run that skips some optional lines and not others.
+- A controller that changes tools at a T without M6, where that tool is in the table.
 - Axis travel, or the offset of cutter compensation.
 - The machine's lowest speed under G96, on a line that doesn't cut and has X unknown at either end.
 

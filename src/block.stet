@@ -31,6 +31,8 @@ pub fn Axes.add(edit self, more: Axes) {
 pub data Block {
   line: Int,
   tool: ToolNumber?,  // None if the program hasn't put a tool in the spindle.
+  // A T with no M6 on its line. It only selects a tool in RS274/NGC, but many lathes change to it.
+  bare_t: ToolNumber? = none,
   spindle: Spindle,
   axes: Axes,   // Those that the block may move.
   feed: Feed?,  // None unless it cuts. A rapid move doesn't follow the feed override.

@@ -2,11 +2,11 @@
 import json { Json }
 import ./block { Block }
 import ./gcode { Switch }
-import ./limits { Limit, Rate, demand }
+import ./limits { Demand, Limit, Rate, demand }
 import ./machine { Machine }
 import ./meaning { blocks_in, blocks_of, commands_in, lines_of, lines_run }
 import ./overrides { Offense, Range, Region, Verdict }
-import ./safety { are_safe, is_first_broken, is_safe_all_along, lacks_diameter }
+import ./safety { are_safe, blamed_tool, is_first_broken, is_safe_all_along, lacks_diameter }
 import ./speeds { Speeds }
 
 pub type Finding = safe(Range) | unsafe(Problem)
@@ -89,35 +89,37 @@ fn finding_of(verdict: Verdict, source: Str, switch: Switch, machine: Machine) -
 
   match verdict {
     :safe(range) => :safe(range)
-    :unsafe(Offense { block, limit }) => :unsafe(Problem {
-      line: block.line,
-      block: gcode.text_of(block, source),
-      tool: block.tool,
-      limit,
-      reason: switch.explain(reason(limit, block, machine)),
-    })
+    :unsafe(Offense { block, limit }) => {
+      unmet = demand(limit, block, Speeds.of(block), machine, overrides.tool_in_use(block, machine))
+      :unsafe(Problem {
+        line: block.line,
+        block: gcode.text_of(block, source),
+        tool: if unmet is :missing_tool(tool) { tool } else { block.tool },
+        limit,
+        reason: switch.explain(reason(unmet)),
+      })
+    }
   }
 }
 
 spec fn Problem.is_about(self, block: Block, source: Str, machine: Machine) -> Bool {
   @line == block.line
     and (lines_of(source).get(@line - 1) is some(text) and @block.bytes == text.trim())
-    and @tool == block.tool.map(number => Int(number))
+    and @tool == blamed_tool(block, machine).map(number => Int(number))
     and is_first_broken(@limit, block, machine)
 }
 
-fn reason(limit: Limit, block: Block, machine: Machine) -> Text {
-  (speeds, tool) = (Speeds.of(block), overrides.tool_in_use(block, machine))
-  match demand(limit, block, speeds, machine.limits, tool) {
+fn reason(unmet: Demand) -> Text {
+  match unmet {
     :at_most(rate, most) => {
       "{quantity(rate.programmed(), rate)} is over the maximum of {quantity(most, rate)}"
     }
     :at_least(rate, least) => {
       "{quantity(rate.programmed(), rate)} is under the minimum of {quantity(least, rate)}"
     }
-    :impossible if limit != :tool_table => "the machine doesn't have that axis"
-    :impossible if block.tool is some(number) => "tool {number} isn't in the tool table"
-    :impossible => "no tool has been loaded with M6"
+    :missing_axis => "the machine doesn't have that axis"
+    :missing_tool(some(number)) => "tool {number} isn't in the tool table"
+    :missing_tool(none) => "no tool has been loaded with M6"
     :nothing => panic("a limit that's broken demands something")
   }
 }

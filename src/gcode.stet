@@ -179,7 +179,8 @@ fn Controller.run(
 
   speed = if @runs_spindle { @speed else fail needs("a speed (S)") } else { 0 }
   (axes, feed) = @move(command)
-  Block { line, tool: @tool, spindle: @spindle(command, speed), axes, feed }
+  bare_t = if command.changes_tool { none } else { command.next_tool else none }
+  Block { line, tool: @tool, bare_t, spindle: @spindle(command, speed), axes, feed }
 }
 
 fn Controller.set_speed(edit self, command: Command) {

@@ -1,6 +1,6 @@
 // What each limit of a machine or a tool demands of a block.
 import ./block { Block, Nanometers, nm_per_mm }
-import ./machine { FeedRate, Limits, Percent, Rpm, Tool, top_feed, top_rpm }
+import ./machine { FeedRate, Machine, Percent, Rpm, Tool, ToolNumber, top_feed, top_rpm }
 import ./safety { actual_feed }
 import ./speeds { Speed, Speeds }
 
@@ -36,14 +36,23 @@ pub fn Rate.programmed(self) -> Amount {
   if @at_cap is some(most) and most < @uncapped { most } else { Int(@uncapped) }
 }
 
-pub type Demand = nothing | impossible | at_most(Rate, Bound) | at_least(Rate, Bound)
+pub type Demand =
+  | nothing
+  | missing_tool(ToolNumber?)  // None if no tool has been loaded.
+  | missing_axis
+  | at_most(Rate, Bound)
+  | at_least(Rate, Bound)
 
 // `speeds` are the block's, and `tool` is the tool table's entry for its tool, if it has one.
-pub fn demand(limit: Limit, block: Block, speeds: Speeds, limits: Limits, tool: Tool?) -> Demand {
+pub fn demand(limit: Limit, block: Block, speeds: Speeds, machine: Machine, tool: Tool?) -> Demand {
+  limits = machine.limits
   Speeds { highest, lowest, has_known_lowest } = speeds
   (is_turning, is_cutting) = (highest.rpm > 0, block.feed is not none)
   match limit {
-    :tool_table if tool is none and (is_turning or is_cutting) => :impossible
+    :tool_table if tool is none and (is_turning or is_cutting) => :missing_tool(block.tool)
+    :tool_table if block.bare_t is some(number) and not machine.tools.has(number) => {
+      :missing_tool(number)
+    }
     :machine_max_rpm => :at_most(speed_rate(highest), limits.max_rpm)
     :machine_min_rpm if is_turning and has_known_lowest => {
       :at_least(speed_rate(lowest), limits.min_rpm)
@@ -66,7 +75,7 @@ pub fn demand(limit: Limit, block: Block, speeds: Speeds, limits: Limits, tool: 
 }
 
 fn axis_demand(feed: Rate?, max_feed: FeedRate?) -> Demand {
-  most = max_feed else return :impossible
+  most = max_feed else return :missing_axis
   :at_most(feed else return :nothing, most * nm_per_mm)
 }
 
@@ -100,7 +109,7 @@ fn feed_rate(block: Block, speed: Speed) -> Rate? {
 pub fn Demand.is_met(self) -> Bool {
   match self {
     :nothing => true
-    :impossible => false
+    :missing_tool(_) | :missing_axis => false
     :at_most(rate, bound) => rate.programmed() <= bound
     :at_least(rate, bound) => rate.programmed() >= bound
   }
@@ -109,7 +118,7 @@ pub fn Demand.is_met(self) -> Bool {
 pub spec fn Demand.is_met_at(self, feed: Int, spindle: Int) -> Bool {
   match self {
     :nothing => true
-    :impossible => false
+    :missing_tool(_) | :missing_axis => false
     :at_most(rate, bound) => rate.scaled(feed, spindle) <= bound * 10_000
     :at_least(rate, bound) => rate.scaled(feed, spindle) >= bound * 10_000
   }

@@ -52,6 +52,10 @@ pub spec fn blocks_in(lines: [List<u8>]) -> [Block] {
     every block in result { block.feed is none or not lacks_diameter(block) }
   }
 
+  claim every line in commands_in(lines) {
+    if bare_t(line) is some(number) { result.any(block => block.bare_t == number) }
+  }
+
   last = lines.last() else return []
   before = blocks_in(lines[..lines.size - 1])
   if words_of(last) == some([]) {
@@ -71,6 +75,7 @@ pub spec fn block_of(so_far: [Command], line: Int) -> Block {
   Block {
     line,
     tool: loaded_tool(so_far),
+    bare_t: if so_far.last() is some(last) { bare_t(last) } else { none },
     spindle: spindle(so_far),
     axes: moved_axes(so_far),
     feed: if cuts(so_far) { feed(so_far) } else { none },
@@ -135,6 +140,11 @@ pub spec fn loaded_tool(so_far: [Command]) -> ToolNumber? {
 
   line = so_far.last() else return none
   if line.changes_tool { selected_tool(so_far) else none } else { loaded_tool(earlier(so_far)) }
+}
+
+// The tool that a line's T names, unless the line has M6. T0 names none.
+spec fn bare_t(line: Command) -> ToolNumber? {
+  if line.next_tool is some(some(number)) and not line.changes_tool { number } else { none }
 }
 
 // M6 stops the spindle, unless its line also starts it.

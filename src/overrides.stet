@@ -143,7 +143,7 @@ fn Region.add_block(edit self, block: Block, machine: Machine) -> Limit? {
           and every done in Limit.all[..at] { keeps(done, block, machine, feed, spindle) })
     }
 
-    wanted = demand(limit, block, speeds, machine.limits, tool)
+    wanted = demand(limit, block, speeds, machine, tool)
 
     // This is where the code's reading of each limit meets the definition in safety.stet.
     prove every feed: Percent, spindle: Percent {

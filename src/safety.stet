@@ -3,7 +3,7 @@
 // knobs' settings, in percent.
 import ./block { Block, Diameters, Surface }
 import ./limits { Limit }
-import ./machine { FeedRate, Machine, Tool }
+import ./machine { FeedRate, Machine, Tool, ToolNumber }
 
 // ## Speeds, in hundredths of an rpm
 
@@ -67,6 +67,14 @@ pub spec fn listed_tool(block: Block, machine: Machine) -> Tool? {
   if block.tool is some(number) { machine.tools.get(number) } else { none }
 }
 
+pub spec fn uses_unlisted_tool(block: Block, machine: Machine) -> Bool {
+  listed_tool(block, machine) is none and (turns(block) or block.feed is not none)
+}
+
+pub spec fn names_unlisted_tool(block: Block, machine: Machine) -> Bool {
+  block.bare_t is some(number) and not machine.tools.has(number)
+}
+
 pub spec fn suits_axis(moves: Bool, max_feed: FeedRate?, rate: Int) -> Bool {
   not moves or (max_feed is some(most) and rate <= in_feed_units(most))
 }
@@ -77,7 +85,8 @@ pub spec fn keeps(limit: Limit, block: Block, machine: Machine, feed: Int, spind
   cuts = block.feed is not none
   tool = listed_tool(block, machine)
   match limit {
-    :tool_table => tool is not none or (not turns(block) and not cuts)
+    :tool_table =>
+      not uses_unlisted_tool(block, machine) and not names_unlisted_tool(block, machine)
     :machine_max_rpm => speed <= machine.limits.max_rpm * 100
     :machine_min_rpm => {
       not turns(block) or lacks_diameter(block) or least_speed >= machine.limits.min_rpm * 100
@@ -143,7 +152,8 @@ proof fn slows_outward(surface: Surface, inner: Int, outer: Int, rounds_up: Bool
 
 proof fn keeps_within(block: Block, part: Block, machine: Machine, feed: Int, spindle: Int) {
   require feed >= 0, is_safe(block, machine, feed, spindle)
-  require part.tool == block.tool, part.axes == block.axes, part.feed == block.feed
+  require part.tool == block.tool, part.bare_t == block.bare_t
+  require part.axes == block.axes, part.feed == block.feed
   require turns(part) == turns(block), not lacks_diameter(block)
   require highest_speed(part, spindle) <= highest_speed(block, spindle)
   require lowest_speed(part, spindle) >= lowest_speed(block, spindle)
@@ -154,6 +164,15 @@ proof fn keeps_within(block: Block, part: Block, machine: Machine, feed: Int, sp
 pub spec fn is_first_broken(limit: Limit, block: Block, machine: Machine) -> Bool {
   not keeps(limit, block, machine, 100, 100) and every earlier: Limit {
     if Int(earlier) < Int(limit) { keeps(earlier, block, machine, 100, 100) }
+  }
+}
+
+// A report names the tool in use, unless the block only fails the tool table for its T.
+pub spec fn blamed_tool(block: Block, machine: Machine) -> ToolNumber? {
+  if names_unlisted_tool(block, machine) and not uses_unlisted_tool(block, machine) {
+    block.bare_t
+  } else {
+    block.tool
   }
 }
 

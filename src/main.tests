@@ -1025,6 +1025,92 @@ test "one shop's ranges are worked out 4 at once, and another's don't wait for t
   })
 }
 
+// ## Stores that overlap
+
+// From here on, saving a text that has the word "slow" waits for `hold_slow_programs`.
+fn slow_down_saves() {
+  by_hand_together([
+    """
+      create function wait_if_slow() returns trigger language plpgsql as $$ begin
+        if new.source like '%slow%' then
+          perform pg_advisory_xact_lock_shared(hashtext(new.shop_id), 0);
+        end if;
+        return new;
+      end $$
+      """,
+    "create trigger wait_if_slow before insert on program for each row execute function wait_if_slow()",
+  ])
+}
+
+type Chore = add_slow | replace_slow | add_quick | replace_quick | remove | edit_machine
+
+// Each caller has a program and a machine of their own. Quick chores go on for 40 s.
+fn Chore.do_as(self, ann: Worker, name: Str, machine: Str) {
+  slow = shaft.replace("turn", "slow")
+  match self {
+    :add_slow => expect ann.put_program("new-{name}", slow).int_at("revision") == 1
+    :replace_slow => expect ann.put_program(name, slow).int_at("revision") == 2
+    else => for round in 1..=20 {
+      wait(2s)
+      match self {
+        :add_quick => expect ann.put_program("{name}-{round}").int_at("revision") == 1
+        :replace_quick => {
+          expect ann.put_program(name, "{shaft};{round}").int_at("revision") == round + 1
+        }
+        :remove => {
+          expect ann.delete("/programs/{name}").status() == 204
+          expect ann.put_program(name).int_at("revision") == 1
+        }
+        else => expect ann.put(machine, revised(round, lathe)).status() == 200
+      }
+    }
+  }
+}
+
+test "however long its saves take, no write in a shop is turned away for the others" (
+  chores: [Chore; 5],
+) {
+  set_time_limit(5m)
+  with_server(() => {
+    ann = open_shop("ann")
+    machines = chores.map(_ => ann.add_machine())
+    for n in 0..chores.size { _ = ann.put_program("{n}") }
+    slow_down_saves()
+    _ = tasks.map_index(chores.size + 1, n => {
+      if n == chores.size {
+        for _ in 0..14 { hold_slow_programs(2900ms) }
+      } else {
+        wait(100ms * (n + 1))
+        chores[n].do_as(ann, "{n}", machines[n])
+      }
+    })
+  })
+}
+
+test "someone who loses access while their store waits for the database isn't let in by it" {
+  is_removed = each(false, true)
+  with_server(() => {
+    (ann, _) = stocked_shop("ann")
+    (cy, person) = ann.hire("cy")
+    _ = tasks.map_index(3, task => {
+      wait(500ms * task)
+      match task {
+        0 => lock_table("acted_once", 2s)
+        1 => {
+          keyed = Worker { client: cy.client.with_header("idempotency-key", "k"), path: cy.path }
+          expect keyed.put_program("shaft", "M30").status() == if is_removed { 404 } else { 401 }
+        }
+        else => {
+          ended = if is_removed { ann.delete(person) } else { cy.client.post("/logout", "") }
+          expect ended.status() == 204
+        }
+      }
+    })
+
+    expect ann.get("/programs/shaft").body == shaft
+  })
+}
+
 // ## People
 
 // Returns the new programmer, and their path in the shop.
@@ -1121,6 +1207,24 @@ test "a shop can have 1,000 machines and 20,000 programs" {
   })
 }
 
+test "of 8 callers who store at once in a shop with room for 3 more, just 3 get in" {
+  with_server(() => {
+    ann = open_shop("ann")
+    by_hand("""
+      insert into program (shop_id, name, source)
+      select id, n::text, 'M30' from shop, generate_series(1, 19997) n
+      """)
+    replies = tasks.map_index(8, n => ann.put_program("new{n}"))
+    expect replies.count(reply => reply.status() == 200) == 3
+    for refused in replies.filter(reply => reply.status() != 200) {
+      expect refused.status() == 409
+      expect refused.text_at("error") == "A shop can have 20,000 programs, of 1 GiB in all."
+    }
+
+    expect test_db.rows("select count(*) from program")[0][0] == "20000"
+  })
+}
+
 test "a shop's programs can take 1 GiB" {
   set_time_limit(5m)
   with_server(() => {
@@ -1132,7 +1236,9 @@ test "a shop's programs can take 1 GiB" {
       insert into program (shop_id, name, source)
       select shop_id, n::text, source from program, generate_series(1, 1023) n
       """)
-    expect ann.put_program("last", "M30\n" + "\n".repeat(1_020)).status() == 200
+    last = "M30\n" + "\n".repeat(1_020)
+    statuses = tasks.map_index(4, n => ann.put_program("last{n}", last).status())
+    expect statuses.sorted() == [200, 409, 409, 409]
     expect ann.put_program("extra", "M30").status() == 409
   })
 }

@@ -18,6 +18,7 @@
 11. My program is stored, returned and digested with its slashes.
 12. A program with no optional line gets the same answer as it did before they were accepted, apart from an arc under G96 that leaves out I or K.
 13. I never get a range for a program that has a T, with no M6 on its line, for a tool that the machine doesn't have.
+14. A valid program within my shop's quotas isn't turned away just because others are being stored.
 
 ## Other rules
 - A range is in whole percentages, rounded inward, and always includes 100% on both knobs.

@@ -142,6 +142,7 @@ Nothing here shows that a real controller reads G-code as those files do. They h
 - That a digest is the SHA-256 of the bytes that were sent, and that a report's is that of the text it was worked out from: when the program is replaced during the fetch, and when it was stored before there were digests.
 - That a copy of the server works out at most 16 ranges at once, and 4 for one shop, and that one shop's fetches don't hold up another's.
 - That 40 callers can store a program of a million lines at once, and then fetch its ranges at once.
+- That no store is turned away because others in its shop are being saved, long or short, on one copy of the server or two. And that the quotas on programs, machines and shops are exact when callers race. The largest crowds are in slow/crowds.py, which `stet test` doesn't run.
 - Who may call each route, that losing access stops a fetch that has begun, that shops are kept apart, and that an outsider's replies don't change with what a shop stores. Machine ids are the exception (NOTES.md).
 
 ## What's checked at run time

@@ -18,6 +18,8 @@ import server/verbs
 import ./database
 
 // ## Callers
+// A change by a Programmer or an Owner locks their shop as it admits them, so those take turns, and
+// what one has checked is still true when it commits.
 
 // A bearer token is a person's session or a controller's key.
 pub fn sign_in(request: http.SignInRequest) -> auth.SignIn<Text> {
@@ -42,6 +44,18 @@ pub Programmer is verbs.Caller<Text> {
   fn admit(take by: SignedIn<Text>, given: InShop, edit tx: Tx) -> Programmer {
     (shop, _) = Members.admit_in(edit tx, by.owner(), given.shop)
     Programmer { shop }
+  }
+}
+
+// A programmer who stores or removes a program. A long one takes a while to save, so this doesn't
+// lock the shop. Lock the program's row to rely on it. The database keeps the quotas by itself.
+pub check ProgramEditor { shop: owned.Tenant }
+
+pub ProgramEditor is verbs.Caller<Text> {
+  checks = ["member"]
+  fn admit(take by: SignedIn<Text>, given: InShop, edit tx: Tx) -> ProgramEditor {
+    (shop, _) = Members.admit_in(edit tx, by.owner(), given.shop, lock: false)
+    ProgramEditor { shop }
   }
 }
 
@@ -116,6 +130,7 @@ const max_shops_owned = 100
 
 // Makes the caller the owner of a new shop, whose row is then added through the result.
 pub fn new_shop(edit tx: Tx, caller: SignedIn<Text>) -> sql.Writable<Shops> {
+  tx.lock(caller.owner())  // So that the count is still true at the commit.
   seats = Members.rows_naming(caller.owner())
   if row.required(tx.one<Int>("select count(*) from {seats} where role = {Role.owner}"))
       >= max_shops_owned {
@@ -158,6 +173,6 @@ Programs is tables.OfTenant {
 
 pub fn programs(shop: owned.Tenant) -> sql.Rows<Programs> { Programs.readable(shop) }
 
-pub fn editable_programs(caller: Programmer) -> sql.Writable<Programs> {
+pub fn editable_programs(caller: ProgramEditor) -> sql.Writable<Programs> {
   Programs.writable(caller.shop)
 }

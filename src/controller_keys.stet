@@ -39,6 +39,8 @@ fn to_listed(key: Key) -> Listed {
 fn add_key(caller: Owner, request: http.Request, id: Int, new: NewKey) -> http.Response {
   members.confirm_caller(request, caller.signed_in, new.password, accounts)
   idempotency_sql.write(request, caller.signed_in, tx => {
+    // The caller wasn't admitted in this transaction, and the machine has to stay until it commits.
+    tx.lock(caller.shop)
     rights = api_keys_sql.device_key_rights(device(edit tx, caller.shop, id))
     token = auth.new_prefixed_token("key_")
     options = api_keys_sql.Options { sessions: accounts.sessions() }

@@ -14,7 +14,7 @@ pub data Stored is json.Json { name: Name, revision: Int, machine: Machine }
 data MachineRow is Row { name: Name, revision: Int, limits: json.AsText<Limits> }
 data ToolRow is Row { number: Int, tool: Tool }
 
-// The two statements agree, since a transaction sees the database at one moment.
+// The two statements agree, so long as `tx` is a snapshot, or has locked the shop.
 pub fn load(edit tx: Tx, shop: owned.Tenant, id: Int) -> Stored {
   row = error.found(tx.one<MachineRow>("select * from {access.machines(shop)} where id = {id}"))
   listed =

@@ -49,9 +49,9 @@ fn main() {
   // Check the settings first, since a migration can't be undone.
   http_config.validate(host)
 
-  // Transactions behave as if they ran one at a time, across all copies of the server. So what a
-  // handler has checked is still true when it commits.
-  var opened = db.open_from_settings(db.all_serializable())
+  // Only locks keep what a handler has checked true, and access.stet says who takes which. At
+  // serializable, a long store would lose every try to the quicker ones in its shop.
+  var opened = db.open_from_settings(db.all_read_committed())
   opened.migrate<database.Migrations>()
 
   // The cores share what's created above. Each has its own copy of what's created in this call.

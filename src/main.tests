@@ -1180,10 +1180,12 @@ test "someone who loses access while their range is being worked out isn't sent 
 test "an account can own 100 shops" {
   with_server(() => {
     ann = sign_up("ann")
-    for _ in 0..100 {
+    for _ in 0..97 {
       expect ann.post("/shops", `{"name":"Branch"}`).status() == 201
     }
 
+    statuses = tasks.map_index(8, _ => ann.post("/shops", `{"name":"Branch"}`).status())
+    expect statuses.sorted() == [201, 201, 201, 409, 409, 409, 409, 409]
     expect ann.post("/shops", `{"name":"Branch"}`).status() == 409
   })
 }
@@ -1195,7 +1197,8 @@ test "a shop can have 1,000 machines and 20,000 programs" {
       insert into machine (shop_id, name, revision, limits)
       select shop_id, name, revision, limits from machine, generate_series(1, 998)
       """)
-    expect ann.post("/machines", lathe).status() == 201
+    statuses = tasks.map_index(4, _ => ann.post("/machines", lathe).status())
+    expect statuses.sorted() == [201, 409, 409, 409]
     expect ann.post("/machines", lathe).status() == 409
 
     by_hand("""

@@ -8,7 +8,7 @@ import server/owned
 import server/row
 import server/row_ids
 import server/verbs { Verbs }
-import ./access { Programmer }
+import ./access { ProgramEditor, Programmer }
 import ./gcode
 import ./names { Name }
 
@@ -42,7 +42,7 @@ data Upload { name: Name, source: Text }
 
 // A long program takes a while to read, so this runs before the transaction begins.
 fn check_upload(
-  _: Programmer,
+  _: ProgramEditor,
   take _key: http.CallKey,
   request: http.Request,
   name: Name,
@@ -67,7 +67,7 @@ data Saved is Json, Row { revision: Int, sha256: Text }
 // A repeat has sent the same text, so its digest gives nothing away once the program is removed.
 Saved is row_ids.Searchable { skip sha256 }
 
-fn save_program(caller: Programmer, edit tx: Tx, upload: Upload) -> Saved {
+fn save_program(caller: ProgramEditor, edit tx: Tx, upload: Upload) -> Saved {
   row.required(tx.execute_one<Saved>("""
     insert into {access.editable_programs(caller)} (name, source)
     values ({upload.name}, {upload.source})
@@ -77,6 +77,6 @@ fn save_program(caller: Programmer, edit tx: Tx, upload: Upload) -> Saved {
     """))
 }
 
-fn remove_program(caller: Programmer, edit tx: Tx, name: Name) {
+fn remove_program(caller: ProgramEditor, edit tx: Tx, name: Name) {
   tx.must_change("delete from {access.editable_programs(caller)} where name = {name}")
 }

@@ -6,7 +6,7 @@
 import pathlib, sys, uuid
 
 sys.path.insert(0, str(pathlib.Path(__file__).resolve().parent.parent / "test"))
-from two_servers import CROWD, open_shop, run, store_at_once, varied_program
+from two_servers import CROWD, MAX_BYTES, MAX_LINES, open_shop, run, store_at_once, varied_program
 
 
 def check_slow_to_save():
@@ -17,4 +17,17 @@ def check_slow_to_save():
         store_at_once(token, source, 8, copies, has_stream=True)
 
 
-run(check_slow_to_save)
+def check_slow_to_read():
+    """Its blocks take the most memory, and it's read both ways. Few rounds fail, so there are many."""
+    start = "G18 G21 G7 G90 G91.1 G95\nT2 M6\nG0 X60 Z0\nG96 D2500 S160 M3 F0.2\n/S150\n"
+    bare = start + "G2Z-20R10\nG3Z0K10\n" * 499_997 + "M30\n"
+    spaces, longer = divmod(MAX_BYTES - len(bare), MAX_LINES)
+    source = "".join(f"{line}{' ' * (spaces + (n < longer))}\n" for n, line in enumerate(bare.splitlines()))
+    assert (len(source), source.count("\n")) == (MAX_BYTES, MAX_LINES)
+
+    token, _ = open_shop(uuid.uuid4().hex[:12])
+    for _ in range(9):
+        store_at_once(token, source, CROWD, copies=1)
+
+
+run(check_slow_to_save, check_slow_to_read)

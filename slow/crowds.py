@@ -4,9 +4,10 @@
     stet build && DATABASE_URL=... PROGRAM=tmp/main PORT=8200 slow/crowds.py
 """
 import pathlib, sys, uuid
+from concurrent.futures import ThreadPoolExecutor
 
 sys.path.insert(0, str(pathlib.Path(__file__).resolve().parent.parent / "test"))
-from two_servers import CROWD, MAX_BYTES, MAX_LINES, open_shop, run, store_at_once, varied_program
+from two_servers import CROWD, MAX_BYTES, MAX_LINES, add_lathe, call, open_shop, run, store_at_once, varied_program
 
 
 def check_slow_to_save():
@@ -27,7 +28,19 @@ def check_slow_to_read():
 
     token, _ = open_shop(uuid.uuid4().hex[:12])
     for _ in range(9):
-        store_at_once(token, source, CROWD, copies=1)
+        shop = store_at_once(token, source, CROWD, copies=1)
+
+    # The other routes that hold a whole program have to bear a crowd too.
+    lathe, _ = add_lathe(token, shop, 5000)
+
+    def use(n):
+        assert call(0, "GET", f"{shop}/programs/long{n}", token=token) == source
+        assert call(0, "GET", f"{lathe}/ranges/long{n}", token=token)["status"] == "safe"
+
+    with ThreadPoolExecutor(CROWD + 1) as callers:
+        storing = callers.submit(store_at_once, token, source, CROWD, copies=1)
+        list(callers.map(use, range(CROWD)))
+        storing.result()
 
 
 run(check_slow_to_save, check_slow_to_read)

@@ -21,6 +21,13 @@ import ./ranges
 import ./shops
 
 fn add_routes(edit router: http.Router<Text>) {
+  // A route that takes megabytes, or works for minutes, isn't stopped for one slow step.
+  claim before http.Router.with(_, options, _) {
+    if (options.max_body else 0) > 1 << 20 or (options.time_limit else 0s) > 1m {
+      options.cpu is some(step) and step >= 5s
+    }
+  }
+
   accounts.add_routes(edit router)
   shops.add_routes(edit router)
   machines.add_routes(edit router)

@@ -46,7 +46,7 @@
 - A program, or any line of it, that begins with a byte order mark is refused, with a reason that names the mark.
 - A speed is a whole number, and any other number has up to 5 decimal places. One that needs a sixth is refused.
 - A range is checked against the latest edit just before it's sent. One that's already on its way can cross with an edit, so it carries both revisions.
-- Each copy of the server works out up to 16 ranges at once, and 4 for one shop. Other fetches that miss the cache wait their turn. A fetch, or storing a program, can take up to 2 minutes.
+- Each copy of the server works out up to 16 ranges at once, and 4 for one shop. Other fetches that miss the cache wait their turn. A fetch, or storing or reading a program, can take up to 2 minutes.
 - Every edit raises a revision, even one that changes nothing. Storing a program replaces the one of that name, whoever saved it last. One that's removed and stored again starts at revision 1.
 - A change that's made directly in the database has to raise the revision too. For a tool, that's its machine's, in the same transaction. `truncate tool` isn't guarded: ranges follow it, but no revision rises, so an edit from an older copy can put the tools back.
 - Machine ids come from one counter, so the gaps in a shop's ids show how many machines the others have added.

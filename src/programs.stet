@@ -14,18 +14,22 @@ import ./names { Name }
 
 pub fn add_routes(edit router: http.Router<Text>) {
   router.query("GET /shops/:shop/programs", list_programs)
-  router.query("GET /shops/:shop/programs/:name", show_program)
   router.change("DELETE /shops/:shop/programs/:name", remove_program)
-  router.with(http.Options { max_body: max_program_bytes, time_limit }, group => {
+  router.with(whole_program, group => group.query("GET /shops/:shop/programs/:name", show_program))
+  router.with(http.Options { ..whole_program, max_body: max_program_bytes }, group => {
     group.change_after("PUT /shops/:shop/programs/:name", check_upload, save_program)
   })
 }
 
 const max_program_bytes = 16 << 20
 
-// For the routes that read a whole program, which can take more than a request's share of a core.
-// A route that has its own time limit may do that even while the server is busy.
 pub const time_limit: Duration = 2m
+
+// For the routes that hold a whole program, which can take more than a request's share of a core.
+// A route that has its own time limit may do that even while the server is busy, and `cpu` then
+// limits each stretch between pauses. Copying a text, or growing or dropping its blocks, can't be
+// paused, and takes over the usual 250 ms when many requests want memory at once.
+pub const whole_program: http.Options = http.Options { time_limit, cpu: 10s }
 
 data Summary is Json, Row { name: Text, revision: Int, sha256: Text }
 

@@ -16,7 +16,7 @@ import ./names { Name }
 import ./programs
 
 pub fn add_routes(edit router: http.Router<Text>) {
-  router.with(http.Options { time_limit: programs.time_limit }, group => {
+  router.with(programs.whole_program, group => {
     group.read_with_access("GET /shops/:shop/machines/:id/ranges/:program", show_to_programmer)
     group.with(access.for_controllers, keyed => {
       keyed.read_with_access("GET /controller/ranges/:program", show_to_controller)

@@ -1111,6 +1111,121 @@ test "someone who loses access while their store waits for the database isn't le
   })
 }
 
+// ## Conditions on a store or a removal
+
+fn Worker.sending(self, header: Str, value: Str) -> Worker {
+  Worker { client: @client.with_header(header, value), path: @path }
+}
+
+fn tag_of(source: Str) -> Text { "\"{digest_of(source)}\"" }
+fn Worker.if_match(self, source: Str) -> Worker { @sending("if-match", tag_of(source)) }
+fn Worker.if_new(self) -> Worker { @sending("if-none-match", "*") }
+
+fn expect_changed(reply: Reply) {
+  expect reply.status() == 412 and reply.text_at("code") == "program_changed"
+}
+
+fn expect_only_shaft(ann: Worker, source: Str, revision: Int) {
+  listed = ann.get("/programs")
+  expect listed.int_at("items.size") == 1 and listed.int_at("items.0.revision") == revision
+  expect ann.get("/programs/shaft").body == source
+}
+
+test "a store or a removal from an old copy doesn't undo a colleague's edit" {
+  with_server(() => {
+    ann = open_shop("ann")
+    expect ann.if_new().put_program("shaft", cut_at("0.2")).int_at("revision") == 1
+    expect_changed(ann.if_new().put_program("shaft", cut_at("0.2")))
+    tag = ann.get("/programs/shaft").header("etag")
+    expect tag == `"ccbe0ee171d99d7527c6a00d0f95f31ab8172d8edafc0953024ad88f018cb62c"`
+
+    from_first = ann.sending("if-match", tag)
+    expect from_first.put_program("shaft", cut_at("0.15")).int_at("revision") == 2
+    expect_changed(from_first.put_program("shaft", cut_at("0.21")))
+    expect_changed(from_first.delete("/programs/shaft"))
+    expect_changed(from_first.put_program("pin", cut_at("0.21")))
+    expect_changed(ann.if_new().delete("/programs/shaft"))
+    expect_only_shaft(ann, cut_at("0.15"), revision: 2)
+
+    expect ann.if_match(cut_at("0.15")).delete("/programs/shaft").status() == 204
+  })
+}
+
+test "any other value of If-Match or If-None-Match gets 400, and changes nothing" {
+  with_server(() => {
+    (ann, _) = stocked_shop("ann")
+    tag = tag_of(shaft)
+    matches: List<Text> = [
+      `"2"`,
+      "",
+      "*",
+      digest_of(shaft),
+      tag.upper_ascii(),
+      "W/{tag}",
+      "{tag}, {tag}",
+      tag[..65],
+      "{tag[..64]}\"",
+      "{tag[..64]}g\"",
+      "{tag[..65]}0\"",
+    ]
+    senders = matches.map(value => ann.sending("if-match", value))
+      + [tag[..], "", `"*"`, "*, *"].map(value => ann.sending("if-none-match", value))
+    for sender in senders {
+      expect sender.put_program("shaft", "M30").status() == 400
+      expect sender.delete("/programs/shaft").status() == 400
+    }
+
+    expect_only_shaft(ann, shaft, revision: 1)
+  })
+}
+
+test "an outsider's reply, a 422 and a missing program's 404 come ahead of a 412" {
+  with_server(() => {
+    (ann, _) = stocked_shop("ann")
+    bo = Worker { client: sign_up("bo"), path: ann.path }
+    for outsider in [
+      bo.if_match("M30"),
+      bo.if_match(shaft),
+      bo.if_new(),
+      bo.sending("if-match", "2"),
+    ] {
+      for reply in [outsider.put_program("shaft"), outsider.delete("/programs/shaft")] {
+        expect reply.status() == 404 and reply.body == bo.put_program("shaft").body
+      }
+    }
+
+    for sender in [ann.if_match("M30"), ann.if_new()] {
+      expect sender.put_program("shaft", "G33").status() == 422
+      expect sender.delete("/programs/pin").status() == 404
+      expect sender.get("/programs/shaft").body == shaft  // Reading has no conditions.
+    }
+  })
+}
+
+test "a repeat of a store with a condition gets its first reply, unless that was a 412" {
+  with_server(() => {
+    (ann, _) = stocked_shop("ann")
+    retrying = ann.sending("idempotency-key", "first")
+    expect_changed(retrying.if_new().put_program("shaft", "M30"))
+    for _ in 0..2 {
+      expect retrying.if_match(shaft).put_program("shaft", "M30").int_at("revision") == 2
+    }
+  })
+}
+
+test "of 8 stores at once from the same text, one is saved" {
+  with_server(() => {
+    (ann, _) = stocked_shop("ann")
+    replies = tasks.map_index(8, n => ann.if_match(shaft).put_program("shaft", cut_at("0.1{n}")))
+    winner = replies.find_where(reply => reply.status() == 200) else panic("one has to win")
+    for n, reply in replies {
+      if n != winner { expect_changed(reply) }
+    }
+
+    expect_only_shaft(ann, cut_at("0.1{winner}"), revision: 2)
+  })
+}
+
 // ## People
 
 // Returns the new programmer, and their path in the shop.

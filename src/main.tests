@@ -1226,6 +1226,89 @@ test "of 8 stores at once from the same text, one is saved" {
   })
 }
 
+// The shaft may begin as text 0, and each of three callers stores the next, or removes it.
+type TextNumber = Int where 0 <= it <= 3
+type Wish = any_text | text(TextNumber) | no_text | text_and_none(TextNumber)
+data Write { wish: Wish, removes: Bool }
+data Shaft { source: Text, revision: Int }
+
+fn slow_text(number: Int) -> Text { "M30 (slow {number})" }
+
+fn Write.send(self, ann: Worker, source: Str) -> Int {
+  sender = match @wish {
+    :any_text => copy ann
+    :text(number) => ann.if_match(slow_text(number))
+    :no_text => ann.if_new()
+    :text_and_none(number) => ann.if_match(slow_text(number)).if_new()
+  }
+
+  reply = if @removes {
+    sender.delete("/programs/shaft")
+  } else {
+    sender.put_program("shaft", source)
+  }
+
+  reply.status()
+}
+
+// What it does if it has the shop to itself. Returns its status.
+fn Write.model(self, edit stored: Shaft?, source: Str) -> Int {
+  if @removes and stored is none { return 404 }
+  is_granted = match @wish {
+    :any_text => true
+    :text(number) => stored?.source == slow_text(number)
+    :no_text => stored is none
+    :text_and_none(_) => false
+  }
+
+  if not is_granted { return 412 }
+  stored = if @removes { none } else { Shaft { source, revision: (stored?.revision else 0) + 1 } }
+  if @removes { 204 } else { 200 }
+}
+
+fn stored_shaft(ann: Worker) -> Shaft? {
+  shown = ann.get("/programs/shaft")
+  if shown.status() == 404 { return none }
+  Shaft { source: shown.body, revision: ann.get("/programs").int_at("items.0.revision") }
+}
+
+test "writes that race end as if they had come one at a time, each with its condition met" (
+  rounds: [([Write; 3], Bool); 8],
+  is_staggered: Bool,
+) {
+  set_time_limit(5m)
+  with_server(() => {
+    ann = open_shop("ann")
+    slow_down_saves()
+    for (writes, begins_stored) in rounds {
+      _ = ann.delete("/programs/shaft")
+      if begins_stored { _ = ann.put_program("shaft", slow_text(0)) }
+      before = stored_shaft(ann)
+
+      // Every store is held up just before it writes, until the others have begun.
+      statuses = tasks.map_index(4, n => {
+        if n == 0 {
+          hold_slow_programs(1s)
+          return 0
+        }
+
+        wait(if is_staggered { 200ms * n } else { 200ms })
+        writes[n - 1].send(ann, slow_text(n))
+      })
+
+      after = stored_shaft(ann)
+      expect [[1, 2, 3], [1, 3, 2], [2, 1, 3], [2, 3, 1], [3, 1, 2], [3, 2, 1]].any(order => {
+        var stored = copy before
+        for n in order {
+          if writes[n - 1].model(edit stored, slow_text(n)) != statuses[n] { return false }
+        }
+
+        stored == after
+      })
+    }
+  })
+}
+
 // ## People
 
 // Returns the new programmer, and their path in the shop.

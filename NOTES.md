@@ -19,6 +19,7 @@
 12. A program with no optional line gets the same answer as it did before they were accepted, apart from an arc under G96 that leaves out I or K.
 13. I never get a range for a program that has a T, with no M6 on its line, for a tool that the machine doesn't have.
 14. A valid program within my shop's quotas isn't turned away just because others are being stored.
+15. A store or removal with `If-Match` only ever replaces the text that it names, even when callers race.
 
 ## Other rules
 - A range is in whole percentages, rounded inward, and always includes 100% on both knobs.
@@ -47,7 +48,9 @@
 - A speed is a whole number, and any other number has up to 5 decimal places. One that needs a sixth is refused.
 - A range is checked against the latest edit just before it's sent. One that's already on its way can cross with an edit, so it carries both revisions.
 - Each copy of the server works out up to 16 ranges at once, and 4 for one shop. Other fetches that miss the cache wait their turn. A fetch, or storing or reading a program, can take up to 2 minutes.
-- Every edit raises a revision, even one that changes nothing. Storing a program replaces the one of that name, whoever saved it last. One that's removed and stored again starts at revision 1.
+- Every edit raises a revision, even one that changes nothing. A program that's removed and stored again starts at revision 1.
+- A bad `If-Match` or `If-None-Match` gets its 400 after an outsider's 404, and ahead of a 422 or a missing program's 404. With both headers, both have to be met, which can't be. A 412 comes ahead of a quota's 409. Reading a program ignores both.
+- A write that's repeated under its `idempotency-key` gets its first reply, whatever its conditions are now, unless it was refused.
 - A change that's made directly in the database has to raise the revision too. For a tool, that's its machine's, in the same transaction. `truncate tool` isn't guarded: ranges follow it, but no revision rises, so an edit from an older copy can put the tools back.
 - Machine ids come from one counter, so the gaps in a shop's ids show how many machines the others have added.
 - A fetch is refused if its key is revoked, or its programmer removed, while the range is being worked out. A logout or a new password doesn't stop one that has begun.

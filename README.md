@@ -52,7 +52,7 @@ With F0.3 there's no range. The reply is still a 200, so a controller has to loo
 | `GET`, `POST /shops/:shop/machines` | Programmer | A machine is sent whole, with its tools |
 | `GET`, `PUT`, `DELETE /shops/:shop/machines/:id` | Programmer | Edit what `GET` returns, and `PUT` it back. That gets 409 if its `revision` is no longer the latest |
 | `GET /shops/:shop/programs` | Programmer | Each one's `name`, `revision` and `sha256` |
-| `GET`, `PUT`, `DELETE /shops/:shop/programs/:name` | Programmer | Plain G-code. Storing returns its `revision` and `sha256`. A line that can't be read gets 422 |
+| `GET`, `PUT`, `DELETE /shops/:shop/programs/:name` | Programmer | Plain G-code. Storing returns its `revision` and `sha256`. A line that can't be read gets 422. See "Editing a program" below |
 | `GET /shops/:shop/machines/:id/ranges/:program` | Programmer | The range, or the offending block |
 | `GET`, `POST /shops/:shop/machines/:id/keys` | Owner | A new key is shown once |
 | `DELETE /shops/:shop/machines/:id/keys/:key` | Owner | Revokes a key, by its `id` |
@@ -61,6 +61,16 @@ With F0.3 there's no range. The reply is still a 200, so a controller has to loo
 A list takes `limit`, and `after`, which is the last page's `next`. `GET /healthz` says whether the server is ready.
 
 Limits are whole numbers, in rpm and mm/min. Leave out `max_feed_x`, `max_feed_y` or `max_feed_z` if the machine has no such axis. The knobs say how far the machine's own knobs turn, and a range never goes beyond them. A tool's `min_rpm` (1 by default) and `min_feed` (0) apply only while it cuts.
+
+### Editing a program
+Reading a program gives its `sha256`, in quotes, as the `ETag`. Send that back as `If-Match` when you store or remove it, so that you don't undo someone else's edit. Without either of these headers, the last store wins.
+
+| Header | Needs |
+|-|-|
+| `If-Match: "D"`, where D is 64 lower-case hex digits | The stored text's `sha256` to be D |
+| `If-None-Match: *` | There to be no program of that name |
+
+If a condition fails, the reply is 412, with the code `program_changed`, and nothing changes. Any other value of either header gets 400. An outsider's 404, a 422, and the 404 for removing a missing program all come ahead of a 412.
 
 ## G-code
 Programs are read as RS274/NGC, LinuxCNC's dialect. So a tool is in use only after M6, which stops the spindle, and G98 and G99 aren't feed modes. A program has to set its units, feed mode and plane before it relies on them, and end with M2 or M30. G20 or G21 has to be on an earlier line than the F that it's for, since a controller reads a line's F before its units. So `G21 G94 F200` is refused, unless G21 is already in force.
@@ -138,6 +148,7 @@ Nothing here shows that a real controller reads G-code as those files do. They h
 - That 500,000 lines under G96 get their range in under 10 seconds.
 - That an edit is saved whole or not at all, through crashes, lost replies and races.
 - That the cache keeps a range, and returns the right one. So it's only tested that none from before an edit is served after it: to a programmer or a controller, on any copy of the server, when the edit commits during a fetch, and after a restore.
+- That a store or a removal only goes ahead if its `If-Match` or `If-None-Match` is met, even when callers race.
 - That a program is stored, returned and digested with its slashes.
 - That a digest is the SHA-256 of the bytes that were sent, and that a report's is that of the text it was worked out from: when the program is replaced during the fetch, and when it was stored before there were digests.
 - That a copy of the server works out at most 16 ranges at once, and 4 for one shop, and that one shop's fetches don't hold up another's.

@@ -7,7 +7,8 @@ import pathlib, sys, uuid
 from concurrent.futures import ThreadPoolExecutor
 
 sys.path.insert(0, str(pathlib.Path(__file__).resolve().parent.parent / "test"))
-from two_servers import CROWD, MAX_BYTES, MAX_LINES, add_lathe, call, open_shop, run, store_at_once, varied_program
+from racing_stores import store_at_once, varied_program
+from two_servers import CROWD, MAX_BYTES, MAX_LINES, add_lathe, call, open_shop, run
 
 
 def check_slow_to_save():

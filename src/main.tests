@@ -1151,13 +1151,14 @@ test "a store or a removal from an old copy doesn't undo a colleague's edit" {
   })
 }
 
+// A scene's client leaves out an empty header, so test/racing_stores.py sends those.
 test "any other value of If-Match or If-None-Match gets 400, and changes nothing" {
   with_server(() => {
     (ann, _) = stocked_shop("ann")
     tag = tag_of(shaft)
     matches: List<Text> = [
       `"2"`,
-      "",
+      `""`,
       "*",
       digest_of(shaft),
       tag.upper_ascii(),
@@ -1169,7 +1170,7 @@ test "any other value of If-Match or If-None-Match gets 400, and changes nothing
       "{tag[..65]}0\"",
     ]
     senders = matches.map(value => ann.sending("if-match", value))
-      + [tag[..], "", `"*"`, "*, *"].map(value => ann.sending("if-none-match", value))
+      + [tag[..], `"*"`, "*, *"].map(value => ann.sending("if-none-match", value))
     for sender in senders {
       expect sender.put_program("shaft", "M30").status() == 400
       expect sender.delete("/programs/shaft").status() == 400

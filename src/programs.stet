@@ -5,10 +5,10 @@ import sql { Row }
 import server/db { Page, Tx }
 import server/http
 import server/owned
-import server/row
 import server/row_ids
 import server/verbs { Verbs }
 import ./access { ProgramEditor, Programmer }
+import ./conditions { Conditions }
 import ./gcode
 import ./names { Name }
 
@@ -37,12 +37,15 @@ fn list_programs(caller: Programmer, edit tx: Tx, paging: owned.Wanted<100>) -> 
   tx.page<Summary>(access.programs(caller.shop), "name", paging.page())
 }
 
+data Program is Row { source: Text, sha256: Text }
+
 fn show_program(caller: Programmer, edit tx: Tx, name: Name) -> http.Response {
   programs = access.programs(caller.shop)
-  http.text(200, error.found(tx.one<Text>("select source from {programs} where name = {name}")))
+  stored = error.found(tx.one<Program>("select source, sha256 from {programs} where name = {name}"))
+  http.text(200, stored.source).header("etag", conditions.tag_of(stored.sha256))
 }
 
-data Upload { name: Name, source: Text }
+data Upload { name: Name, source: Text, wanted: Conditions }
 
 // A long program takes a while to read, so this runs before the transaction begins.
 fn check_upload(
@@ -52,12 +55,13 @@ fn check_upload(
   name: Name,
   body: http.Body,
 ) -> Upload {
+  wanted = conditions.read(request)
   source = body.bytes.utf8() else fail error.new(422, "it isn't UTF-8", code: "unreadable_program")
   request.compute(() => {
     gcode.check(source) catch e { fail refusal(e) }
   })
 
-  Upload { name, source }
+  Upload { name, source, wanted }
 }
 
 pub fn refusal(unreadable: gcode.Unreadable) -> error.Error {
@@ -72,15 +76,29 @@ data Saved is Json, Row { revision: Int, sha256: Text }
 Saved is row_ids.Searchable { skip sha256 }
 
 fn save_program(caller: ProgramEditor, edit tx: Tx, upload: Upload) -> Saved {
-  row.required(tx.execute_one<Saved>("""
+  wanted = upload.wanted
+  if wanted.sha256 is not none { wanted.check(lock_program(edit tx, caller, upload.name)) }
+
+  // A name that's free has no row to lock, so it's the insert that finds out whether it still is.
+  tx.execute_one<Saved>("""
     insert into {access.editable_programs(caller)} (name, source)
     values ({upload.name}, {upload.source})
     on conflict (shop_id, name) do update
     set source = excluded.source, revision = program.revision + 1
+    where not {wanted.needs_no_program}
     returning revision, sha256
-    """))
+    """)
+    else fail conditions.unmet()
 }
 
-fn remove_program(caller: ProgramEditor, edit tx: Tx, name: Name) {
+fn remove_program(caller: ProgramEditor, edit tx: Tx, request: http.Request, name: Name) {
+  wanted = conditions.read(request)
+  wanted.check(error.found(lock_program(edit tx, caller, name)))
   tx.must_change("delete from {access.editable_programs(caller)} where name = {name}")
+}
+
+// Returns the digest of its latest text, which nobody else can then change until the commit.
+fn lock_program(edit tx: Tx, caller: ProgramEditor, name: Name) -> Text? {
+  programs = access.editable_programs(caller)
+  tx.one<Text>("select sha256 from {programs} where name = {name} for update")
 }

@@ -1,7 +1,7 @@
 #!/usr/bin/env python3
 """Runs two copies of the built server on one database, with the largest inputs that it allows."""
 import hashlib, json, math, os, subprocess, time, urllib.error, urllib.request
-from concurrent.futures import ThreadPoolExecutor, wait
+from concurrent.futures import ThreadPoolExecutor
 
 MAX_BYTES, MAX_LINES, MAX_TOOLS = 16 << 20, 1_000_000, 1_000
 PORTS = [int(os.environ["PORT"]) + n for n in range(2)]
@@ -9,8 +9,8 @@ PASSWORD = "a password for tests"
 CROWD = 40
 
 
-def call(server, method, path, body=None, token=None, status=200):
-    request = urllib.request.Request(f"http://127.0.0.1:{PORTS[server]}{path}", method=method)
+def call(server, method, path, body=None, token=None, status=200, headers={}):
+    request = urllib.request.Request(f"http://127.0.0.1:{PORTS[server]}{path}", headers=headers, method=method)
     if token:
         request.add_header("authorization", f"Bearer {token}")
     if body is not None:
@@ -24,7 +24,7 @@ def call(server, method, path, body=None, token=None, status=200):
         reply = refusal
     content = reply.read().decode()
     print(f"{method} {path}: {reply.status} in {time.monotonic() - began:.3f} s")
-    assert reply.status == status, content
+    assert reply.status in (status if isinstance(status, tuple) else [status]), content
     return json.loads(content) if "json" in reply.headers.get("content-type", "") else content
 
 
@@ -170,44 +170,6 @@ def check_crowd():
             assert (report["feed"]["max"], report["spindle"]["max"]) == (100 + n, 100 + n)
 
 
-SHAFT = "G21 G95\nT1 M6\nS1000 M3\nG1 Z-30 F0.2\nM30\n"
-
-
-def varied_program():
-    """The database takes far longer to compress this than one line that's repeated."""
-    cuts = (f"X{10 + n % 89}.{n % 997:03} Z-{100 + n % 797}.{n % 991:03}\n" for n in range(900_000))
-    source = f"G21 G95\nT1 M6\nS1000 M3\nG1 F0.2\n{''.join(cuts)}M30\n"
-    assert len(source) == 16_200_035
-    return source
-
-
-def store_at_once(token, source, callers, copies, has_stream=False):
-    """Stores it under many names in a new shop, and maybe a short program every 0.2 s meanwhile."""
-    shop = "/shops/" + call(0, "POST", "/shops", {"name": "Busy"}, token, 201)["id"]
-
-    def store(n, name, text):
-        assert call(n % copies, "PUT", f"{shop}/programs/{name}", text, token)["revision"] == 1
-
-    with ThreadPoolExecutor(callers + 100) as pool:
-        long, short = [pool.submit(store, n, f"long{n}", source) for n in range(callers)], []
-        while has_stream and wait(long, timeout=0.2).not_done:
-            short.append(pool.submit(store, len(short), f"short{len(short)}", SHAFT))
-        for stored in long + short:
-            stored.result()
-
-    listed = call(0, "GET", f"{shop}/programs?limit={callers}", token=token)["items"]
-    digest = hashlib.sha256(source.encode()).hexdigest()
-    assert {item["name"]: (item["revision"], item["sha256"]) for item in listed} == {
-        f"long{n}": (1, digest) for n in range(callers)
-    }
-    return shop
-
-
-def check_long_beside_short():
-    token, _ = open_shop("eve")
-    store_at_once(token, varied_program(), callers=8, copies=2, has_stream=True)
-
-
 def run(*checks):
     servers = [
         subprocess.Popen([os.environ["PROGRAM"]], env={**os.environ, "PORT": str(port)}) for port in PORTS
@@ -224,4 +186,4 @@ def run(*checks):
 
 
 if __name__ == "__main__":
-    run(check_largest_inputs, check_long_turning, check_long_optional, check_crowd, check_long_beside_short)
+    run(check_largest_inputs, check_long_turning, check_long_optional, check_crowd)

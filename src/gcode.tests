@@ -234,7 +234,8 @@ test "an arc under G96 is refused unless its whole path is known" {
 test "an arc under G96 needs one circle, and two values for a word aren't taken for 0" {
   circle =
     each("", "J1", "R10 I0 K-10", "R10 K-10", "R10 I0", "R10 R11", "I0 K-10 K1", "I0 I1 K-10")
-  expect arc_fault("G2 Z-18 {circle}") == "4 that needs either one R, or one I and one K"
+  expect arc_fault("G2 Z-18 {circle}")
+    == "4 that needs either one R, or one I, one K or one of each"
 }
 
 test "an arc before G96 only has to say where it ends" {

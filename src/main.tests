@@ -415,6 +415,16 @@ test "turning at constant surface speed has a range, or an unsafe line, on both 
   })
 }
 
+test "an arc with no circle is told each way to give it one" {
+  with_server(() => {
+    source = "G18 G21 G7 G90 G91.1 G95\nT2 M6\nG0 X60 Z0\nG96 D2500 S160 M3\nG2 X60 Z-20 F0.2\nM30"
+    refused = open_shop("ann").put_program("shaft", source)
+    expect refused.status() == 422 and refused.text_at("code") == "unreadable_program"
+    expect refused.text_at("error")
+      == "line 5 has an arc under G96 that needs either one R, or one I, one K or one of each"
+  })
+}
+
 test "a program is stored, returned, digested and checked with its slashes" {
   with_server(() => {
     ann = open_shop("ann")

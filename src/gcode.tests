@@ -238,6 +238,17 @@ test "an arc under G96 needs one circle, and two values for a word aren't taken 
     == "4 that needs either one R, or one I, one K or one of each"
 }
 
+test "an arc is told what its circle needs exactly when it has none of the forms in that advice" {
+  (r, i, k) = (each(0..=2), each(0..=2), each(0..=2))
+  circle = ["", "R5", "R5 R6"][r] + ["", "I-3", "I-3 I1"][i] + ["", "K-4", "K-4 K1"][k]
+  fault = arc_fault("G2 Z-6 {circle}")
+  if (r, i, k) is (1, 0, 0) | (0, 1, 0) | (0, 0, 1) | (0, 1, 1) {
+    expect not fault.contains("needs")
+  } else {
+    expect fault == "4 that needs either one R, or one I, one K or one of each"
+  }
+}
+
 test "an arc before G96 only has to say where it ends" {
   expect spindle_in("G97 S1/G17 G2 X40 R1 P2/G96 D9 S1") == "1000 at 40-40 up to 9"
 }

@@ -268,7 +268,7 @@ fn Controller.circle(self, said: Geometry) -> Circle {
 
       :around(Offset { x: arc_length(x), z: arc_length(z) })
     }
-    else => fail bad_arc("that needs either one R, or one I and one K")
+    else => fail bad_arc("that needs either one R, or one I, one K or one of each")
   }
 }
 

@@ -1,11 +1,10 @@
 # Notes
 
 ## Open questions
-- **Should a program be held to its limits with its optional lines skipped, too?** The ticket only asks to read them as if they had no slash. But after `F0.3` and `/F0.2`, a cut runs at F0.3 with the block-delete switch on, and a range for F0.2 would break rule 1. So for now a program is checked both ways, which can narrow its range, make it unsafe, or have it refused.
-- **May an operator move the block-delete switch partway through a program?** For now it's taken to be set before the start, as RS274/NGC advises, so a range doesn't cover a run that skips only some optional lines. Covering those would make `/M5`, `/M0`, `/M3` before a cut unsafe, since the M3 alone might be skipped.
+There are none.
 
 ## Rules that must always hold
-1. Any pair of percentages inside my range keeps every block within the limits of the machine and the tool in use. In a feed-per-revolution block, both overrides count.
+1. Any pair of percentages inside my range keeps every block within the limits of the machine and the tool in use, so long as the block-delete switch is set before the program starts. In a feed-per-revolution block, both overrides count.
 2. If my program is unsafe with both knobs at 100%, I'm told the offending block, and I'm never given a range.
 3. A machine's limits and its tool table change together, or not at all.
 4. Once an edit to a machine, its tools or a program has committed, I'm never served a range from before it.
@@ -16,10 +15,9 @@
 9. I never get a range that rests on a guess at a cut's diameter.
 10. An optional line that breaks a limit never gets past the check.
 11. My program is stored, returned and digested with its slashes.
-12. A program with no optional line gets the same answer as it did before they were accepted, apart from an arc under G96 that leaves out I or K.
-13. I never get a range for a program that has a T, with no M6 on its line, for a tool that the machine doesn't have.
-14. A valid program within my shop's quotas isn't turned away just because others are being stored.
-15. A store or removal with `If-Match` only ever replaces the text that it names, even when callers race.
+12. I never get a range for a program that has a T, with no M6 on its line, for a tool that the machine doesn't have.
+13. A valid program within my shop's quotas isn't turned away just because others are being stored.
+14. A store or removal with `If-Match` only ever replaces the text that it names, even when callers race.
 
 ## Other rules
 - A range is in whole percentages, rounded inward, and always includes 100% on both knobs.
@@ -40,6 +38,8 @@
 - An R that's too small to span its arc's ends is measured from the point halfway between them. So it may be 0.05 mm under half of their distance.
 - S0 under G96 is a stopped spindle, so it isn't held to the cap, even where X is unknown.
 - An arc whose end is a little off its circle is checked on both the circle through its start and the one through its end.
+- A program is checked with its optional lines skipped, too, which can narrow its range, make it unsafe, or have it refused.
+- The block-delete switch is set before the start, so a range doesn't cover a run that skips only some optional lines.
 - A fault with every line run is reported ahead of one that only comes with the optional lines skipped, even if that's on an earlier line.
 - An optional M2 or M30 can't end a program. If it's skipped there's no end, and if it isn't, no words may follow it.
 - A stored program that can't be read, as when an earlier release accepted it, has no range. A fetch gets the 422 that storing it would. It can still be listed, read, replaced and removed.
@@ -48,6 +48,7 @@
 - A speed is a whole number, and any other number has up to 5 decimal places. One that needs a sixth is refused.
 - A range is checked against the latest edit just before it's sent. One that's already on its way can cross with an edit, so it carries both revisions.
 - Each copy of the server works out up to 16 ranges at once, and 4 for one shop. Other fetches that miss the cache wait their turn. A fetch, or storing or reading a program, can take up to 2 minutes.
+- Stores share the server's cores, and those of one name take turns. So a crowd that needs over 2 minutes in all, such as 200 of the slowest programs on 4 cores, still runs out of time.
 - Every edit raises a revision, even one that changes nothing. A program that's removed and stored again starts at revision 1.
 - A bad `If-Match` or `If-None-Match` gets its 400 after an outsider's 404, and ahead of a 422 or a missing program's 404. With both headers, both have to be met, which can't be. A 412 comes ahead of a quota's 409. Reading a program ignores both.
 - A write that's repeated under its `idempotency-key` gets its first reply, whatever its conditions are now, unless it was refused.

@@ -48,7 +48,7 @@ There are none.
 - A speed is a whole number, and any other number has up to 5 decimal places. One that needs a sixth is refused.
 - A range is checked against the latest edit just before it's sent. One that's already on its way can cross with an edit, so it carries both revisions.
 - Each copy of the server works out up to 16 ranges at once, and 4 for one shop. Other fetches that miss the cache wait their turn. A fetch, or storing or reading a program, can take up to 2 minutes.
-- Stores share the server's cores, and those of one name take turns. So a crowd that needs over 2 minutes in all, such as 200 of the slowest programs on 4 cores, still runs out of time.
+- Stores share the server's cores, and those of one name take turns. So a crowd that needs over 2 minutes in all, such as 260 of the slowest programs on 4 cores, still runs out of time.
 - Every edit raises a revision, even one that changes nothing. A program that's removed and stored again starts at revision 1.
 - A bad `If-Match` or `If-None-Match` gets its 400 after an outsider's 404, and ahead of a 422 or a missing program's 404. With both headers, both have to be met, which can't be. A 412 comes ahead of a quota's 409. Reading a program ignores both.
 - A write that's repeated under its `idempotency-key` gets its first reply, whatever its conditions are now, unless it was refused.

@@ -1224,16 +1224,25 @@ test "a repeat of a store with a condition gets its first reply, unless that was
   })
 }
 
+fn slow_text(number: Int) -> Text { "M30 (slow {number})" }
+
 test "of 8 stores at once from the same text, one is saved" {
   with_server(() => {
     (ann, _) = stocked_shop("ann")
-    replies = tasks.map_index(8, n => ann.if_match(shaft).put_program("shaft", cut_at("0.1{n}")))
+    slow_down_saves()
+    (_, replies) = tasks.all(
+      () => hold_slow_programs(1s),
+      () => {
+        wait(200ms)
+        tasks.map_index(8, n => ann.if_match(shaft).put_program("shaft", slow_text(n)))
+      },
+    )
     winner = replies.find_where(reply => reply.status() == 200) else panic("one has to win")
     for n, reply in replies {
       if n != winner { expect_changed(reply) }
     }
 
-    expect_only_shaft(ann, cut_at("0.1{winner}"), revision: 2)
+    expect_only_shaft(ann, slow_text(winner), revision: 2)
   })
 }
 
@@ -1242,8 +1251,6 @@ type TextNumber = Int where 0 <= it <= 3
 type Wish = any_text | text(TextNumber) | no_text | text_and_none(TextNumber)
 data Write { wish: Wish, removes: Bool }
 data Shaft { source: Text, revision: Int }
-
-fn slow_text(number: Int) -> Text { "M30 (slow {number})" }
 
 fn Write.send(self, ann: Worker, source: Str) -> Int {
   sender = match @wish {

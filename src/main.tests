@@ -1,29 +1,18 @@
 // These tests run the real server beside an empty database, on a simulated network and clock.
-import codec
-import json
-import keys { FakeKeys }
-import sha256
 import sql
 import tasks
 import server/access_test { Customer }
 import server/db { Schema }
 import server/scenarios { Reply, TestClient, allow_wrong_statements, anonymous, as_user, wait }
 import server/test_db
+import ./scenes/helpers {
+  Caller, Edit, Fetcher, Worker, by_hand, by_hand_together, controller, cut_at, derated, digest_of,
+  expect_units_refusal, first_feed, hold_slow_programs, key_request, lathe, lock_table, login_body,
+  narrowed, open_shop, outcome, range_in, revised, shaft, shaft_range, sign_up, slow_down_saves,
+  stocked_shop, with_server,
+}
 
 with scenarios
-
-// The test database accepts any client, so its password is empty.
-with Keys, KeyChecks = FakeKeys.with_keys([("DATABASE_URL", "".bytes)])
-
-fn with_server(scene: fn()) { test_db.run(main, database.Migrations.steps, scene) }
-
-fn login_body(name: Str) -> Text {
-  json.object().text("name", name).text("password", "{name}'s password").finish()
-}
-
-fn sign_up(name: Str) -> TestClient {
-  as_user(name).with_login(anonymous().post("/signup", login_body(name)))
-}
 
 test "a session ends at a logout or a new password" {
   with_server(() => {
@@ -47,46 +36,7 @@ test "someone who has signed up can open a shop" {
   })
 }
 
-// Someone in a shop. `path` is the shop's.
-data Worker { client: TestClient, path: Text }
-
-fn open_shop(name: Str) -> Worker {
-  client = sign_up(name)
-  id = client.post("/shops", json.object().text("name", name).finish()).text_at("id")
-  Worker { client, path: "/shops/{id}" }
-}
-
-fn Worker.get(self, path: Str) -> Reply { @client.get("{@path}{path}") }
-fn Worker.post(self, path: Str, body: Str) -> Reply { @client.post("{@path}{path}", body) }
-fn Worker.put(self, path: Str, body: Str) -> Reply { @client.put("{@path}{path}", body) }
-fn Worker.delete(self, path: Str) -> Reply { @client.delete("{@path}{path}") }
-
-// Changes the database as another program might.
-fn by_hand(statement: Sql) { by_hand_together([statement]) }
-
-fn by_hand_together(statements: [Sql]) {
-  with db.Pool = db.new_pool(), db.Db = test_db.of_scene() {
-    db.transaction(tx => for statement in statements { tx.execute(db.unchecked(statement)) })
-  }
-}
-
 // ## Machines
-
-const lathe: Str = `{"name":"Lathe","limits":{"min_rpm":50,"max_rpm":4000,"max_feed_x":3000,`
-  + `"max_feed_z":6000,"feed_knob":{"min":0,"max":200},"spindle_knob":{"min":10,"max":150}},`
-  + `"tools":[{"number":1,"min_rpm":1,"max_rpm":3000,"min_feed":128,"max_feed":288}]}`
-
-// Returns the machine's path in the shop.
-fn Worker.add_machine(self, body: Str = lathe) -> Text {
-  "/machines/{@post("/machines", body).int_at("id")}"
-}
-
-fn revised(revision: Int, body: Str) -> Text { "\{\"revision\":{revision},{body[1..]}" }
-
-// The lathe, with one of its limits and one of its tool's changed.
-fn derated(max_rpm: Int, max_feed: Int) -> Text {
-  lathe.replace("4000", "{max_rpm}").replace("288", "{max_feed}")
-}
 
 test "a machine is stored, replaced and removed along with its tools" {
   with_server(() => {
@@ -183,20 +133,6 @@ test "a tool that's changed by hand, with a new revision, isn't undone from an o
 
 // ## Programs
 
-// It cuts at 200 mm/min, by the revolution.
-const shaft: Str = """
-  G21 G95 G18
-  T1 M6
-  S1000 M3
-  G0 X20 Z1
-  G1 Z-30 F0.2 (turn)
-  M30
-  """
-
-fn Worker.put_program(self, name: Str, source: Str = shaft) -> Reply {
-  @client.put("{@path}/programs/{name}", source, :text)
-}
-
 test "a program is stored, replaced and removed by its name" {
   with_server(() => {
     ann = open_shop("ann")
@@ -238,20 +174,6 @@ test "a program that begins with a byte order mark is refused, and is told so" {
 }
 
 // ## Ranges
-
-// A shop with the lathe and the shaft. Returns the lathe's path too.
-fn stocked_shop(name: Str) -> (Worker, Text) {
-  owner = open_shop(name)
-  _ = owner.put_program("shaft")
-  (owner, owner.add_machine())
-}
-
-// Returns the feed's range and then the spindle's.
-fn range_in(reply: Reply) -> Text {
-  ["feed", "spindle"]
-    .map(knob => "{reply.int_at("{knob}.min")}-{reply.int_at("{knob}.max")}")
-    .join(" ")
-}
 
 test "a range follows each edit to the program, the machine and its tools" {
   with_server(() => {
@@ -339,15 +261,6 @@ test "a program that got into the database unread is never given a range" {
   })
 }
 
-// It cuts at 200 mm/min, if the controller was left in millimeters.
-const first_feed: Str = "G21 G94 F200\nT1 M6\nS1000 M3\nG1 Z-30\nM30\n"
-
-fn expect_units_refusal(reply: Reply) {
-  expect reply.status() == 422 and reply.text_at("code") == "unreadable_program"
-  expect reply.text_at("error")
-    == "line 1 has an F that would be read before its G20 or G21, so set the units on an earlier line"
-}
-
 test "an F on the line that first sets the units is refused, and the last program stays" {
   with_server(() => {
     (ann, _) = stocked_shop("ann")
@@ -378,7 +291,7 @@ test "a stored program whose first F has no units has no range, until it's mende
   with_server(() => {
     (ann, machine) = stocked_shop("ann")
     by_hand("update program set revision = 2, source = {first_feed}")
-    for caller in Caller.all { expect_units_refusal(fetcher(caller, ann, machine).fetch()) }
+    for caller in Caller.all { expect_units_refusal(ann.fetcher(caller, machine).fetch()) }
     expect ann.get("/programs/shaft").body == first_feed
 
     expect ann.put_program("shaft", "G21\n{first_feed}").int_at("revision") == 3
@@ -400,7 +313,7 @@ test "turning at constant surface speed has a range, or an unsafe line, on both 
   with_server(() => {
     ann = open_shop("ann")
     machine = ann.add_machine(lathe_with([2]))
-    fetchers = Caller.all.map(caller => fetcher(caller, ann, machine))
+    fetchers = ann.fetchers(machine)
     _ = ann.put_program("shaft", facing)
     for asker in fetchers { expect outcome(asker.fetch()) == "63-120 63-150" }
 
@@ -429,7 +342,7 @@ test "a program is stored, returned, digested and checked with its slashes" {
   with_server(() => {
     ann = open_shop("ann")
     machine = ann.add_machine(lathe.replace(`"min":10`, `"min":50`))
-    fetchers = Caller.all.map(caller => fetcher(caller, ann, machine))
+    fetchers = ann.fetchers(machine)
     source = "G21 G95\nT1 M6\nS1000 M3\n/M8\nG1 Z-30 F0.2\n/M1\nM30\n"
     expect ann.put_program("shaft", source).text_at("sha256") == digest_of(source)
     expect ann.get("/programs/shaft").body == source
@@ -455,7 +368,7 @@ test "a program that's only safe or readable with its optional lines run is neve
     source = "G21 G95\nT1 M6\nS1000 M3 F0.3\n/F0.2\nG1 Z-30\nM30\n"
     _ = ann.put_program("shaft", source)
     for caller in Caller.all {
-      report = fetcher(caller, ann, machine).fetch()
+      report = ann.fetcher(caller, machine).fetch()
       expect outcome(report) == "tool_max_feed" and report.int_at("line") == 5
     }
 
@@ -475,7 +388,7 @@ test "a T without M6 is unsafe if the machine doesn't have its tool, on both rou
   with_server(() => {
     ann = open_shop("ann")
     machine = ann.add_machine(lathe_with([2]))
-    fetchers = Caller.all.map(caller => fetcher(caller, ann, machine))
+    fetchers = ann.fetchers(machine)
     for (block, tool) in [("T0101", 101), ("/T7", 7), ("T7", 7)] {
       expect ann.put_program("shaft", two_cuts(block)).status() == 200
       for report in fetchers.map(asker => asker.fetch()) {
@@ -504,13 +417,6 @@ test "T0, or a T that's in the tool table, changes nothing until M6" {
   })
 }
 
-// Half of this edit would give a third range: the spindle's minimum comes from the machine's
-// limits, and its maximum from the tool's.
-fn narrowed() -> Text {
-  lathe.replace(`"min_rpm":50`, `"min_rpm":900`).replace(`"max_rpm":3000`, `"max_rpm":1100`)
-}
-
-const range_before: Str = "80-120 80-120"
 const range_narrowed: Str = "72-130 90-110"
 
 test "whatever fails, an edit is saved whole or not at all, and the range agrees" {
@@ -518,14 +424,14 @@ test "whatever fails, an edit is saved whole or not at all, and the range agrees
   with_server(() => {
     (ann, machine) = stocked_shop("ann")
     path = "{machine}/ranges/shaft"
-    expect range_in(ann.get(path)) == range_before
+    expect range_in(ann.get(path)) == shaft_range
 
     edit_reply = simulate(() => ann.put(machine, revised(1, narrowed())))
     stored = ann.get(machine).body.trim()
     if edit_reply.end is :status(200) or stored != revised(1, lathe) {
       expect stored == revised(2, narrowed()) and range_in(ann.get(path)) == range_narrowed
     } else {
-      expect range_in(ann.get(path)) == range_before
+      expect range_in(ann.get(path)) == shaft_range
     }
   })
 }
@@ -534,7 +440,7 @@ test "whatever fails, a controller gets the range of the program that's stored" 
   set_time_limit(5m)
   with_server(() => {
     (ann, machine) = stocked_shop("ann")
-    panel = fetcher(:controller, ann, machine)
+    panel = ann.fetcher(:controller, machine)
     too_fast = shaft.replace("F0.2", "F2")
     replies = simulate(() => tasks.map_index(2, task => {
       if task == 0 { ann.put_program("shaft", too_fast) } else { panel.fetch() }
@@ -544,34 +450,26 @@ test "whatever fails, a controller gets the range of the program that's stored" 
     if replies[0].end is :status(200) or stored != shaft {
       expect stored == too_fast and outcome(panel.fetch()) == "tool_max_feed"
     } else {
-      expect outcome(panel.fetch()) == range_before
+      expect outcome(panel.fetch()) == shaft_range
     }
   })
 }
 
 // ## Controllers
 
-fn key_request(name: Str) -> Text {
-  json.object().text("label", "{name}'s panel").text("password", "{name}'s password").finish()
-}
-
-fn controller(issued: Reply) -> TestClient {
-  as_user("controller").with_header("authorization", "Bearer {issued.text_at("key")}")
-}
-
 test "a controller's key fetches its own machine's ranges, and nothing else" {
   with_server(() => {
     (ann, machine) = stocked_shop("ann")
     slow = ann.add_machine(derated(1_100, 288))
     _ = open_shop("bo").put_program("secret")
-    first = controller(ann.post("{machine}/keys", key_request("ann")))
-    second = controller(ann.post("{slow}/keys", key_request("ann")))
+    first = controller(ann.issue_key(machine))
+    second = controller(ann.issue_key(slow))
     expect range_in(first.get("/controller/ranges/shaft")) == "80-120 80-120"
     expect range_in(second.get("/controller/ranges/shaft")) == "80-130 80-110"
     expect first.get("/controller/ranges/secret").status() == 404
     expect ann.client.get("/controller/ranges/shaft").status() == 401
 
-    in_shop = Worker { client: first, path: ann.path }
+    in_shop = Worker { name: "panel", client: first, path: ann.path }
     expect in_shop.get("{slow}/ranges/shaft").status() == 401
     expect in_shop.put(machine, revised(1, lathe)).status() == 401
     expect first.post("/shops", `{"name":"Robots"}`).status() == 401
@@ -582,7 +480,7 @@ test "a key needs its maker's password, and is shown once" {
   with_server(() => {
     (ann, machine) = stocked_shop("ann")
     expect ann.post("{machine}/keys", key_request("thief")).status() == 403
-    issued = ann.post("{machine}/keys", key_request("ann"))
+    issued = ann.issue_key(machine)
     listing = ann.get("{machine}/keys")
     expect listing.int_at("items.size") == 1
       and listing.text_at("items.0.id") == issued.text_at("id")
@@ -593,8 +491,8 @@ test "a key needs its maker's password, and is shown once" {
 test "a key ends when it's revoked, or its machine is removed" {
   with_server(() => {
     (ann, machine) = stocked_shop("ann")
-    old_key = ann.post("{machine}/keys", key_request("ann"))
-    new_key = ann.post("{machine}/keys", key_request("ann"))
+    old_key = ann.issue_key(machine)
+    new_key = ann.issue_key(machine)
     expect controller(old_key).get("/controller/ranges/shaft").status() == 200
 
     expect ann.delete("{machine}/keys/mistyped").status() == 404
@@ -608,90 +506,6 @@ test "a key ends when it's revoked, or its machine is removed" {
 
 // ## Fetches that race with edits
 
-type Caller = programmer | controller
-data Fetcher { client: TestClient, path: Text }
-
-// Fetches the shaft's range on one of Ann's machines, or of the owner with that name.
-fn fetcher(caller: Caller, ann: Worker, machine: Str, name: Str = "ann") -> Fetcher {
-  match caller {
-    :programmer => Fetcher { client: ann.client, path: "{ann.path}{machine}/ranges/shaft" }
-    :controller => Fetcher {
-      client: controller(ann.post("{machine}/keys", key_request(name))),
-      path: "/controller/ranges/shaft",
-    }
-  }
-}
-
-fn Fetcher.fetch(self) -> Reply { @client.get(@path) }
-
-// Returns the range, or else why there's none.
-fn outcome(reply: Reply) -> Text {
-  if reply.status() != 200 { return "{reply.status()}" }
-  if reply.text_at("status") == "safe" { range_in(reply) } else { reply.text_at("limit") }
-}
-
-// Each edit has a table that a fetch reads, and that the edit doesn't need. Locking it holds a
-// fetch up, once that has begun to see the database as it was before the edit.
-table Edit         | locked: Literal | outcome: Str {
-  replace_machine  | "program"       | "80-110 80-110"
-  remove_machine   | "program"       | "404"
-  replace_program  | "tool"          | "tool_max_feed"
-  remove_program   | "tool"          | "404"
-  recreate_program | "tool"          | "tool_max_feed"
-}
-
-fn Edit.make(self, ann: Worker, machine: Str) {
-  too_fast = shaft.replace("F0.2", "F2")
-  match self {
-    :replace_machine => expect ann.put(machine, revised(1, derated(1_100, 242))).status() == 200
-    :remove_machine => expect ann.delete(machine).status() == 204
-    :replace_program => expect ann.put_program("shaft", too_fast).int_at("revision") == 2
-    :remove_program => expect ann.delete("/programs/shaft").status() == 204
-    :recreate_program => {
-      expect ann.delete("/programs/shaft").status() == 204
-      expect ann.put_program("shaft", too_fast).int_at("revision") == 1
-    }
-  }
-}
-
-fn lock_table(name: Str, time: Duration) {
-  by_hand("""
-    create function hold(name text) returns int language plpgsql as
-      'begin execute ''lock table '' || name; return 1; end'
-    """)
-  with db.Pool = db.new_pool(), db.Db = test_db.of_scene() {
-    db.snapshot(tx => {
-      _ = tx.one<Int>(db.unchecked("select hold({name})"))
-      _ = tasks.sleep(time)
-    })
-  }
-}
-
-// Calls `meanwhile` while several fetches wait for a locked table, and returns their replies.
-fn Fetcher.replies_during(self, locked: Str, meanwhile: concurrent fn()) -> List<Reply> {
-  ends = tasks.map_index(3, task => {
-    wait(500ms * task)
-    var replies = List<Reply>()
-    match task {
-      0 => lock_table(locked, 2s)
-      1 => replies = tasks.map_index(3, _ => @fetch())
-      else => meanwhile()
-    }
-
-    (Clock.now(), replies)
-  })
-
-  expect ends[1].0 - ends[2].0 > 500ms  // They were still held up when `meanwhile` returned.
-  ends[1].1
-}
-
-// Returns those replies' one outcome.
-fn Fetcher.fetch_during(self, locked: Str, meanwhile: concurrent fn()) -> Text {
-  outcomes = @replies_during(locked, meanwhile).map(reply => outcome(reply))
-  expect outcomes.all(other => other == outcomes[0])
-  outcomes[0]
-}
-
 fn Edit.make_during_fetch(self, ann: Worker, machine: Str, asker: Fetcher) -> Text {
   asker.fetch_during(@locked, () => @make(ann, machine))
 }
@@ -700,8 +514,8 @@ test "a range that was being worked out when an edit committed isn't served" {
   (change, caller, is_cached) = (each(Edit.all), each(Caller.all), each(false, true))
   with_server(() => {
     (ann, machine) = stocked_shop("ann")
-    asker = fetcher(caller, ann, machine)
-    if is_cached { expect outcome(asker.fetch()) == range_before }
+    asker = ann.fetcher(caller, machine)
+    if is_cached { expect outcome(asker.fetch()) == shaft_range }
 
     is_revoked = change is :remove_machine and caller is :controller
     expected = if is_revoked { "401" } else { change.outcome }
@@ -722,7 +536,7 @@ test "after a restore, a range doesn't pass to another text that gets the same r
     (ann, machine) = stocked_shop("ann")
     path = "{machine}/ranges/shaft"
     expect ann.put_program("shaft").int_at("revision") == 2
-    expect outcome(ann.get(path)) == range_before
+    expect outcome(ann.get(path)) == shaft_range
 
     restore_first_shaft()
     expect ann.put_program("shaft", shaft.replace("F0.2", "F2")).int_at("revision") == 2
@@ -733,16 +547,16 @@ test "after a restore, a range doesn't pass to another text that gets the same r
 test "after a restore, a revision that a fetch once found gone has its range" {
   with_server(() => {
     (ann, machine) = stocked_shop("ann")
-    asker = fetcher(:programmer, ann, machine)
+    asker = ann.fetcher(:programmer, machine)
     _ = Edit.replace_program.make_during_fetch(ann, machine, asker)
     restore_first_shaft()
-    expect outcome(asker.fetch()) == range_before
+    expect outcome(asker.fetch()) == shaft_range
   })
 }
 
 // The machine's even revisions are narrowed, and the program's cut by the minute.
 table range_at(has_even_machine: Bool, has_even_program: Bool) -> Str {
-  false | false => range_before
+  false | false => shaft_range
   true  | false => range_narrowed
   false | true  => "64-144 10-150"
   true  | true  => "64-144 90-110"
@@ -751,7 +565,7 @@ table range_at(has_even_machine: Bool, has_even_program: Bool) -> Str {
 test "fetches that race with edits never see half of one, or miss one that's been answered" {
   with_server(() => {
     (ann, machine) = stocked_shop("ann")
-    askers = Caller.all.map(caller => fetcher(caller, ann, machine))
+    askers = ann.fetchers(machine)
     by_minute = shaft.replace("G95", "G94").replace("F0.2", "F200")
     _ = tasks.map_index(6, task => {
       for revision in 1..=10 {
@@ -779,7 +593,7 @@ test "a key that's issued as its machine is removed doesn't outlast it" {
   with_server(() => {
     (ann, machine) = stocked_shop("ann")
     replies = simulate(only: [], () => tasks.map_index(2, task => {
-      if task == 0 { ann.post("{machine}/keys", key_request("ann")) } else { ann.delete(machine) }
+      if task == 0 { ann.issue_key(machine) } else { ann.delete(machine) }
     }))
 
     expect replies[1].status() == 204
@@ -790,8 +604,6 @@ test "a key that's issued as its machine is removed doesn't outlast it" {
 }
 
 // ## Which text a range is for
-
-fn cut_at(feed: Str) -> Text { "G21 G95\nT1 M6\nS1000 M3\nG1 Z-30 F{feed}\nM30\n" }
 
 // Expects the list and both range routes to give this digest of the shaft. Returns the reports.
 fn expect_digest(ann: Worker, askers: [Fetcher], digest: Str) -> List<Reply> {
@@ -805,7 +617,7 @@ test "a report tells apart texts that had the same name and revision" {
   with_server(() => {
     ann = open_shop("ann")
     machine = ann.add_machine()
-    askers = Caller.all.map(caller => fetcher(caller, ann, machine))
+    askers = ann.fetchers(machine)
     for (source, expected, digest) in [
       (
         cut_at("0.28"),
@@ -840,9 +652,6 @@ test "a report tells apart texts that had the same name and revision" {
   })
 }
 
-// Worked out here, and not by the database.
-fn digest_of(source: Str) -> Text { codec.hex(sha256.sha256(source)) }
-
 // What a database might escape, trim or normalize.
 table Piece | text: Str {
   backslash | `\`
@@ -871,13 +680,13 @@ test "whatever is stored and removed, each digest is that of the bytes that were
   set_time_limit(5m)
   with_server(() => {
     (ann, machine) = stocked_shop("ann")
-    askers = Caller.all.map(caller => fetcher(caller, ann, machine))
+    askers = ann.fetchers(machine)
     for draft in drafts {
       if draft.removes_first { expect ann.delete("/programs/shaft").status() == 204 }
       digest = digest_of(draft.source())
       expect ann.put_program("shaft", draft.source()).text_at("sha256") == digest
       for report in expect_digest(ann, askers, digest) {
-        expect outcome(report) == if draft.is_too_fast { "tool_max_feed" } else { range_before }
+        expect outcome(report) == if draft.is_too_fast { "tool_max_feed" } else { shaft_range }
       }
     }
   })
@@ -888,7 +697,7 @@ test "a report has the digest of the text that it's from, when that's replaced d
   (caller, is_cached) = (each(Caller.all), each(false, true))
   with_server(() => {
     (ann, machine) = stocked_shop("ann")
-    asker = fetcher(caller, ann, machine)
+    asker = ann.fetcher(caller, machine)
     if is_cached {
       expect asker.fetch().text_at("program_sha256") == digest_of(shaft)
     }
@@ -903,13 +712,16 @@ test "a report has the digest of the text that it's from, when that's replaced d
 test "a store that's repeated gets its first reply, even once the program is removed" {
   with_server(() => {
     ann = open_shop("ann")
-    retrying = Worker { client: ann.client.with_header("idempotency-key", "first"), path: ann.path }
+    retrying = ann.sending("idempotency-key", "first")
     saved = retrying.put_program("shaft")
     expect ann.delete("/programs/shaft").status() == 204
     expect retrying.put_program("shaft").body == saved.body
     expect ann.get("/programs/shaft").status() == 404
   })
 }
+
+// The migrations ahead of "add_program_sha256". The server runs the rest when it starts.
+const steps_before_digests = 16
 
 test "programs from before there were digests have them, and keep their revisions" {
   readable = "{shaft} ; {Piece.all.map(piece => piece.text).join("")}"
@@ -918,13 +730,13 @@ test "programs from before there were digests have them, and keep their revision
     "insert into program (shop_id, name, revision, source) values ('tenant:old', 'shaft', 7, {readable})",
     "insert into program (shop_id, name, source) values ('tenant:old', 'unread', {first_feed})",
   ]
-  test_db.run(main, database.Migrations.steps[..16], inserts: inserts, () => {
-    ann = Worker { client: open_shop("ann").client, path: "/shops/tenant:old" }
+  test_db.run(main, database.Migrations.steps[..steps_before_digests], inserts: inserts, () => {
+    ann = Worker { ..open_shop("ann"), path: "/shops/tenant:old" }
     by_hand("update st_seat set tenant = 'tenant:old'")
     machine = ann.add_machine()
-    askers = Caller.all.map(caller => fetcher(caller, ann, machine))
+    askers = ann.fetchers(machine)
     for report in expect_digest(ann, askers, digest_of(readable)) {
-      expect outcome(report) == range_before and report.int_at("program_revision") == 7
+      expect outcome(report) == shaft_range and report.int_at("program_revision") == 7
     }
 
     expect ann.get("/programs").text_at("items.1.sha256") == digest_of(first_feed)
@@ -949,7 +761,7 @@ fn open_floor(name: Str, machines: Size, first_top: Int) -> List<Asker> {
   List.filled_by(machines, n => {
     top = first_top + n
     machine = owner.add_machine(derated(4_000, (200 * top * top).ceil_div(100 * 100)))
-    Asker { fetcher: fetcher(Caller.all[n % 2], owner, machine, name), range: "80-{top} 80-{top}" }
+    Asker { fetcher: owner.fetcher(Caller.all[n % 2], machine), range: "80-{top} 80-{top}" }
   })
 }
 
@@ -975,17 +787,6 @@ fn slow_down_programs() {
       from stored_program
       """,
   ])
-}
-
-fn hold_slow_programs(time: Duration) {
-  with db.Pool = db.new_pool(), db.Db = test_db.of_scene() {
-    db.snapshot(tx => {
-      _ = tx.all<Text>(
-        db.unchecked("select pg_advisory_xact_lock(hashtext(id), 0)::text from shop")
-      )
-      _ = tasks.sleep(time)
-    })
-  }
 }
 
 // Calls `meanwhile` once they have all begun to fetch, and before any slow program is finished.
@@ -1036,21 +837,6 @@ test "one shop's ranges are worked out 4 at once, and another's don't wait for t
 }
 
 // ## Stores that overlap
-
-// From here on, saving a text that has the word "slow" waits for `hold_slow_programs`.
-fn slow_down_saves() {
-  by_hand_together([
-    """
-      create function wait_if_slow() returns trigger language plpgsql as $$ begin
-        if new.source like '%slow%' then
-          perform pg_advisory_xact_lock_shared(hashtext(new.shop_id), 0);
-        end if;
-        return new;
-      end $$
-      """,
-    "create trigger wait_if_slow before insert on program for each row execute function wait_if_slow()",
-  ])
-}
 
 type Chore = add_slow | replace_slow | add_quick | replace_quick | remove | edit_machine
 
@@ -1107,7 +893,7 @@ test "someone who loses access while their store waits for the database isn't le
       match task {
         0 => lock_table("acted_once", 2s)
         1 => {
-          keyed = Worker { client: cy.client.with_header("idempotency-key", "k"), path: cy.path }
+          keyed = cy.sending("idempotency-key", "k")
           expect keyed.put_program("shaft", "M30").status() == if is_removed { 404 } else { 401 }
         }
         else => {
@@ -1123,12 +909,10 @@ test "someone who loses access while their store waits for the database isn't le
 
 // ## Conditions on a store or a removal
 
-fn Worker.sending(self, header: Str, value: Str) -> Worker {
-  Worker { client: @client.with_header(header, value), path: @path }
-}
-
 fn tag_of(source: Str) -> Text { "\"{digest_of(source)}\"" }
+
 fn Worker.if_match(self, source: Str) -> Worker { @sending("if-match", tag_of(source)) }
+
 fn Worker.if_new(self) -> Worker { @sending("if-none-match", "*") }
 
 fn expect_changed(reply: Reply) {
@@ -1193,7 +977,7 @@ test "any other value of If-Match or If-None-Match gets 400, and changes nothing
 test "an outsider's reply, a 422 and a missing program's 404 come ahead of a 412" {
   with_server(() => {
     (ann, _) = stocked_shop("ann")
-    bo = Worker { client: sign_up("bo"), path: ann.path }
+    bo = Worker { name: "bo", client: sign_up("bo"), path: ann.path }
     for outsider in [
       bo.if_match("M30"),
       bo.if_match(shaft),
@@ -1248,8 +1032,11 @@ test "of 8 stores at once from the same text, one is saved" {
 
 // The shaft may begin as text 0, and each of three callers stores the next, or removes it.
 type TextNumber = Int where 0 <= it <= 3
+
 type Wish = any_text | text(TextNumber) | no_text | text_and_none(TextNumber)
+
 data Write { wish: Wish, removes: Bool }
+
 data Shaft { source: Text, revision: Int }
 
 fn Write.send(self, ann: Worker, source: Str) -> Int {
@@ -1329,21 +1116,13 @@ test "writes that race end as if they had come one at a time, each with its cond
 
 // ## People
 
-// Returns the new programmer, and their path in the shop.
-fn Worker.hire(self, name: Str) -> (Worker, Text) {
-  signed_up = anonymous().post("/signup", login_body(name))
-  person = "/people/{signed_up.text_at("id")}"
-  expect @put(person, "").status() == 204
-  (Worker { client: as_user(name).with_login(signed_up), path: @path }, person)
-}
-
 test "a programmer edits the shop's machines until they're removed, but not its keys or people" {
   with_server(() => {
     (ann, machine) = stocked_shop("ann")
     (cy, person) = ann.hire("cy")
     expect cy.get("/people").int_at("items.size") == 2
     expect cy.put(machine, revised(1, lathe)).status() == 200
-    expect cy.post("{machine}/keys", key_request("cy")).status() == 403
+    expect cy.issue_key(machine).status() == 403
     expect cy.put(person, "").status() == 403 and cy.delete(person).status() == 403
 
     expect ann.delete(person).status() == 204
@@ -1365,7 +1144,7 @@ test "a shop keeps its owner, and only takes on real accounts" {
 test "a fetch whose key is revoked doesn't go on to quote a program that's stored after that" {
   with_server(() => {
     (ann, machine) = stocked_shop("ann")
-    panel = fetcher(:controller, ann, machine)
+    panel = ann.fetcher(:controller, machine)
     key = "{machine}/keys/{ann.get("{machine}/keys").text_at("items.0.id")}"
     expect panel.fetch_during("tool", () => {
       expect ann.delete(key).status() == 204
@@ -1379,13 +1158,13 @@ test "someone who loses access while their range is being worked out isn't sent 
   with_server(() => {
     (ann, machine) = stocked_shop("ann")
     (cy, person) = ann.hire("cy")
-    asker = fetcher(caller, if caller is :programmer { cy } else { ann }, machine)
+    asker = (if caller is :programmer { cy } else { ann }).fetcher(caller, machine)
     (permission, refusal) = match caller {
       :programmer => (person, "404")
       :controller => ("{machine}/keys/{ann.get("{machine}/keys").text_at("items.0.id")}", "401")
     }
 
-    if is_cached { expect outcome(asker.fetch()) == range_before }
+    if is_cached { expect outcome(asker.fetch()) == shaft_range }
     expect asker.fetch_during("tool", () => expect ann.delete(permission).status() == 204)
       == refusal
   })
@@ -1474,7 +1253,7 @@ fn set_up_shop(name: Str) -> Customer {
   // It's unsafe, so that its report quotes the name.
   _ = owner.put_program(name, shaft.replace("F0.2 (turn)", "F2 ({name})"))
   _ = owner.get("{machine}/ranges/{name}")
-  panel = controller(owner.post("{machine}/keys", key_request(name)))
+  panel = controller(owner.issue_key(machine))
   _ = panel.get("/controller/ranges/{name}")
 
   Customer {
@@ -1504,7 +1283,7 @@ fn probe(outsider: TestClient, shop_paths: [Text]) -> List<Text> {
     path => outsider.get(path)
   )
   for path in shop_paths {
-    prober = Worker { client: outsider, path }
+    prober = Worker { name: "outsider", client: outsider, path }
     for page in ["/people", "/machines", "/programs", "/programs/secret"] {
       replies.push(prober.get(page))
     }
@@ -1527,7 +1306,7 @@ test "no reply or refusal tells an outsider what a shop has stored" {
   with_server(() => {
     (bo, his_machine) = stocked_shop("bo")
     (ann, machine) = stocked_shop("ann")
-    his_panel = controller(bo.post("{his_machine}/keys", key_request("bo")))
+    his_panel = controller(bo.issue_key(his_machine))
 
     // The panel goes first, since Bo is shown when its key was last used.
     outsiders = [his_panel, bo.client, anonymous()]
@@ -1538,8 +1317,8 @@ test "no reply or refusal tells an outsider what a shop has stored" {
     expect ann.put_program("shaft", shaft.replace("F0.2", "F2")).status() == 200
     expect ann.put_program("secret").status() == 200
     expect outcome(ann.get("{machine}/ranges/shaft")) == "tool_max_feed"
-    expect outcome(ann.get("{ann.add_machine()}/ranges/secret")) == range_before
-    expect ann.post("{machine}/keys", key_request("ann")).status() == 201
+    expect outcome(ann.get("{ann.add_machine()}/ranges/secret")) == shaft_range
+    expect ann.issue_key(machine).status() == 201
     _ = ann.hire("cy")
 
     for at, reply in outsiders.flat_map(outsider => probe(outsider, paths)) {

@@ -1,4 +1,5 @@
 // These tests run the real server beside an empty database, on a simulated network and clock.
+import json
 import sql
 import tasks
 import server/access_test { Customer }
@@ -6,10 +7,10 @@ import server/db { Schema }
 import server/scenarios { Reply, TestClient, allow_wrong_statements, anonymous, as_user, wait }
 import server/test_db
 import ./scenes/helpers {
-  Caller, Edit, Fetcher, Worker, by_hand, by_hand_together, controller, cut_at, derated, digest_of,
-  expect_units_refusal, first_feed, hold_slow_programs, key_request, lathe, lock_table, login_body,
-  narrowed, open_shop, outcome, range_in, revised, shaft, shaft_range, sign_up, slow_down_saves,
-  stocked_shop, with_server,
+  Caller, Edit, Fetcher, Knob, Lathe, Limits, Tool, Worker, by_hand, by_hand_together, controller,
+  cut_at, derated, digest_of, expect_units_refusal, first_feed, hold_slow_programs, key_request,
+  lock_table, login_body, narrowed, open_shop, outcome, range_in, revised, shaft, shaft_range,
+  sign_up, slow_down_saves, stocked_shop, with_server,
 }
 
 with scenarios
@@ -42,16 +43,20 @@ test "a machine is stored, replaced and removed along with its tools" {
   with_server(() => {
     ann = open_shop("ann")
     machine = ann.add_machine()
-    expect ann.get(machine).body.trim() == revised(1, lathe)
+    expect ann.get(machine).body.trim() == revised(1, Lathe {})
 
-    changed = derated(2_000, 250).replace(`"number":1`, `"number":7`)
+    changed = Lathe {
+      limits: Limits { max_rpm: 2_000 },
+      tools: [Tool { number: 7, max_feed: 250 }],
+    }
+
     expect ann.put(machine, revised(1, changed)).int_at("revision") == 2
     expect ann.get(machine).body.trim() == revised(2, changed)
     expect ann.get("/machines").json_at("items") == `[{"id":1,"name":"Lathe","revision":2}]`
 
     expect ann.delete(machine).status() == 204
     expect ann.get(machine).status() == 404 and ann.delete(machine).status() == 404
-    expect ann.put(machine, revised(2, lathe)).status() == 404
+    expect ann.put(machine, revised(2, Lathe {})).status() == 404
     expect test_db.rows("select * from tool").is_empty()
   })
 }
@@ -60,19 +65,22 @@ test "an edit with a bad limit or a bad tool changes neither" {
   with_server(() => {
     ann = open_shop("ann")
     machine = ann.add_machine()
-    for (good, bad) in [
-      (`"min_rpm":50`, `"min_rpm":2001`),
-      (`"max_feed_x":3000`, `"max_feed_x":-1`),
-      (`"max":150`, `"max":99`),
-      (`"min_feed":128`, `"min_feed":251`),
-      (`"min_feed":128`, `"min_fed":128`),
-      (`"number":1`, `"number":0`),
-      (`"tools":[`, `"tools":[{"number":1,"max_rpm":9,"max_feed":9},`),
+    good = derated(2_000, 250)
+    (limits, tool) = (good.limits, good.tools[0])
+    for bad in [
+      Lathe { ..good, limits: Limits { ..limits, min_rpm: 2_001 } },
+      Lathe { ..good, limits: Limits { ..limits, max_feed_x: -1 } },
+      Lathe { ..good, limits: Limits { ..limits, spindle_knob: Knob { min: 50, max: 99 } } },
+      Lathe { ..good, tools: [Tool { ..tool, min_feed: 251 }] },
+      Lathe { ..good, tools: [Tool { ..tool, number: 0 }] },
+      Lathe { ..good, tools: [Tool { max_rpm: 9, min_feed: 0, max_feed: 9 }, tool] },
     ] {
-      expect ann.put(machine, revised(1, derated(2_000, 250).replace(good, bad))).status() == 400
+      expect ann.put(machine, revised(1, bad)).status() == 400
     }
 
-    expect ann.get(machine).body.trim() == revised(1, lathe)
+    misspelled = revised(1, good).replace("min_feed", "min_fed")
+    expect ann.put(machine, misspelled).status() == 400
+    expect ann.get(machine).body.trim() == revised(1, Lathe {})
   })
 }
 
@@ -95,7 +103,7 @@ test "the database refuses a change to a machine that doesn't raise its revision
       "update machine set limits = jsonb_set(limits, array['max_rpm'], '9000')"
     ) fails error.Error { status: 500, .. }
     expect by_hand("update machine set revision = 0") fails error.Error { status: 500, .. }
-    expect ann.get(machine).body.trim() == revised(1, lathe)
+    expect ann.get(machine).body.trim() == revised(1, Lathe {})
   })
 }
 
@@ -126,7 +134,7 @@ test "a tool that's changed by hand, with a new revision, isn't undone from an o
     ann = open_shop("ann")
     machine = ann.add_machine()
     by_hand_together(["update tool set max_feed = 199", "update machine set revision = 2"])
-    expect ann.put(machine, revised(1, lathe)).status() == 409
+    expect ann.put(machine, revised(1, Lathe {})).status() == 409
     expect ann.get(machine).body.trim() == revised(2, derated(4_000, 199))
   })
 }
@@ -192,7 +200,7 @@ test "a range follows each edit to the program, the machine and its tools" {
     expect range_in(ann.get(path)) == "80-110 80-110"
     by_minute = shaft.replace("G95", "G94").replace("F0.2", "F200")
     _ = ann.put_program("shaft", by_minute)
-    expect range_in(ann.get(path)) == "64-121 10-110"
+    expect range_in(ann.get(path)) == "64-121 50-110"
 
     _ = ann.put(machine, revised(3, derated(1_100, 199)))
     expect ann.get(path).body.trim()
@@ -276,7 +284,7 @@ test "an F on the line that first sets the units is refused, and the last progra
 test "an F gets a range once an earlier line has set its units" {
   with_server(() => {
     ann = open_shop("ann")
-    machine = ann.add_machine(lathe.replace(`"min":10`, `"min":50`))
+    machine = ann.add_machine()
     for source in [
       "G21 G94\nF200\nT1 M6\nS1000 M3\nG1 Z-30\nM30\n",
       "G21 G94\nT1 M6\nS1000 M3\nG21 G1 Z-30 F200\nM30\n",
@@ -295,14 +303,13 @@ test "a stored program whose first F has no units has no range, until it's mende
     expect ann.get("/programs/shaft").body == first_feed
 
     expect ann.put_program("shaft", "G21\n{first_feed}").int_at("revision") == 3
-    expect outcome(ann.get("{machine}/ranges/shaft")) == "64-144 10-150"
+    expect outcome(ann.get("{machine}/ranges/shaft")) == "64-144 50-150"
   })
 }
 
-// The lathe in README.md, with more tools that allow 100 to 600 mm/min.
-fn lathe_with(numbers: [Int]) -> Text {
-  more = numbers.map(n => `{"number":` + "{n}" + `,"max_rpm":3000,"min_feed":100,"max_feed":600},`)
-  lathe.replace(`"min":10`, `"min":50`).replace(`"tools":[`, `"tools":[` + more.join(""))
+// The lathe, with more tools that allow 100 to 600 mm/min.
+fn lathe_with(numbers: [Int]) -> Lathe {
+  Lathe { tools: numbers.map(number => Tool { number, min_feed: 100, max_feed: 600 }) + [Tool {}] }
 }
 
 // It faces to the center.
@@ -341,7 +348,7 @@ test "an arc with no circle is told each way to give it one" {
 test "a program is stored, returned, digested and checked with its slashes" {
   with_server(() => {
     ann = open_shop("ann")
-    machine = ann.add_machine(lathe.replace(`"min":10`, `"min":50`))
+    machine = ann.add_machine()
     fetchers = ann.fetchers(machine)
     source = "G21 G95\nT1 M6\nS1000 M3\n/M8\nG1 Z-30 F0.2\n/M1\nM30\n"
     expect ann.put_program("shaft", source).text_at("sha256") == digest_of(source)
@@ -428,7 +435,7 @@ test "whatever fails, an edit is saved whole or not at all, and the range agrees
 
     edit_reply = simulate(() => ann.put(machine, revised(1, narrowed())))
     stored = ann.get(machine).body.trim()
-    if edit_reply.end is :status(200) or stored != revised(1, lathe) {
+    if edit_reply.end is :status(200) or stored != revised(1, Lathe {}) {
       expect stored == revised(2, narrowed()) and range_in(ann.get(path)) == range_narrowed
     } else {
       expect range_in(ann.get(path)) == shaft_range
@@ -471,7 +478,7 @@ test "a controller's key fetches its own machine's ranges, and nothing else" {
 
     in_shop = Worker { name: "panel", client: first, path: ann.path }
     expect in_shop.get("{slow}/ranges/shaft").status() == 401
-    expect in_shop.put(machine, revised(1, lathe)).status() == 401
+    expect in_shop.put(machine, revised(1, Lathe {})).status() == 401
     expect first.post("/shops", `{"name":"Robots"}`).status() == 401
   })
 }
@@ -558,7 +565,7 @@ test "after a restore, a revision that a fetch once found gone has its range" {
 table range_at(has_even_machine: Bool, has_even_program: Bool) -> Str {
   false | false => shaft_range
   true  | false => range_narrowed
-  false | true  => "64-144 10-150"
+  false | true  => "64-144 50-150"
   true  | true  => "64-144 90-110"
 }
 
@@ -570,7 +577,7 @@ test "fetches that race with edits never see half of one, or miss one that's bee
     _ = tasks.map_index(6, task => {
       for revision in 1..=10 {
         if task == 0 {
-          body = if revision % 2 == 1 { narrowed() } else { copy lathe }
+          body = if revision % 2 == 1 { narrowed() } else { Lathe {} }
           expect ann.put(machine, revised(revision, body)).status() == 200
         } else if task == 1 {
           source = if revision % 2 == 1 { by_minute[..] } else { shaft }
@@ -857,7 +864,7 @@ fn Chore.do_as(self, ann: Worker, name: Str, machine: Str) {
           expect ann.delete("/programs/{name}").status() == 204
           expect ann.put_program(name).int_at("revision") == 1
         }
-        else => expect ann.put(machine, revised(round, lathe)).status() == 200
+        else => expect ann.put(machine, revised(round, Lathe {})).status() == 200
       }
     }
   }
@@ -1121,7 +1128,7 @@ test "a programmer edits the shop's machines until they're removed, but not its 
     (ann, machine) = stocked_shop("ann")
     (cy, person) = ann.hire("cy")
     expect cy.get("/people").int_at("items.size") == 2
-    expect cy.put(machine, revised(1, lathe)).status() == 200
+    expect cy.put(machine, revised(1, Lathe {})).status() == 200
     expect cy.issue_key(machine).status() == 403
     expect cy.put(person, "").status() == 403 and cy.delete(person).status() == 403
 
@@ -1192,9 +1199,9 @@ test "a shop can have 1,000 machines and 20,000 programs" {
       insert into machine (shop_id, name, revision, limits)
       select shop_id, name, revision, limits from machine, generate_series(1, 998)
       """)
-    statuses = tasks.map_index(4, _ => ann.post("/machines", lathe).status())
+    statuses = tasks.map_index(4, _ => ann.post("/machines", json.encode(Lathe {})).status())
     expect statuses.sorted() == [201, 409, 409, 409]
-    expect ann.post("/machines", lathe).status() == 409
+    expect ann.post("/machines", json.encode(Lathe {})).status() == 409
 
     by_hand("""
       insert into program (shop_id, name, source)
@@ -1247,8 +1254,8 @@ fn set_up_shop(name: Str) -> Customer {
   owner = open_shop(name)
   (programmer, _) = owner.hire("{name}-programmer")
   (leaver, person) = owner.hire("{name}-leaver")
-  machine = owner.add_machine(lathe.replace("Lathe", name))
-  _ = owner.put(machine, revised(1, lathe.replace("Lathe", name)))
+  machine = owner.add_machine(Lathe { name })
+  _ = owner.put(machine, revised(1, Lathe { name }))
 
   // It's unsafe, so that its report quotes the name.
   _ = owner.put_program(name, shaft.replace("F0.2 (turn)", "F2 ({name})"))
@@ -1294,7 +1301,7 @@ fn probe(outsider: TestClient, shop_paths: [Text]) -> List<Text> {
         replies.push(prober.get("/machines/{id}{page}"))
       }
 
-      replies.push(prober.put("/machines/{id}", revised(99, lathe)))
+      replies.push(prober.put("/machines/{id}", revised(99, Lathe {})))
     }
   }
 

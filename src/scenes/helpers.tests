@@ -1,7 +1,7 @@
 // What the scenes in this folder share. Each runs the real server beside an empty database, on a
 // simulated network and clock. A helper that only one subject needs is in that subject's file.
 import codec
-import json
+import json { Json }
 import sha256
 import sql
 import tasks
@@ -58,26 +58,52 @@ pub fn Worker.sending(self, header: Str, value: Str) -> Worker {
 
 // ## Machines
 
-pub const lathe: Str = `{"name":"Lathe","limits":{"min_rpm":50,"max_rpm":4000,"max_feed_x":3000,`
-  + `"max_feed_z":6000,"feed_knob":{"min":0,"max":200},"spindle_knob":{"min":10,"max":150}},`
-  + `"tools":[{"number":1,"min_rpm":1,"max_rpm":3000,"min_feed":128,"max_feed":288}]}`
+// A machine as a caller sends it. These aren't the service's own types, so that a scene can send
+// limits that those refuse. By default it's the lathe in README.md.
+pub data Lathe is Json {
+  name: Text = "Lathe",
+  limits: Limits = Limits {},
+  tools: List<Tool> = [Tool {}],
+}
 
-pub fn revised(revision: Int, body: Str) -> Text { "\{\"revision\":{revision},{body[1..]}" }
+pub data Limits is Json {
+  min_rpm: Int = 50,
+  max_rpm: Int = 4_000,
+  max_feed_x: Int = 3_000,
+  max_feed_z: Int = 6_000,
+  feed_knob: Knob = Knob { min: 0, max: 200 },
+  spindle_knob: Knob = Knob { min: 50, max: 150 },
+}
+
+pub data Knob is Json { min: Int, max: Int }
+
+pub data Tool is Json {
+  number: Int = 1,
+  min_rpm: Int = 1,
+  max_rpm: Int = 3_000,
+  min_feed: Int = 128,
+  max_feed: Int = 288,
+}
 
 // The lathe, with one of its limits and one of its tool's changed.
-pub fn derated(max_rpm: Int, max_feed: Int) -> Text {
-  lathe.replace("4000", "{max_rpm}").replace("288", "{max_feed}")
+pub fn derated(max_rpm: Int, max_feed: Int) -> Lathe {
+  Lathe { limits: Limits { max_rpm }, tools: [Tool { max_feed }] }
 }
 
 // Half of this edit would give a third range: the spindle's minimum comes from the machine's
 // limits, and its maximum from the tool's.
-pub fn narrowed() -> Text {
-  lathe.replace(`"min_rpm":50`, `"min_rpm":900`).replace(`"max_rpm":3000`, `"max_rpm":1100`)
+pub fn narrowed() -> Lathe {
+  Lathe { limits: Limits { min_rpm: 900 }, tools: [Tool { max_rpm: 1_100 }] }
+}
+
+// What's shown of a machine at that revision, or sent to edit it from there.
+pub fn revised(revision: Int, machine: Lathe) -> Text {
+  "\{\"revision\":{revision},{json.encode(machine)[1..]}"
 }
 
 // Returns the machine's path in the shop.
-pub fn Worker.add_machine(self, body: Str = lathe) -> Text {
-  "/machines/{@post("/machines", body).int_at("id")}"
+pub fn Worker.add_machine(self, machine: Lathe = Lathe {}) -> Text {
+  "/machines/{@post("/machines", json.encode(machine)).int_at("id")}"
 }
 
 // ## Programs

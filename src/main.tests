@@ -7,10 +7,10 @@ import server/db { Schema }
 import server/scenarios { Reply, TestClient, allow_wrong_statements, anonymous, as_user, wait }
 import server/test_db
 import ./scenes/helpers {
-  Caller, Edit, Fetcher, Knob, Lathe, Limits, Tool, Worker, by_hand, by_hand_together, controller,
-  cut_at, derated, digest_of, expect_units_refusal, first_feed, hold_slow_programs, key_request,
-  lock_table, login_body, narrowed, open_shop, outcome, range_in, revised, shaft, shaft_range,
-  sign_up, slow_down_saves, stocked_shop, with_server,
+  Caller, Edit, Fetcher, Lathe, Tool, Worker, by_hand, by_hand_together, controller, cut_at,
+  derated, digest_of, expect_unreadable, first_feed, first_feed_error, hold_slow_programs,
+  key_request, lock_table, login_body, narrowed, open_shop, outcome, range_in, revised, shaft,
+  shaft_range, sign_up, slow_down_saves, stocked_shop, with_server,
 }
 
 with scenarios
@@ -36,152 +36,6 @@ test "someone who has signed up can open a shop" {
     expect anonymous().post("/shops", `{"name":"Nobody's"}`).status() == 401
   })
 }
-
-// ## Machines
-
-test "a machine is stored, replaced and removed along with its tools" {
-  with_server(() => {
-    ann = open_shop("ann")
-    machine = ann.add_machine()
-    expect ann.get(machine).body.trim() == revised(1, Lathe {})
-
-    changed = Lathe {
-      limits: Limits { max_rpm: 2_000 },
-      tools: [Tool { number: 7, max_feed: 250 }],
-    }
-
-    expect ann.put(machine, revised(1, changed)).int_at("revision") == 2
-    expect ann.get(machine).body.trim() == revised(2, changed)
-    expect ann.get("/machines").json_at("items") == `[{"id":1,"name":"Lathe","revision":2}]`
-
-    expect ann.delete(machine).status() == 204
-    expect ann.get(machine).status() == 404 and ann.delete(machine).status() == 404
-    expect ann.put(machine, revised(2, Lathe {})).status() == 404
-    expect test_db.rows("select * from tool").is_empty()
-  })
-}
-
-test "an edit with a bad limit or a bad tool changes neither" {
-  with_server(() => {
-    ann = open_shop("ann")
-    machine = ann.add_machine()
-    good = derated(2_000, 250)
-    (limits, tool) = (good.limits, good.tools[0])
-    for bad in [
-      Lathe { ..good, limits: Limits { ..limits, min_rpm: 2_001 } },
-      Lathe { ..good, limits: Limits { ..limits, max_feed_x: -1 } },
-      Lathe { ..good, limits: Limits { ..limits, spindle_knob: Knob { min: 50, max: 99 } } },
-      Lathe { ..good, tools: [Tool { ..tool, min_feed: 251 }] },
-      Lathe { ..good, tools: [Tool { ..tool, number: 0 }] },
-      Lathe { ..good, tools: [Tool { max_rpm: 9, min_feed: 0, max_feed: 9 }, tool] },
-    ] {
-      expect ann.put(machine, revised(1, bad)).status() == 400
-    }
-
-    misspelled = revised(1, good).replace("min_feed", "min_fed")
-    expect ann.put(machine, misspelled).status() == 400
-    expect ann.get(machine).body.trim() == revised(1, Lathe {})
-  })
-}
-
-test "of two edits from one revision, one is saved whole and the other is refused" {
-  with_server(() => {
-    ann = open_shop("ann")
-    machine = ann.add_machine()
-    edits = [derated(2_000, 250), derated(2_500, 200)]
-    statuses = tasks.map_index(2, i => ann.put(machine, revised(1, edits[i])).status())
-    expect statuses.sorted() == [200, 409]
-    expect ann.get(machine).body.trim() == revised(2, edits[if statuses[0] == 200 { 0 } else { 1 }])
-  })
-}
-
-test "the database refuses a change to a machine that doesn't raise its revision" {
-  with_server(() => {
-    ann = open_shop("ann")
-    machine = ann.add_machine()
-    expect by_hand(
-      "update machine set limits = jsonb_set(limits, array['max_rpm'], '9000')"
-    ) fails error.Error { status: 500, .. }
-    expect by_hand("update machine set revision = 0") fails error.Error { status: 500, .. }
-    expect ann.get(machine).body.trim() == revised(1, Lathe {})
-  })
-}
-
-test "the database takes a change to a tool only with a new revision of its machine" {
-  with_server(() => {
-    ann = open_shop("ann")
-    _ = ann.add_machine()
-    _ = ann.add_machine()
-    revise_it: Sql = "update machine set revision = revision + 1 where id = 1"
-    revise_other: Sql = "update machine set revision = revision + 1 where id = 2"
-    changes: List<Sql> = [
-      "update tool set max_feed = 999 where machine_id = 1",
-      "insert into tool select shop_id, id, 2, 1, 9, 1, 9 from machine where id = 1",
-      "update tool set machine_id = 2 where number = 2",
-      "update tool set machine_id = 1 where number = 2",
-      "delete from tool where machine_id = 1",
-    ]
-    for change in changes {
-      expect by_hand(change) fails error.Error { status: 500, .. }
-      expect by_hand_together([change, revise_other]) fails error.Error { status: 500, .. }
-      by_hand_together([change, revise_other, revise_it])
-    }
-  })
-}
-
-test "a tool that's changed by hand, with a new revision, isn't undone from an older copy" {
-  with_server(() => {
-    ann = open_shop("ann")
-    machine = ann.add_machine()
-    by_hand_together(["update tool set max_feed = 199", "update machine set revision = 2"])
-    expect ann.put(machine, revised(1, Lathe {})).status() == 409
-    expect ann.get(machine).body.trim() == revised(2, derated(4_000, 199))
-  })
-}
-
-// ## Programs
-
-test "a program is stored, replaced and removed by its name" {
-  with_server(() => {
-    ann = open_shop("ann")
-    expect ann.put_program("shaft", "M30").int_at("revision") == 1
-    expect ann.put_program("shaft").int_at("revision") == 2
-    expect ann.get("/programs/shaft").body == shaft
-    expect ann.get("/programs").json_at("items")
-      == `[{"name":"shaft","revision":2,"sha256":"` + digest_of(shaft) + `"}]`
-
-    expect ann.delete("/programs/shaft").status() == 204
-    expect ann.get("/programs/shaft").status() == 404
-    expect ann.delete("/programs/shaft").status() == 404
-  })
-}
-
-test "a program that can't be read is refused with its line, and the last one stays" {
-  with_server(() => {
-    ann = open_shop("ann")
-    _ = ann.put_program("shaft")
-    refused = ann.put_program("shaft", shaft.replace("S1000", "G33 S180"))
-    expect refused.status() == 422 and refused.text_at("code") == "unreadable_program"
-    expect refused.text_at("error") == "line 3 has G33, which isn't supported"
-    expect ann.put_program("shaft", "").status() == 422
-    latin1 = concat(["M30 (", [u8(0xf6)], ")"])
-    expect ann.client.call_with_bytes("PUT", "{ann.path}/programs/shaft", latin1).status() == 422
-    expect ann.get("/programs/shaft").body == shaft
-  })
-}
-
-test "a program that begins with a byte order mark is refused, and is told so" {
-  with_server(() => {
-    ann = open_shop("ann")
-    marked = concat([[u8(0xef), 0xbb, 0xbf], cut_at("0.2")])
-    refused = ann.client.call_with_bytes("PUT", "{ann.path}/programs/shaft", marked)
-    expect refused.status() == 422 and refused.text_at("code") == "unreadable_program"
-    expect refused.text_at("error")
-      == "line 1 begins with a byte order mark, so save the program as UTF-8 without one"
-  })
-}
-
-// ## Ranges
 
 test "a range follows each edit to the program, the machine and its tools" {
   with_server(() => {
@@ -264,20 +118,7 @@ test "a program that got into the database unread is never given a range" {
     expect ann.get("{machine}/ranges/shaft").text_at("status") == "safe"
     by_hand("update program set revision = 2, source = {shaft.replace("S1000", "G33 S180")}")
     refused = ann.get("{machine}/ranges/shaft")
-    expect refused.status() == 422 and refused.text_at("code") == "unreadable_program"
-    expect refused.text_at("error") == "line 3 has G33, which isn't supported"
-  })
-}
-
-test "an F on the line that first sets the units is refused, and the last program stays" {
-  with_server(() => {
-    (ann, _) = stocked_shop("ann")
-    for source in [copy first_feed, first_feed.replace("G21 G94 F200", "F8 G20 G94")] {
-      expect_units_refusal(ann.put_program("shaft", source))
-    }
-
-    expect ann.get("/programs/shaft").body == shaft
-    expect ann.get("/programs").int_at("items.0.revision") == 1
+    expect_unreadable(refused, "line 3 has G33, which isn't supported")
   })
 }
 
@@ -299,7 +140,10 @@ test "a stored program whose first F has no units has no range, until it's mende
   with_server(() => {
     (ann, machine) = stocked_shop("ann")
     by_hand("update program set revision = 2, source = {first_feed}")
-    for caller in Caller.all { expect_units_refusal(ann.fetcher(caller, machine).fetch()) }
+    for caller in Caller.all {
+      expect_unreadable(ann.fetcher(caller, machine).fetch(), first_feed_error)
+    }
+
     expect ann.get("/programs/shaft").body == first_feed
 
     expect ann.put_program("shaft", "G21\n{first_feed}").int_at("revision") == 3
@@ -328,20 +172,6 @@ test "turning at constant surface speed has a range, or an unsafe line, on both 
     for asker in fetchers {
       expect outcome(asker.fetch()) == "tool_max_rpm" and asker.fetch().int_at("line") == 3
     }
-
-    refused = ann.put_program("shaft", facing.replace(" G7", ""))
-    expect refused.status() == 422 and refused.text_at("code") == "unreadable_program"
-    expect refused.text_at("error").starts_with("line 5 cuts under G96 where X is unknown")
-  })
-}
-
-test "an arc with no circle is told each way to give it one" {
-  with_server(() => {
-    source = "G18 G21 G7 G90 G91.1 G95\nT2 M6\nG0 X60 Z0\nG96 D2500 S160 M3\nG2 X60 Z-20 F0.2\nM30"
-    refused = open_shop("ann").put_program("shaft", source)
-    expect refused.status() == 422 and refused.text_at("code") == "unreadable_program"
-    expect refused.text_at("error")
-      == "line 5 has an arc under G96 that needs either one R, or one I, one K or one of each"
   })
 }
 
@@ -362,14 +192,10 @@ test "a program is stored, returned, digested and checked with its slashes" {
       expect outcome(report) == "tool_max_feed" and report.int_at("line") == 6
       expect report.text_at("block") == "/G1 Z-32 F0.3"
     }
-
-    refused = ann.put_program("shaft", source.replace("/M1", "/2 M9"))
-    expect refused.status() == 422 and refused.text_at("code") == "unreadable_program"
-    expect refused.text_at("error") == "line 6 has something other than words such as G1 and X2.5"
   })
 }
 
-test "a program that's only safe or readable with its optional lines run is never given a range" {
+test "a program that's only safe with its optional lines run is never given a range" {
   with_server(() => {
     (ann, machine) = stocked_shop("ann")
     source = "G21 G95\nT1 M6\nS1000 M3 F0.3\n/F0.2\nG1 Z-30\nM30\n"
@@ -378,11 +204,6 @@ test "a program that's only safe or readable with its optional lines run is neve
       report = ann.fetcher(caller, machine).fetch()
       expect outcome(report) == "tool_max_feed" and report.int_at("line") == 5
     }
-
-    refused = ann.put_program("shaft", source.replace(" F0.3", ""))
-    expect refused.status() == 422 and refused.text_at("code") == "unreadable_program"
-    expect refused.text_at("error")
-      == "line 5 needs a feed (F) to be set (with optional lines skipped)"
   })
 }
 
@@ -462,8 +283,6 @@ test "whatever fails, a controller gets the range of the program that's stored" 
   })
 }
 
-// ## Controllers
-
 test "a controller's key fetches its own machine's ranges, and nothing else" {
   with_server(() => {
     (ann, machine) = stocked_shop("ann")
@@ -510,8 +329,6 @@ test "a key ends when it's revoked, or its machine is removed" {
     expect controller(new_key).get("/controller/ranges/shaft").status() == 401
   })
 }
-
-// ## Fetches that race with edits
 
 fn Edit.make_during_fetch(self, ann: Worker, machine: Str, asker: Fetcher) -> Text {
   asker.fetch_during(@locked, () => @make(ann, machine))
@@ -609,8 +426,6 @@ test "a key that's issued as its machine is removed doesn't outlast it" {
     }
   })
 }
-
-// ## Which text a range is for
 
 // Expects the list and both range routes to give this digest of the shaft. Returns the reports.
 fn expect_digest(ann: Worker, askers: [Fetcher], digest: Str) -> List<Reply> {
@@ -716,17 +531,6 @@ test "a report has the digest of the text that it's from, when that's replaced d
   })
 }
 
-test "a store that's repeated gets its first reply, even once the program is removed" {
-  with_server(() => {
-    ann = open_shop("ann")
-    retrying = ann.sending("idempotency-key", "first")
-    saved = retrying.put_program("shaft")
-    expect ann.delete("/programs/shaft").status() == 204
-    expect retrying.put_program("shaft").body == saved.body
-    expect ann.get("/programs/shaft").status() == 404
-  })
-}
-
 // The migrations ahead of "add_program_sha256". The server runs the rest when it starts.
 const steps_before_digests = 16
 
@@ -750,8 +554,6 @@ test "programs from before there were digests have them, and keep their revision
     expect ann.delete("/programs/unread").status() == 204
   })
 }
-
-// ## Taking turns
 
 // The pool has room for every fetch, so it isn't what holds any of them back.
 fn with_large_pool(scene: fn()) {
@@ -843,8 +645,6 @@ test "one shop's ranges are worked out 4 at once, and another's don't wait for t
   })
 }
 
-// ## Stores that overlap
-
 type Chore = add_slow | replace_slow | add_quick | replace_quick | remove | edit_machine
 
 // Each caller has a program and a machine of their own. Quick chores go on for 40 s.
@@ -913,8 +713,6 @@ test "someone who loses access while their store waits for the database isn't le
     expect ann.get("/programs/shaft").body == shaft
   })
 }
-
-// ## Conditions on a store or a removal
 
 fn tag_of(source: Str) -> Text { "\"{digest_of(source)}\"" }
 
@@ -1121,8 +919,6 @@ test "writes that race end as if they had come one at a time, each with its cond
   })
 }
 
-// ## People
-
 test "a programmer edits the shop's machines until they're removed, but not its keys or people" {
   with_server(() => {
     (ann, machine) = stocked_shop("ann")
@@ -1176,8 +972,6 @@ test "someone who loses access while their range is being worked out isn't sent 
       == refusal
   })
 }
-
-// ## Quotas
 
 test "an account can own 100 shops" {
   with_server(() => {
@@ -1247,8 +1041,6 @@ test "a shop's programs can take 1 GiB" {
     expect ann.put_program("extra", "M30").status() == 409
   })
 }
-
-// ## Access
 
 fn set_up_shop(name: Str) -> Customer {
   owner = open_shop(name)

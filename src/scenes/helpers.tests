@@ -124,8 +124,11 @@ pub const shaft_range: Str = "80-120 80-120"
 // With a feed of 0.2, it's the program in README.md.
 pub fn cut_at(feed: Str) -> Text { "G21 G95\nT1 M6\nS1000 M3\nG1 Z-30 F{feed}\nM30\n" }
 
-// It can't be read, since its F would be read before its units. An earlier release accepted it.
+// It cuts at 200 mm/min only if the controller was left in millimeters, so it's refused.
 pub const first_feed: Str = "G21 G94 F200\nT1 M6\nS1000 M3\nG1 Z-30\nM30\n"
+
+pub const first_feed_error: Str =
+  "line 1 has an F that would be read before its G20 or G21, so set the units on an earlier line"
 
 pub fn Worker.put_program(self, name: Str, source: Str = shaft) -> Reply {
   @client.put("{@path}/programs/{name}", source, :text)
@@ -134,10 +137,9 @@ pub fn Worker.put_program(self, name: Str, source: Str = shaft) -> Reply {
 // Worked out here, and not by the database.
 pub fn digest_of(source: Str) -> Text { codec.hex(sha256.sha256(source)) }
 
-pub fn expect_units_refusal(reply: Reply) {
+pub fn expect_unreadable(reply: Reply, error: Str) {
   expect reply.status() == 422 and reply.text_at("code") == "unreadable_program"
-  expect reply.text_at("error")
-    == "line 1 has an F that would be read before its G20 or G21, so set the units on an earlier line"
+  expect reply.text_at("error") == error
 }
 
 // ## Keys

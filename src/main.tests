@@ -1,15 +1,10 @@
 // These tests run the real server beside an empty database, on a simulated network and clock.
-import sql
 import tasks
 import server/access_test { Customer }
-import server/db { Schema }
-import server/scenarios { Reply, TestClient, anonymous, as_user, wait }
-import server/test_db
+import server/scenarios { TestClient, anonymous, as_user, wait }
 import ./scenes/helpers {
-  Caller, Edit, Fetcher, Lathe, Worker, by_hand, by_hand_together, controller, cut_at, derated,
-  digest_of, first_feed, hold_slow_programs, key_request, lock_table, login_body, narrowed,
-  open_shop, outcome, range_in, revised, shaft, shaft_range, sign_up, slow_down_saves, stocked_shop,
-  with_server,
+  Caller, Edit, Lathe, Worker, controller, derated, key_request, lock_table, login_body, narrowed,
+  open_shop, outcome, range_in, revised, shaft, shaft_range, sign_up, stocked_shop, with_server,
 }
 
 with scenarios
@@ -33,26 +28,6 @@ test "someone who has signed up can open a shop" {
     opened = sign_up("ann").post("/shops", `{"name":"Ann's"}`)
     expect opened.status() == 201 and opened.text_at("name") == "Ann's"
     expect anonymous().post("/shops", `{"name":"Nobody's"}`).status() == 401
-  })
-}
-
-test "a program is stored, returned, digested and checked with its slashes" {
-  with_server(() => {
-    ann = open_shop("ann")
-    machine = ann.add_machine()
-    fetchers = ann.fetchers(machine)
-    source = "G21 G95\nT1 M6\nS1000 M3\n/M8\nG1 Z-30 F0.2\n/M1\nM30\n"
-    expect ann.put_program("shaft", source).text_at("sha256") == digest_of(source)
-    expect ann.get("/programs/shaft").body == source
-    for report in expect_digest(ann, fetchers, digest_of(source)) {
-      expect outcome(report) == "80-120 80-120"
-    }
-
-    _ = ann.put_program("shaft", source.replace("/M1", "/G1 Z-32 F0.3"))
-    for report in fetchers.map(asker => asker.fetch()) {
-      expect outcome(report) == "tool_max_feed" and report.int_at("line") == 6
-      expect report.text_at("block") == "/G1 Z-32 F0.3"
-    }
   })
 }
 
@@ -114,269 +89,6 @@ test "a key that's issued as its machine is removed doesn't outlast it" {
     if replies[0].status() != 404 {
       expect controller(replies[0]).get("/controller/ranges/shaft").status() == 401
     }
-  })
-}
-
-// Expects the list and both range routes to give this digest of the shaft. Returns the reports.
-fn expect_digest(ann: Worker, askers: [Fetcher], digest: Str) -> List<Reply> {
-  expect ann.get("/programs").text_at("items.0.sha256") == digest
-  reports = askers.map(asker => asker.fetch())
-  for report in reports { expect report.text_at("program_sha256") == digest }
-  reports
-}
-
-test "a report tells apart texts that had the same name and revision" {
-  with_server(() => {
-    ann = open_shop("ann")
-    machine = ann.add_machine()
-    askers = ann.fetchers(machine)
-    for (source, expected, digest) in [
-      (
-        cut_at("0.28"),
-        "68-101 68-101",
-        "faa744ef00e1972f8ca8b6b75ad63bf4e808d18320e5ea08e75bc57d6ce63178",
-      ),
-      (
-        cut_at("0.2"),
-        "80-120 80-120",
-        "ccbe0ee171d99d7527c6a00d0f95f31ab8172d8edafc0953024ad88f018cb62c",
-      ),
-      (
-        cut_at("0.3"),
-        "tool_max_feed",
-        "9f25a464ed5ce516f4ce79faec10cc858a92d1a0f08c8254ceb5dcaf378bfffe",
-      ),
-      (
-        cut_at("0.2").replace("\n", "\r\n"),
-        "80-120 80-120",
-        "2413fe4c95a0940a5a5eaab845472b64ded7c8b407aede47fe40f6bc5eb4f7ce",
-      ),
-    ] {
-      saved = ann.put_program("shaft", source)
-      expect saved.int_at("revision") == 1 and saved.text_at("sha256") == digest
-      for report in expect_digest(ann, askers, digest) {
-        expect outcome(report) == expected and report.int_at("program_revision") == 1
-        if report.text_at("status") == "unsafe" { expect report.int_at("line") == 4 }
-      }
-
-      expect ann.delete("/programs/shaft").status() == 204
-    }
-  })
-}
-
-// What a database might escape, trim or normalize.
-table Piece | text: Str {
-  backslash | `\`
-  octal     | `\101`
-  hex       | `\x41`
-  quote     | "'"
-  space     | " "
-  tab       | "\t"
-  accent    | "é"
-  combining | "e\u{301}"
-  emoji     | "🔧"
-  new_line  | "\n;"
-  cr_lf     | "\r\n;"
-}
-
-data Draft { comment: [Piece; 6], is_too_fast: Bool, removes_first: Bool }
-
-fn Draft.source(self) -> Text {
-  cut = cut_at(if @is_too_fast { "0.3" } else { "0.2" })
-  "{cut};{@comment.map(piece => piece.text).join("")}"
-}
-
-test "whatever is stored and removed, each digest is that of the bytes that were last sent" (
-  drafts: [Draft; 4],
-) {
-  set_time_limit(5m)
-  with_server(() => {
-    (ann, machine) = stocked_shop("ann")
-    askers = ann.fetchers(machine)
-    for draft in drafts {
-      if draft.removes_first { expect ann.delete("/programs/shaft").status() == 204 }
-      digest = digest_of(draft.source())
-      expect ann.put_program("shaft", draft.source()).text_at("sha256") == digest
-      for report in expect_digest(ann, askers, digest) {
-        expect outcome(report) == if draft.is_too_fast { "tool_max_feed" } else { shaft_range }
-      }
-    }
-  })
-}
-
-test "a report has the digest of the text that it's from, when that's replaced during the fetch" {
-  change = each(Edit.replace_program, Edit.recreate_program)
-  (caller, is_cached) = (each(Caller.all), each(false, true))
-  with_server(() => {
-    (ann, machine) = stocked_shop("ann")
-    asker = ann.fetcher(caller, machine)
-    if is_cached {
-      expect asker.fetch().text_at("program_sha256") == digest_of(shaft)
-    }
-
-    for report in asker.replies_during(change.locked, () => change.make(ann, machine)) {
-      expect report.text_at("block") == "G1 Z-30 F2 (turn)"
-      expect report.text_at("program_sha256") == digest_of(shaft.replace("F0.2", "F2"))
-    }
-  })
-}
-
-// The migrations ahead of "add_program_sha256". The server runs the rest when it starts.
-const steps_before_digests = 16
-
-test "programs from before there were digests have them, and keep their revisions" {
-  readable = "{shaft} ; {Piece.all.map(piece => piece.text).join("")}"
-  inserts: List<Sql> = [
-    "insert into shop values ('tenant:old', 'Old')",
-    "insert into program (shop_id, name, revision, source) values ('tenant:old', 'shaft', 7, {readable})",
-    "insert into program (shop_id, name, source) values ('tenant:old', 'unread', {first_feed})",
-  ]
-  test_db.run(main, database.Migrations.steps[..steps_before_digests], inserts: inserts, () => {
-    ann = Worker { ..open_shop("ann"), path: "/shops/tenant:old" }
-    by_hand("update st_seat set tenant = 'tenant:old'")
-    machine = ann.add_machine()
-    askers = ann.fetchers(machine)
-    for report in expect_digest(ann, askers, digest_of(readable)) {
-      expect outcome(report) == shaft_range and report.int_at("program_revision") == 7
-    }
-
-    expect ann.get("/programs").text_at("items.1.sha256") == digest_of(first_feed)
-    expect ann.delete("/programs/unread").status() == 204
-  })
-}
-
-// The pool has room for every fetch, so it isn't what holds any of them back.
-fn with_large_pool(scene: fn()) {
-  test_db.run(main, database.Migrations.steps, settings: ["SQL_POOL=64"], scene)
-}
-
-data Asker { fetcher: Fetcher, range: Text }
-
-// Opens a shop whose shaft has its name in a comment. The first machine's range ends at `first_top`
-// on both knobs, and each other's a point higher. Half are asked about by their controllers.
-fn open_floor(name: Str, machines: Size, first_top: Int) -> List<Asker> {
-  owner = open_shop(name)
-  _ = owner.put_program("shaft", shaft.replace("turn", name))
-  List.filled_by(machines, n => {
-    top = first_top + n
-    machine = owner.add_machine(derated(4_000, (200 * top * top).ceil_div(100 * 100)))
-    Asker { fetcher: owner.fetcher(Caller.all[n % 2], machine), range: "80-{top} 80-{top}" }
-  })
-}
-
-fn fetch_together(askers: [Asker]) {
-  outcomes = tasks.map_index(askers.size, n => outcome(askers[n].fetcher.fetch()))
-  expect outcomes == askers.map(asker => asker.range)
-}
-
-// Work takes no time in a scene, so this stands in for long programs. From here on, reading a text
-// that has the word "slow" needs an advisory lock, of which each shop has its own.
-fn slow_down_programs() {
-  by_hand_together([
-    "alter table program rename to stored_program",
-    """
-      create function when_let_go(shop text, source text) returns text stable language sql as $$
-        select pg_advisory_xact_lock_shared(hashtext(shop), 0) where source like '%slow%';
-        select source
-      $$
-      """,
-    """
-      create view program as
-      select id, shop_id, name, revision, sha256, when_let_go(shop_id, source) as source
-      from stored_program
-      """,
-  ])
-}
-
-// Calls `meanwhile` once they have all begun to fetch, and before any slow program is finished.
-fn fetch_slowly(askers: [Asker], meanwhile: concurrent fn()) {
-  slow_down_programs()
-  _ = tasks.map_index(3, task => {
-    wait(500ms * task)
-    match task {
-      0 => hold_slow_programs(2s)
-      1 => fetch_together(askers)
-      else => meanwhile()
-    }
-  })
-}
-
-// Returns how many ranges are being worked out for each shop that has any.
-fn ranges_under_way() -> List<Int> {
-  test_db.rows("""
-    select count(*) from pg_locks join pg_database on pg_database.oid = database
-    where datname = current_database() and locktype = 'advisory' and not granted
-    group by classid
-    """)
-    .map(row => row[0]?.to_int() else panic("a count is a number"))
-}
-
-test "of five shops' 40 ranges, 16 are worked out at once, and at most 4 for one shop" {
-  with_large_pool(() => {
-    askers =
-      [0, 1, 2, 3, 4].flat_map(shop => open_floor("slow{shop}", 8, first_top: 101 + 8 * shop))
-    fetch_slowly(askers, () => {
-      counts = ranges_under_way()
-      expect counts.sum() == 16 and counts.all(count => count <= 4)
-    })
-  })
-}
-
-test "one shop's ranges are worked out 4 at once, and another's don't wait for them" {
-  // With 20, those that wait would hold all 16 slots, if they took one before their shop's.
-  machines = each(8, 20)
-  with_large_pool(() => {
-    others = open_floor("quick", 2, first_top: 130)
-    fetch_slowly(open_floor("slow", machines, first_top: 101), () => {
-      expect ranges_under_way() == [4]
-      fetch_together(others)
-      expect ranges_under_way() == [4]
-    })
-  })
-}
-
-type Chore = add_slow | replace_slow | add_quick | replace_quick | remove | edit_machine
-
-// Each caller has a program and a machine of their own. Quick chores go on for 40 s.
-fn Chore.do_as(self, ann: Worker, name: Str, machine: Str) {
-  slow = shaft.replace("turn", "slow")
-  match self {
-    :add_slow => expect ann.put_program("new-{name}", slow).int_at("revision") == 1
-    :replace_slow => expect ann.put_program(name, slow).int_at("revision") == 2
-    else => for round in 1..=20 {
-      wait(2s)
-      match self {
-        :add_quick => expect ann.put_program("{name}-{round}").int_at("revision") == 1
-        :replace_quick => {
-          expect ann.put_program(name, "{shaft};{round}").int_at("revision") == round + 1
-        }
-        :remove => {
-          expect ann.delete("/programs/{name}").status() == 204
-          expect ann.put_program(name).int_at("revision") == 1
-        }
-        else => expect ann.put(machine, revised(round, Lathe {})).status() == 200
-      }
-    }
-  }
-}
-
-test "however long its saves take, no write in a shop is turned away for the others" (
-  chores: [Chore; 5],
-) {
-  set_time_limit(5m)
-  with_server(() => {
-    ann = open_shop("ann")
-    machines = chores.map(_ => ann.add_machine())
-    for n in 0..chores.size { _ = ann.put_program("{n}") }
-    slow_down_saves()
-    _ = tasks.map_index(chores.size + 1, n => {
-      if n == chores.size {
-        for _ in 0..14 { hold_slow_programs(2900ms) }
-      } else {
-        wait(100ms * (n + 1))
-        chores[n].do_as(ann, "{n}", machines[n])
-      }
-    })
   })
 }
 

@@ -1,96 +1,15 @@
-// These tests run the real server beside an empty database, on a simulated network and clock.
+// Nobody reaches a shop's data from outside it, or after they've lost their access.
 import tasks
 import server/access_test { Customer }
-import server/scenarios { TestClient, anonymous, as_user, wait }
-import ./scenes/helpers {
-  Caller, Edit, Lathe, Worker, controller, derated, key_request, lock_table, login_body, narrowed,
-  open_shop, outcome, range_in, revised, shaft, shaft_range, sign_up, stocked_shop, with_server,
+import server/scenarios { TestClient, anonymous, wait }
+import ./helpers {
+  Caller, Edit, Lathe, Worker, controller, lock_table, narrowed, open_shop, outcome, revised, shaft,
+  shaft_range, stocked_shop, with_server,
 }
 
 with scenarios
 
-test "a session ends at a logout or a new password" {
-  with_server(() => {
-    first = sign_up("ann")
-    second = as_user("ann").with_login(anonymous().post("/login", login_body("ann")))
-    expect first.post("/logout", "").status() == 204
-    expect first.get("/shops").status() == 401 and second.get("/shops").status() == 200
-
-    passwords = `{"old_password":"ann's password","new_password":"a better password"}`
-    third = as_user("ann").with_login(second.put("/password", passwords))
-    expect second.get("/shops").status() == 401 and third.get("/shops").status() == 200
-    expect anonymous().post("/login", login_body("ann")).status() == 401
-  })
-}
-
-test "someone who has signed up can open a shop" {
-  with_server(() => {
-    opened = sign_up("ann").post("/shops", `{"name":"Ann's"}`)
-    expect opened.status() == 201 and opened.text_at("name") == "Ann's"
-    expect anonymous().post("/shops", `{"name":"Nobody's"}`).status() == 401
-  })
-}
-
-test "a controller's key fetches its own machine's ranges, and nothing else" {
-  with_server(() => {
-    (ann, machine) = stocked_shop("ann")
-    slow = ann.add_machine(derated(1_100, 288))
-    _ = open_shop("bo").put_program("secret")
-    first = controller(ann.issue_key(machine))
-    second = controller(ann.issue_key(slow))
-    expect range_in(first.get("/controller/ranges/shaft")) == "80-120 80-120"
-    expect range_in(second.get("/controller/ranges/shaft")) == "80-130 80-110"
-    expect first.get("/controller/ranges/secret").status() == 404
-    expect ann.client.get("/controller/ranges/shaft").status() == 401
-
-    in_shop = Worker { name: "panel", client: first, path: ann.path }
-    expect in_shop.get("{slow}/ranges/shaft").status() == 401
-    expect in_shop.put(machine, revised(1, Lathe {})).status() == 401
-    expect first.post("/shops", `{"name":"Robots"}`).status() == 401
-  })
-}
-
-test "a key needs its maker's password, and is shown once" {
-  with_server(() => {
-    (ann, machine) = stocked_shop("ann")
-    expect ann.post("{machine}/keys", key_request("thief")).status() == 403
-    issued = ann.issue_key(machine)
-    listing = ann.get("{machine}/keys")
-    expect listing.int_at("items.size") == 1
-      and listing.text_at("items.0.id") == issued.text_at("id")
-    expect not listing.contains(issued.text_at("key"))
-  })
-}
-
-test "a key ends when it's revoked, or its machine is removed" {
-  with_server(() => {
-    (ann, machine) = stocked_shop("ann")
-    old_key = ann.issue_key(machine)
-    new_key = ann.issue_key(machine)
-    expect controller(old_key).get("/controller/ranges/shaft").status() == 200
-
-    expect ann.delete("{machine}/keys/mistyped").status() == 404
-    expect ann.delete("{machine}/keys/{old_key.text_at("id")}").status() == 204
-    expect controller(old_key).get("/controller/ranges/shaft").status() == 401
-    expect controller(new_key).get("/controller/ranges/shaft").status() == 200
-    _ = ann.delete(machine)
-    expect controller(new_key).get("/controller/ranges/shaft").status() == 401
-  })
-}
-
-test "a key that's issued as its machine is removed doesn't outlast it" {
-  with_server(() => {
-    (ann, machine) = stocked_shop("ann")
-    replies = simulate(only: [], () => tasks.map_index(2, task => {
-      if task == 0 { ann.issue_key(machine) } else { ann.delete(machine) }
-    }))
-
-    expect replies[1].status() == 204
-    if replies[0].status() != 404 {
-      expect controller(replies[0]).get("/controller/ranges/shaft").status() == 401
-    }
-  })
-}
+// ## Losing access during a request
 
 test "someone who loses access while their store waits for the database isn't let in by it" {
   is_removed = each(false, true)
@@ -113,31 +32,6 @@ test "someone who loses access while their store waits for the database isn't le
     })
 
     expect ann.get("/programs/shaft").body == shaft
-  })
-}
-
-test "a programmer edits the shop's machines until they're removed, but not its keys or people" {
-  with_server(() => {
-    (ann, machine) = stocked_shop("ann")
-    (cy, person) = ann.hire("cy")
-    expect cy.get("/people").int_at("items.size") == 2
-    expect cy.put(machine, revised(1, Lathe {})).status() == 200
-    expect cy.issue_key(machine).status() == 403
-    expect cy.put(person, "").status() == 403 and cy.delete(person).status() == 403
-
-    expect ann.delete(person).status() == 204
-    expect cy.get("{machine}/ranges/shaft").status() == 404
-    expect cy.client.get("/shops").int_at("items.size") == 0
-  })
-}
-
-test "a shop keeps its owner, and only takes on real accounts" {
-  with_server(() => {
-    ann = open_shop("ann")
-    herself = "/people/{ann.get("/people").text_at("items.0.id")}"
-    expect ann.put(herself, "").status() == 204 and ann.delete(herself).status() == 404
-    expect ann.get("/people").text_at("items.0.role") == "owner"
-    expect ann.put("/people/nobody", "").status() == 404
   })
 }
 
@@ -169,6 +63,8 @@ test "someone who loses access while their range is being worked out isn't sent 
       == refusal
   })
 }
+
+// ## Outsiders
 
 fn set_up_shop(name: Str) -> Customer {
   owner = open_shop(name)

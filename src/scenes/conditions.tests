@@ -73,6 +73,14 @@ test "any other value of If-Match or If-None-Match gets 400, and changes nothing
   })
 }
 
+test "a bad header's 400 comes ahead of a 422 and a missing program's 404" {
+  with_server(() => {
+    sender = open_shop("ann").sending("if-match", `"2"`)
+    expect sender.put_program("shaft", "G33").status() == 400
+    expect sender.delete("/programs/shaft").status() == 400
+  })
+}
+
 test "an outsider's reply, a 422 and a missing program's 404 come ahead of a 412" {
   with_server(() => {
     (ann, _) = stocked_shop("ann")

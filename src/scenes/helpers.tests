@@ -85,6 +85,11 @@ pub data Tool is Json {
   max_feed: Int = 288,
 }
 
+// The lathe, with more tools that allow 100 to 600 mm/min.
+pub fn lathe_with(numbers: [Int]) -> Lathe {
+  Lathe { tools: numbers.map(number => Tool { number, min_feed: 100, max_feed: 600 }) + [Tool {}] }
+}
+
 // The lathe, with one of its limits and one of its tool's changed.
 pub fn derated(max_rpm: Int, max_feed: Int) -> Lathe {
   Lathe { limits: Limits { max_rpm }, tools: [Tool { max_feed }] }

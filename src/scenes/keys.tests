@@ -2,8 +2,8 @@
 import tasks
 import server/scenarios
 import ./helpers {
-  Lathe, Worker, controller, derated, key_request, open_shop, range_in, revised, stocked_shop,
-  with_server,
+  Lathe, Worker, controller, cut_at, derated, key_request, lathe_with, open_shop, range_in, revised,
+  stocked_shop, with_server,
 }
 
 with scenarios
@@ -52,6 +52,19 @@ test "a key ends when it's revoked, or its machine is removed" {
     expect controller(new_key).get("/controller/ranges/shaft").status() == 200
     _ = ann.delete(machine)
     expect controller(new_key).get("/controller/ranges/shaft").status() == 401
+  })
+}
+
+test "a key outlasts its maker's new password" {
+  with_server(() => {
+    ann = open_shop("ann")
+    _ = ann.put_program("shaft", cut_at("0.2"))
+    panel = controller(ann.issue_key(ann.add_machine(lathe_with([2]))))
+
+    passwords = `{"old_password":"ann's password","new_password":"a better password"}`
+    expect ann.client.put("/password", passwords).status() == 200
+    expect ann.get("/programs").status() == 401
+    expect range_in(panel.get("/controller/ranges/shaft")) == "80-120 80-120"
   })
 }
 

@@ -1,5 +1,6 @@
 // Storing and editing a machine, along with its tool table.
 import error
+import json
 import sql
 import tasks
 import server/scenarios
@@ -52,6 +53,19 @@ test "an edit with a bad limit or a bad tool changes neither" {
     misspelled = revised(1, good).replace("min_feed", "min_fed")
     expect ann.put(machine, misspelled).status() == 400
     expect ann.get(machine).body.trim() == revised(1, Lathe {})
+  })
+}
+
+fn with_tools_up_to(last: Size) -> Text {
+  json.encode(Lathe { tools: List.filled_by(last, at => Tool { number: at + 1 }) })
+}
+
+test "a machine can have 1,000 tools" {
+  with_server(() => {
+    ann = open_shop("ann")
+    refused = ann.post("/machines", with_tools_up_to(1_001))
+    expect refused.status() == 400 and refused.text_at("field") == "tools"
+    expect ann.post("/machines", with_tools_up_to(1_000)).status() == 201
   })
 }
 

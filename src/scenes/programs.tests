@@ -22,6 +22,21 @@ test "a program is stored, replaced and removed by its name" {
   })
 }
 
+test "programs are listed by name, a page at a time" {
+  with_server(() => {
+    ann = open_shop("ann")
+    for name in ["c", "a", "b"] { _ = ann.put_program(name) }
+
+    first = ann.get("/programs?limit=2")
+    expect first.int_at("items.size") == 2
+    expect first.text_at("items.0.name") == "a" and first.text_at("items.1.name") == "b"
+
+    last = ann.get("/programs?limit=2&after={first.text_at("next")}")
+    expect last.int_at("items.size") == 1 and last.text_at("items.0.name") == "c"
+    expect not last.body.contains(`"next"`)
+  })
+}
+
 test "a store that's repeated gets its first reply, even once the program is removed" {
   with_server(() => {
     ann = open_shop("ann")

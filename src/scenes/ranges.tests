@@ -1,16 +1,11 @@
 // What a fetch reports, for a program that a shop has stored.
 import server/scenarios
 import ./helpers {
-  Caller, Lathe, Tool, by_hand, expect_unreadable, first_feed, first_feed_error, open_shop, outcome,
+  Caller, by_hand, expect_unreadable, first_feed, first_feed_error, lathe_with, open_shop, outcome,
   revised, shaft, stocked_shop, with_server,
 }
 
 with scenarios
-
-// The lathe, with more tools that allow 100 to 600 mm/min.
-fn lathe_with(numbers: [Int]) -> Lathe {
-  Lathe { tools: numbers.map(number => Tool { number, min_feed: 100, max_feed: 600 }) + [Tool {}] }
-}
 
 test "an F gets a range once an earlier line has set its units" {
   with_server(() => {
@@ -53,6 +48,27 @@ test "a program that's only safe with its optional lines run is never given a ra
     for caller in Caller.all {
       report = ann.fetcher(caller, machine).fetch()
       expect outcome(report) == "tool_max_feed" and report.int_at("line") == 5
+    }
+  })
+}
+
+// It cuts with tool 2 at 1,000 rpm, and `ending` begins at line 5.
+fn cut_then(ending: Str) -> Text { "G21 G94\nT2 M6\nS1000 M3\nG1 Z-5 F200\n{ending}\nM30" }
+
+test "an S on a line that stops the spindle isn't checked until the spindle starts again" {
+  with_server(() => {
+    ann = open_shop("ann")
+    asker = ann.fetcher(:programmer, ann.add_machine(lathe_with([2])))
+    for ending in ["S9000 M5", "S9000 T1 M6"] {
+      expect ann.put_program("shaft", cut_then(ending)).status() == 200
+      expect outcome(asker.fetch()) == "50-200 50-150"
+    }
+
+    for (ending, line) in [("S9000\nM5", 5), ("S9000 M5\nM3", 6)] {
+      expect ann.put_program("shaft", cut_then(ending)).status() == 200
+      report = asker.fetch()
+      expect outcome(report) == "machine_max_rpm" and report.int_at("line") == line
+      expect report.text_at("reason") == "9000 rpm is over the maximum of 4000 rpm"
     }
   })
 }

@@ -1,21 +1,5 @@
-import ./machine { Limits, Settings, Tool }
 import ./plain_model { Program, Setup, Step }
-
-fn lathe() -> Machine {
-  knob = Settings { min: 50, max: 150 }
-  limits = Limits {
-    min_rpm: 50,
-    max_rpm: 4_000,
-    max_feed_z: 6_000,
-    feed_knob: knob,
-    spindle_knob: knob,
-  }
-
-  Machine {
-    limits,
-    tools: Map.of_pairs([(1, Tool { max_rpm: 3_000, min_feed: 20, max_feed: 288 })]),
-  }
-}
+import ./samples { lathe }
 
 fn found(steps: Str) -> Finding { find("G21 G95\n{steps}\nM30", lathe()) }
 
@@ -25,7 +9,7 @@ fn why(steps: Str) -> Text {
 }
 
 expect json.encode(found("T1 M6 S1000 M3 G1 Z1 F0.2"))
-  == `{"status":"safe","feed":{"min":50,"max":120},"spindle":{"min":50,"max":120}}`
+  == `{"status":"safe","feed":{"min":80,"max":120},"spindle":{"min":80,"max":120}}`
 
 // The feed is the same, so it's the new speed that breaks the limit.
 expect json.encode(found("T1 M6 S1000 M3 G1 Z1 F0.2\nS1501\n  Z2 (finish)"))
@@ -34,9 +18,9 @@ expect json.encode(found("T1 M6 S1000 M3 G1 Z1 F0.2\nS1501\n  Z2 (finish)"))
 
 expect why("T1 M6 S4001 M3") == "4001 rpm is over the maximum of 4000 rpm"
 expect why("T1 M6 G1 Z1 F0.2") == "0 rpm is under the minimum of 1 rpm"
-expect why("T1 M6 S50 M3 G1 Z1 F0.2") == "10 mm/min is under the minimum of 20 mm/min"
+expect why("T1 M6 S50 M3 G1 Z1 F0.2") == "10 mm/min is under the minimum of 128 mm/min"
 expect why("G0 Y1") == "the machine doesn't have that axis"
-expect why("T2 M6 S100 M3") == "tool 2 isn't in the tool table"
+expect why("T3 M6 S100 M3") == "tool 3 isn't in the tool table"
 expect why("T1 S100 M3") == "no tool has been loaded with M6"
 
 // Returns the line, the tool and the reason of a fault in the tool table.
@@ -54,12 +38,12 @@ test "a T without M6 that isn't in the table is reported ahead of its line's oth
 }
 
 test "if the tool in use fails the tool table too, that's the one that's reported" {
-  expect missing_tool("T2 M6\nT7 S100 M3") == "3 T2: tool 2 isn't in the tool table"
+  expect missing_tool("T3 M6\nT7 S100 M3") == "3 T3: tool 3 isn't in the tool table"
   expect missing_tool("T7 G1 Z1 F0.2") == "2 T0: no tool has been loaded with M6"
 
   // One that's idle doesn't.
-  expect missing_tool("T2 M6") == "safe"
-  expect missing_tool("T2 M6\nT7") == "3 T7: tool 7 isn't in the tool table"
+  expect missing_tool("T3 M6") == "safe"
+  expect missing_tool("T3 M6\nT7") == "3 T7: tool 7 isn't in the tool table"
 }
 
 test "an F that RS274/NGC reads as 200 inches a minute doesn't get the range of 200 mm" {

@@ -1,3 +1,5 @@
+import ./samples { source_of }
+
 const preamble: Str = "G21 G94 G17\nT1 M6 S1000 M3 F100"
 
 // Returns the block of the last of `steps`, which follow the preamble.
@@ -120,14 +122,14 @@ test "a block's text is its line" {
 
 // ## Constant surface speed
 
-const turning: Str = "G18 G21 G7 G90 G91.1 G95/G0 X50 Z2 F0.2/G96 D2500 S200 M3"
+const turning: Str = "G18 G21 G7 G90 G91.1 G95|G0 X50 Z2 F0.2|G96 D2500 S200 M3"
 
-// `steps` are separated by slashes, and begin at line 4.
-fn turned(steps: Str) -> Text { "{turning}/{steps}/M30".replace("/", "\n") }
+// `steps` are separated by bars, and begin at line 4.
+fn under_g96(steps: Str) -> Text { source_of("{turning}|{steps}|M30") }
 
 // Describes the spindle in the last of `steps`, in millimeters.
 fn spindle_in(steps: Str) -> Text {
-  blocks = read(turned(steps), :off)
+  blocks = read(under_g96(steps), :off)
   match blocks[blocks.size - 2].spindle {
     :fixed(rpm) => "{rpm} rpm"
     :surface(Surface { speed, cap, diameters }) => {
@@ -138,38 +140,38 @@ fn spindle_in(steps: Str) -> Text {
 }
 
 test "a surface speed is in meters or feet a minute, and a later one keeps the cap" {
-  expect spindle_in(each("M8", "G21", "G94", "D9", "G41 D1", "M5/M3"))
+  expect spindle_in(each("M8", "G21", "G94", "D9", "G41 D1", "M5|M3"))
     == "200000 at 50-50 up to 2500"
   expect spindle_in("G21 S150") == "150000 at 50-50 up to 2500"
   expect spindle_in("G96 G40 D1000000 S0") == "0 at 50-50 up to 1000000"
-  expect spindle_in("M5 G20/S600 M3") == "182880 at 50-50 up to 2500"
+  expect spindle_in("M5 G20|S600 M3") == "182880 at 50-50 up to 2500"
   expect spindle_in(each("M5", "T1 M6")) == "0 rpm"
   expect spindle_in("T1 M6 M3") == "200000 at ? up to 2500"
 }
 
 test "G97 forgets an S only when it ends G96" {
-  expect spindle_in(each("G97 S900", "G20 G97 S900", "G97 S900/G97/G20")) == "900 rpm"
-  expect refusal(turned("G97")) == "4 needs a speed (S) to be set"
-  expect refusal(turned("G97 M5/M3")) == "5 needs a speed (S) to be set"
+  expect spindle_in(each("G97 S900", "G20 G97 S900", "G97 S900|G97|G20")) == "900 rpm"
+  expect refusal(under_g96("G97")) == "4 needs a speed (S) to be set"
+  expect refusal(under_g96("G97 M5|M3")) == "5 needs a speed (S) to be set"
   expect last_block("G97").spindle == :fixed(1_000)
 }
 
 test "a surface speed has its units from an earlier line, and doesn't outlast them" {
   early = "has an S that would be read before its G20 or G21, so set the units on an earlier line"
-  expect refusal(turned(each("G20 S600", "G20 S0", "G20 G96 D9 S600"))) == "4 {early}"
+  expect refusal(under_g96(each("G20 S600", "G20 S0", "G20 G96 D9 S600"))) == "4 {early}"
   expect refusal("G21 G96 D9 S1\nM2") == "1 {early}"
   expect refusal("G96 D9 S1\nM2") == "1 needs units (G20 or G21) to be set"
-  expect refusal(turned("G20")) == "4 needs a speed (S) to be set"
-  expect refusal(turned("G20 M5/G21/M3")) == "6 needs a speed (S) to be set"
+  expect refusal(under_g96("G20")) == "4 needs a speed (S) to be set"
+  expect refusal(under_g96("G20 M5|G21|M3")) == "6 needs a speed (S) to be set"
 }
 
 test "a G96 line has its own speed and cap, and nothing that would clash with them" {
   cap = each("", "D0", "D-1", "D2.5", "D1000001", "D1 D2")
-  expect refusal(turned("G96 S200 {cap}"))
+  expect refusal(under_g96("G96 S200 {cap}"))
     == "4 needs one cap (D) beside its G96, in whole rpm from 1 to 1000000"
-  expect refusal(turned("G96 D9")) == "4 needs a surface speed (S) beside its G96"
-  expect refusal(turned("G97 G96 D9 S1")) == "4 has both G96 and G97, so remove one"
-  expect refusal(turned("G96 D9 S1 G4{each(1, 2)}"))
+  expect refusal(under_g96("G96 D9")) == "4 needs a surface speed (S) beside its G96"
+  expect refusal(under_g96("G97 G96 D9 S1")) == "4 has both G96 and G97, so remove one"
+  expect refusal(under_g96("G96 D9 S1 G4{each(1, 2)}"))
     == "4 has G96 beside G41 or G42, which also read D, so give each its own line"
 }
 
@@ -177,53 +179,56 @@ test "a line passes through every diameter between its ends" {
   motion = each("G0", "G1")
   expect spindle_in("{motion} X30") == "200000 at 30-50 up to 2500"
   expect spindle_in("{motion} X-60") == "200000 at 0-60 up to 2500"
-  expect spindle_in("X-60/{motion} X-20") == "200000 at 20-60 up to 2500"
+  expect spindle_in("X-60|{motion} X-20") == "200000 at 20-60 up to 2500"
   expect spindle_in("G41 {motion} Z-9") == "200000 at 50-50 up to 2500"
 }
 
 test "a line that doesn't cut has no diameters if X is unknown at either end" {
-  steps = each("G55", "G55 X40", "G28 X50", "G53 X50", "G43/X40", "G49/G91 X1/M8")
+  steps = each("G55", "G55 X40", "G28 X50", "G53 X50", "G43|X40", "G49|G91 X1|M8")
   expect spindle_in(steps) == "200000 at ? up to 2500"
-  expect spindle_in("G55 X40/G1 Z1") == "200000 at 40-40 up to 2500"
+  expect spindle_in("G55 X40|G1 Z1") == "200000 at 40-40 up to 2500"
 }
 
 test "a cut with X unknown at either end is refused, and so is a drilling cycle" {
   steps =
-    each("G55/G1 Z1", "G55/G1 X40", "M8/G55 G1 X40", "M8/G53 G1 Z1", "G28 M5/G1 Z1", "G1/X1 X2")
-  expect refusal(turned(steps))
+    each("G55|G1 Z1", "G55|G1 X40", "M8|G55 G1 X40", "M8|G53 G1 Z1", "G28 M5|G1 Z1", "G1|X1 X2")
+  expect refusal(under_g96(steps))
     == "5 cuts under G96 where X is unknown, so first give X in a G90 move, with units and G7 or G8 set"
-  expect refusal(turned("G81 Z-5 R1"))
+  expect refusal(under_g96("G81 Z-5 R1"))
     == "4 has a drilling cycle under G96, so give it a fixed speed with G97"
-  expect refusal(turned("G97 S900/G81 Z-5 R1/G80 G96 D9 S1/G1 Z1")).starts_with("7 cuts under G96")
+  expect refusal(under_g96("G97 S900|G81 Z-5 R1|G80 G96 D9 S1|G1 Z1"))
+    .starts_with("7 cuts under G96")
 }
 
 test "an arc passes through its bulge, and its I, K and R are never diameters" {
   expect spindle_in("G2 Z-18 {each("R10", "I0 K-10")}") == "200000 at 30-50 up to 2500"
-  expect spindle_in("G3 X50 Z-18 R10/G91 Z-10 R5") == "200000 at 50-60 up to 2500"
+  expect spindle_in("G3 X50 Z-18 R10|G91 Z-10 R5") == "200000 at 50-60 up to 2500"
   expect spindle_in(each("G2 I-5 K0", "G8 G3 I-5 K0")) == "200000 at 30-50 up to 2500"
   expect spindle_in("G2 Z-78 R40") == "200000 at 0-50 up to 2500"
-  expect spindle_in("X-50/G2 Z-18 R10") == "200000 at 50-70 up to 2500"
-  expect spindle_in("G20 M5/S1 M3 F1 G91 G3 Z-2 R1") == "304 at 50-100 up to 2500"
+  expect spindle_in("X-50|G2 Z-18 R10") == "200000 at 50-70 up to 2500"
+  expect spindle_in("G20 M5|S1 M3 F1 G91 G3 Z-2 R1") == "304 at 50-100 up to 2500"
 }
 
 test "an arc may leave out its I or its K, which is then 0" {
-  expect spindle_in(each("G2 Z-18 K-10", "G2 I-5", "G3 Z-18 I0 K-10/G2 I-5"))
+  expect spindle_in(each("G2 Z-18 K-10", "G2 I-5", "G3 Z-18 I0 K-10|G2 I-5"))
     == "200000 at 30-50 up to 2500"
   expect arc_fault("G2 Z-18 I0")
     == "4 whose end is over 0.05 mm off its circle, so mend one of them"
   expect arc_fault("G90.1 G2 {each("K-10", "I-5")}") == "4 with I and K, so set G91.1"
 }
 
-fn arc_fault(steps: Str) -> Text { refusal(turned(steps)).replace("has an arc under G96 ", "") }
+fn arc_fault(steps: Str) -> Text {
+  refusal(under_g96(steps)).replace("has an arc under G96 ", "")
+}
 
 test "an arc under G96 is refused unless its whole path is known" {
-  expect arc_fault("G55 X50/G2 X50 Z-18 R10")
+  expect arc_fault("G55 X50|G2 X50 Z-18 R10")
     == "5 where Z is unknown, so first give Z in a G90 move"
-  expect arc_fault("G55 Z2/G2 X50 Z-18 R10").starts_with("5 cuts under G96 where X is unknown")
+  expect arc_fault("G55 Z2|G2 X50 Z-18 R10").starts_with("5 cuts under G96 where X is unknown")
   expect arc_fault("G1{each(7, 9)} G2 Z-18 R10") == "4 outside the ZX plane, so set G18"
   expect arc_fault("G2 Z-18 R10 P1") == "4 with P, so give each turn its own line"
   expect arc_fault("{each("G90.1", "G90.1 G91.1")} G2 I0 K-10") == "4 with I and K, so set G91.1"
-  expect refusal(turned("G2 I0 K-10").replace("G91.1", "")).ends_with("so set G91.1")
+  expect refusal(under_g96("G2 I0 K-10").replace("G91.1", "")).ends_with("so set G91.1")
   expect arc_fault("G90.1 G2 Z-18 R10") == "none"
   expect arc_fault("G2 R10") == "4 that ends where it starts, so give it I and K in place of R"
   expect arc_fault("G2 Z-18.11 {each("R10", "I0 K-10")}")
@@ -250,7 +255,7 @@ test "an arc is told what its circle needs exactly when it has none of the forms
 }
 
 test "an arc before G96 only has to say where it ends" {
-  expect spindle_in("G97 S1/G17 G2 X40 R1 P2/G96 D9 S1") == "1000 at 40-40 up to 9"
+  expect spindle_in("G97 S1|G17 G2 X40 R1 P2|G96 D9 S1") == "1000 at 40-40 up to 9"
 }
 
 test "without G96, nothing about a position is refused" {

@@ -6,22 +6,7 @@ import ./limits { Limit }
 import ./machine { Machine }
 import ./overrides { Range }
 import ./plain_model { Setup }
-import ./turning { lathe }
-
-// A bar stands for a line feed.
-fn outcome_of(program: Str) -> Text {
-  finding = findings.find(
-    program.replace("|", "\n"),
-    lathe(),
-  ) catch gcode.Unreadable { line, reason } {
-    return "refused: {line} {reason}"
-  }
-
-  match finding {
-    :safe(range) => "{range.feed.min}-{range.feed.max} {range.spindle.min}-{range.spindle.max}"
-    :unsafe(problem) => "{problem.limit.name} at {problem.line}, {problem.block}: {problem.reason}"
-  }
-}
+import ./samples { outcome_of, turned }
 
 // `steps` begin at line 4.
 fn outcome(steps: Str) -> Text { outcome_of("G21 G95|T1 M6|S1000 M3|{steps}|M30") }
@@ -96,8 +81,6 @@ test "an optional line can't be a program's end" {
   expect outcome("/M30") == "refused: 5 comes after the program's end"
   expect outcome_of("M30|/M9") == "refused: 2 comes after the program's end"
 }
-
-fn turned(steps: Str) -> Text { outcome_of("G18 G21 G7 G90 G91.1 G95|T2 M6|{steps}|M30") }
 
 test "under G96, a cut is also checked from where a skipped move leaves the tool" {
   expect turned("G0 X40 Z0|G96 D2500 S160 M3|G0 X60|G1 Z-20 F0.2") == "77-200 77-150"

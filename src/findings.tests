@@ -1,4 +1,3 @@
-import ./plain_model { Program, Setup, Step }
 import ./samples { lathe }
 
 fn found(steps: Str) -> Finding { find("G21 G95\n{steps}\nM30", lathe()) }
@@ -49,46 +48,4 @@ test "if the tool in use fails the tool table too, that's the one that's reporte
 test "an F that RS274/NGC reads as 200 inches a minute doesn't get the range of 200 mm" {
   source = "G20 G94\nT1 M6 S1000 M3\nG21 F200\nG1 Z1\nM30"
   expect find(source, lathe()) fails gcode.Unreadable { line: 3, .. }
-}
-
-// ## Against a plain model
-
-fn expect_widest_safe(range: Range, program: Program) {
-  Range { feed, spindle } = range
-  expect program.allows(feed.max, spindle.max) and program.allows(feed.min, spindle.min)
-  expect not program.allows(feed.max + 1, spindle.max)
-  expect not program.allows(feed.max, spindle.max + 1)
-  expect not program.allows(feed.min - 1, spindle.min)
-  expect not program.allows(feed.min, spindle.min - 1)
-}
-
-// A step that's refused or unsafe is checked and then left out, so that the later ones count too.
-test "a finding agrees with a plain model at every pair in its range" (
-  setup: Setup,
-  steps: [Step; 60],
-) {
-  machine = setup.machine()
-  var program = Program.on(machine)
-  for step in steps {
-    var longer = copy program
-    is_readable = longer.add(step)
-    (source, last_line) = (longer.source(), longer.lines.size)
-    if not is_readable {
-      expect find(source, machine) fails gcode.Unreadable { line, .. } and line == last_line
-    } else if longer.limit_broken_by_last_line() is some(limit) {
-      expect find(source, machine) is :unsafe(problem)
-        and (problem.line, problem.tool, problem.limit)
-          == (last_line, longer.tool_blamed_for_last_line(), limit)
-        and problem.block == longer.lines[last_line - 1]
-    } else {
-      :safe(range) = find(source, machine) else panic("the model finds it safe")
-      expect_widest_safe(range, longer)
-      program = longer
-    }
-  }
-
-  :safe(range) = find(program.source(), machine) else panic("the model finds it safe")
-  for feed in range.feed.min..=range.feed.max {
-    for spindle in range.spindle.min..=range.spindle.max { expect program.allows(feed, spindle) }
-  }
 }

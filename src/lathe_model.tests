@@ -73,7 +73,7 @@ pub type Program {
     "G96 D1400 S150 M3",
   ],
   instants: List<Instant> = [],
-  tool: Int = 3,
+  pub readonly tool: Int = 3,
   is_turning: Bool = true,
   cap: Int? = 1_400,
   speed: Int? = 150,
@@ -92,7 +92,7 @@ pub fn Program.on(machine: Machine) -> Program {
 }
 
 // The last line stops the spindle, or it would be checked at the diameter where the tool stands.
-pub fn Program.source(self) -> Text { "{@lines.join("\n")}\nM5 M30\n" }
+pub const ending: Str = "M5 M30"
 
 // Adds one line. Returns false if that has to be refused.
 pub fn Program.add(edit self, step: Step) -> Bool {

@@ -1,11 +1,4 @@
 // Programs with optional lines, on the lathe in README.md.
-import ./findings { Finding }
-import ./gcode
-import ./lathe_model
-import ./limits { Limit }
-import ./machine { Machine }
-import ./overrides { Range }
-import ./plain_model { Setup }
 import ./samples { outcome_of, turned }
 
 // `steps` begin at line 4.
@@ -95,95 +88,4 @@ test "under G96, a skipped move can't leave a cut's path to be guessed" {
     and unknown.ends_with(skipped)
   expect turned("G0 X60 Z5|/Z0|G96 D2500 S160 M3|G2 Z-20 K-10 F0.2")
     == "refused: 6 has an arc under G96 whose end is over 0.05 mm off its circle, so mend one of them {skipped}"
-}
-
-// ## Against the plain models
-// One copy of a model is given every step, and another only those that aren't optional.
-
-trait Model {
-  written(self) -> List<Text>
-  broken_limit(self) -> Limit?
-  is_safe_at(self, feed: Int, spindle: Int) -> Bool
-}
-
-plain_model.Program is Model {
-  fn written(self) -> List<Text> { @lines }
-  fn broken_limit(self) -> Limit? { @limit_broken_by_last_line() }
-  fn is_safe_at(self, feed: Int, spindle: Int) -> Bool { @allows(feed, spindle) }
-}
-
-lathe_model.Program is Model {
-  fn written(self) -> List<Text> { @lines }
-  fn broken_limit(self) -> Limit? { @limit_broken_by_last_line() }
-  fn is_safe_at(self, feed: Int, spindle: Int) -> Bool { @allows(feed, spindle) }
-}
-
-fn both_allow<P: Model>(full: P, short: P, feed: Int, spindle: Int) -> Bool {
-  full.is_safe_at(feed, spindle) and short.is_safe_at(feed, spindle)
-}
-
-fn expect_widest_safe<P: Model>(finding: Finding, full: P, short: P) {
-  :safe(Range { feed, spindle }) = finding else panic("the model finds it safe")
-  expect both_allow(full, short, feed.max, spindle.max)
-    and both_allow(full, short, feed.min, spindle.min)
-  expect not both_allow(full, short, feed.max + 1, spindle.max)
-  expect not both_allow(full, short, feed.max, spindle.max + 1)
-  expect not both_allow(full, short, feed.min - 1, spindle.min)
-  expect not both_allow(full, short, feed.min, spindle.min - 1)
-}
-
-// A step that's refused or unsafe is checked and then left out, so that the later ones count too.
-fn expect_agreement<P: Model + Copy>(
-  start: P,
-  machine: Machine,
-  are_optional: [Bool],
-  add_step: fn(edit P, Int) -> Bool,
-) {
-  var full = copy start, short = copy start, lines = start.written()
-  for at, is_optional in are_optional {
-    var next_full = copy full, next_short = copy short
-    reads_full = add_step(edit next_full, at)
-    reads_short = is_optional or add_step(edit next_short, at)
-
-    // A model words some steps from its own state, so the two may not have run the same line.
-    added = next_full.written().split_off(full.written().size)
-    if not is_optional and added != next_short.written().split_off(short.written().size) {
-      continue
-    }
-
-    longer = lines + added.map(line => if is_optional { "/{line}" } else { line })
-    source = "{longer.join("\n")}\nM5 M30"
-    if not reads_full or not reads_short {
-      expect findings.find(source, machine) fails gcode.Unreadable { line, reason }
-        and (line, reason.ends_with(skipped)) == (longer.size, reads_full)
-    } else if (next_full.broken_limit() else next_short.broken_limit()) is some(limit) {
-      expect findings.find(source, machine) is :unsafe(problem)
-        and (problem.line, problem.limit) == (longer.size, limit)
-        and problem.block == longer[longer.size - 1]
-        and problem.reason.ends_with(skipped) == (next_full.broken_limit() is none)
-    } else {
-      expect_widest_safe(findings.find(source, machine), next_full, next_short)
-      (full, short, lines) = (next_full, next_short, longer)
-    }
-  }
-}
-
-test "a finding agrees with a plain model, with the switch off and on" (
-  setup: Setup,
-  steps: [plain_model.Step; 60],
-  are_optional: [Bool; 60],
-) {
-  machine = setup.machine()
-  start = plain_model.Program.on(machine)
-  expect_agreement(start, machine, are_optional, (program, at) => program.add(steps[at]))
-}
-
-test "a finding under G96 agrees with a plain model, with the switch off and on" (
-  has_narrow_spindle: Bool,
-  steps: [lathe_model.Step; 40],
-  are_optional: [Bool; 40],
-) {
-  machine = Setup { has_narrow_spindle, x: :fast, y: :fast, z: :fast }.machine()
-  start = lathe_model.Program.on(machine)
-  expect_agreement(start, machine, are_optional, (program, at) => program.add(steps[at]))
 }

@@ -114,7 +114,7 @@ pub fn Program.on(machine: Machine) -> Program {
   program
 }
 
-pub fn Program.source(self) -> Text { "{@lines.join("\n")}\nM30\n" }
+pub const ending: Str = "M30"
 
 // Returns false if the last new line relies on something that isn't set, or has an F beside units
 // that no earlier line has put in force.

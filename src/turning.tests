@@ -1,9 +1,4 @@
 // Programs that turn at constant surface speed, on the lathe in README.md.
-import ./findings
-import ./gcode
-import ./lathe_model { Program, Step }
-import ./overrides { Range }
-import ./plain_model { Setup }
 import ./samples { outcome_of, turned }
 
 test "a cut at one diameter has the range of that speed, however the tool got there" {
@@ -80,47 +75,4 @@ test "no range rests on a guess" {
 
   without_g7 = "G18 G21 G90 G91.1 G95|T2 M6|G0 X50 Z2|G96 D2500 S200 M3|G1 Z-30 F0.2|M30"
   expect outcome_of(without_g7).starts_with("refused: 5 {unknown_x}")
-}
-
-// ## Against a plain model
-
-fn expect_widest_safe(range: Range, program: Program) {
-  Range { feed, spindle } = range
-  expect program.allows(feed.max, spindle.max) and program.allows(feed.min, spindle.min)
-  expect not program.allows(feed.max + 1, spindle.max)
-  expect not program.allows(feed.max, spindle.max + 1)
-  expect not program.allows(feed.min - 1, spindle.min)
-  expect not program.allows(feed.min, spindle.min - 1)
-}
-
-// A step that's refused or unsafe is checked and then left out, so that the later ones count too.
-test "a finding agrees with a plain model at every diameter on the tool's way" (
-  has_narrow_spindle: Bool,
-  has_slow_x: Bool,
-  steps: [Step; 40],
-) {
-  x: plain_model.Axis = if has_slow_x { :medium } else { :fast }
-  machine = Setup { has_narrow_spindle, x, y: :fast, z: :fast }.machine()
-  var program = Program.on(machine)
-  for step in steps {
-    var longer = copy program
-    is_readable = longer.add(step)
-    (source, last_line) = (longer.source(), longer.lines.size)
-    if not is_readable {
-      expect findings.find(source, machine) fails gcode.Unreadable { line, .. }
-        and line == last_line
-    } else if longer.limit_broken_by_last_line() is some(limit) {
-      expect findings.find(source, machine) is :unsafe(problem)
-        and (problem.line, problem.limit) == (last_line, limit)
-    } else {
-      :safe(range) = findings.find(source, machine) else panic("the model finds it safe")
-      expect_widest_safe(range, longer)
-      program = longer
-    }
-  }
-
-  :safe(range) = findings.find(program.source(), machine) else panic("the model finds it safe")
-  for feed in range.feed.min..=range.feed.max {
-    for spindle in range.spindle.min..=range.spindle.max { expect program.allows(feed, spindle) }
-  }
 }

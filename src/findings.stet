@@ -1,7 +1,8 @@
 // A verdict on a program, in the form that callers are sent.
 import json { Json }
 import ./block { Block }
-import ./gcode { Switch }
+import ./block_delete { Switch }
+import ./gcode
 import ./limits { Demand, Limit, Rate, demand }
 import ./machine { Machine }
 import ./meaning { blocks_in, blocks_of, commands_in, lines_of, lines_run }

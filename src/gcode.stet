@@ -2,6 +2,7 @@
 // assumed, since what a controller starts in depends on how it's set up.
 import ./arcs { Arc, Circle, Length, Offset }
 import ./block { Axes, Block, Cap, Diameters, Feed, Nanometers, Spindle, Surface }
+import ./block_delete { Switch, is_optional }
 import ./commands { Command, Direction, FeedMode, Geometry, Given, Motion, Plane, Units }
 import ./machine { Rpm, ToolNumber }
 import ./meaning { block_of, blocks_in, commands_in, cuts, lines_of, lines_run, needs_no_guess }
@@ -12,13 +13,6 @@ import ./words { Number, Refusal }
 pub const max_lines = 1_000_000
 
 pub data Unreadable { line: Int, reason: Text }
-
-// The operator's block-delete switch. When it's on, the controller skips every optional line.
-pub type Switch = off | on
-
-pub fn Switch.explain(self, reason: Str) -> Text {
-  if self is :on { "{reason} (with optional lines skipped)" } else { reason }
-}
 
 // Skipping a line can change the tool, speed, feed or diameter of those after it, so a program has
 // to be readable both ways.
@@ -64,7 +58,7 @@ pub fn read(source: Str, switch: Switch) -> List<Block> {
       fail Unreadable { line, reason: "is past the most lines allowed" }
     }
 
-    if switch is :on and is_optional(text) { continue }
+    if switch.skips(text) { continue }
 
     {
       found = words.split(text.trim_suffix("\r"))
@@ -111,8 +105,6 @@ pub fn text_of(block: Block, source: Str) -> Str {
 }
 
 fn lines(source: Str) -> Parts { source.trim_suffix("\n").split('\n') }
-
-fn is_optional(text: Str) -> Bool { words.after_slash(text.trim_suffix("\r")) is not none }
 
 type Controller {
   units: Units? = none,

@@ -2,8 +2,8 @@
 // terms, so they call none of the code that reads a program. They keep no state: each looks back
 // through `so_far`, which is the program up to and including the line in question.
 import ./block { Axes, Block, Cap, Feed, Nanometers, Spindle, Surface }
+import ./block_delete { Switch }
 import ./commands { Command, FeedMode, Motion, Plane, Units }
-import ./gcode { Switch }
 import ./machine { Rpm, ToolNumber }
 import ./safety { lacks_diameter }
 import ./travel { diameters }

@@ -1,14 +1,10 @@
-// Reads a part program, following its modes from line to line as a controller does. No mode is
-// assumed, since what a controller starts in depends on how it's set up.
-import ./arcs { Arc, Circle, Length, Offset }
-import ./block { Axes, Block, Cap, Diameters, Feed, Nanometers, Spindle, Surface }
+// Reads a part program line by line, and has a controller run each.
+import ./block { Block }
 import ./block_delete { Switch, is_optional }
-import ./commands { Command, Direction, FeedMode, Geometry, Given, Motion, Plane, Units }
-import ./machine { Rpm, ToolNumber }
-import ./meaning { block_of, blocks_in, commands_in, cuts, lines_of, lines_run, needs_no_guess }
-import ./positions { Coordinate, Move, Tracker, diameters_between, length_of }
-import ./travel
-import ./words { Number, Refusal }
+import ./commands
+import ./controller { Controller }
+import ./meaning { blocks_in, commands_in, cuts, lines_of, lines_run, needs_no_guess }
+import ./words
 
 pub const max_lines = 1_000_000
 
@@ -45,7 +41,7 @@ pub fn read(source: Str, switch: Switch) -> List<Block> {
   // A program is refused if any of it would have to be guessed, or if it was cut short.
   claim if succeeds { is_whole(all) }
 
-  var blocks = List<Block>(), controller = Controller {}, line = 0
+  var blocks = List<Block>(), controller = Controller.new(), line = 0
   for text in lines(source) {
     invariant 0 <= line <= all.size
       and _rest.remaining() == meaning.without_last(source.bytes, '\n').parts('\n')[line..]
@@ -105,271 +101,3 @@ pub fn text_of(block: Block, source: Str) -> Str {
 }
 
 fn lines(source: Str) -> Parts { source.trim_suffix("\n").split('\n') }
-
-type Controller {
-  units: Units? = none,
-  feed_mode: FeedMode? = none,
-  feed: Feed? = none,
-  cap: Cap? = none,  // None unless G96 is in force.
-  speed: Rpm? = none,
-  runs_spindle: Bool = false,
-  next_tool: ToolNumber?? = none,
-  tool: ToolNumber? = none,
-  plane: Plane? = none,
-  compensates: Bool = false,
-  // The axes along which the cutter is beside the path. The next move takes it back, even if that
-  // comes after G40 or in another plane.
-  off_path: Axes = Axes {},
-  motion: Motion? = none,
-  tracker: Tracker = Tracker {},
-  has_ended: Bool = false,
-}
-
-// Whether it holds what those lines have set.
-spec fn Controller.follows(self, so_far: [Command]) -> Bool {
-  @units == meaning.units(so_far)
-    and @feed_mode == meaning.feed_mode(so_far)
-    and @feed == meaning.feed(so_far)
-    and @cap == meaning.cap(so_far)
-    and @speed == meaning.speed(so_far)
-    and @runs_spindle == meaning.is_turning(so_far)
-    and @next_tool == meaning.selected_tool(so_far)
-    and @tool == meaning.loaded_tool(so_far)
-    and @plane == meaning.plane(so_far)
-    and @compensates == meaning.compensates(so_far)
-    and @off_path
-      == if meaning.offset_plane(so_far) is some(plane) { along(plane) } else { Axes {} }
-    and @motion == meaning.motion(so_far)
-    and @tracker.distance == travel.distance(so_far)
-    and @tracker.center_distance == travel.center_distance(so_far)
-    and @tracker.x_mode == travel.x_mode(so_far)
-    and @tracker.position == travel.end(so_far)
-    and @has_ended == so_far.any(command => command.ends_program)
-    and (@feed is none or @units is not none)
-    and (not @runs_spindle or @speed is not none)
-}
-
-// The words take effect in RS274/NGC's order, whatever their order in the line.
-fn Controller.run(
-  edit self,
-  command: Command,
-  line: Int,
-  earlier: ProofOnly<List<Command>>,
-) -> Block {
-  proved require @follows(earlier) and line >= 0
-  claim if succeeds { @follows(earlier + [command]) }
-  claim if succeeds { result == block_of(earlier + [command], line) }
-  claim if succeeds { meaning.has_what_it_needs(earlier + [command]) }
-
-  if @has_ended { fail Refusal { reason: "comes after the program's end" } }
-
-  @set_speed(command)  // This needs the units from before the line.
-  @set_feed(command)
-  @set_spindle(command)
-  @set_path(command)
-  @has_ended = command.ends_program
-
-  speed = if @runs_spindle { @speed else fail needs("a speed (S)") } else { 0 }
-  (axes, feed) = @move(command)
-  bare_t = if command.changes_tool { none } else { command.next_tool else none }
-  Block { line, tool: @tool, bare_t, spindle: @spindle(command, speed), axes, feed }
-}
-
-fn Controller.set_speed(edit self, command: Command) {
-  changes_units = command.units is not none and command.units != @units
-  if @cap is not none and (command.ends_surface_speed or changes_units) { @speed = none }
-  if command.ends_surface_speed { @cap = none }
-  if command.starts_surface_speed { @cap = read_cap(command) }
-
-  if @cap is not none and command.speed is not none {
-    if changes_units { fail read_before_units("an S") }
-    if @units is none { fail needs("units (G20 or G21)") }
-  }
-
-  @speed = command.speed else @speed
-}
-
-// For a line that has G96.
-fn read_cap(command: Command) -> Cap {
-  if command.ends_surface_speed {
-    fail Refusal { reason: "has both G96 and G97, so remove one" }
-  }
-
-  if command.compensates == true {
-    fail Refusal {
-      reason: "has G96 beside G41 or G42, which also read D, so give each its own line",
-    }
-  }
-
-  if command.speed is none {
-    fail Refusal { reason: "needs a surface speed (S) beside its G96" }
-  }
-
-  if command.d is :just(number)
-      and words.to_whole(number) is some(rpm)
-      and Cap.of(rpm) is some(cap) {
-    return cap
-  }
-
-  fail Refusal { reason: "needs one cap (D) beside its G96, in whole rpm from 1 to 1000000" }
-}
-
-// Follows the tool through the line, since under G96 the speed depends on where it goes.
-fn Controller.spindle(edit self, command: Command, speed: Rpm) -> Spindle {
-  motion = if not command.goes_home and @is_move(command) { @motion } else { none }
-  move = @tracker.follow(command, @units, motion)
-  cap = @cap else return :fixed(speed)
-
-  diameters = match motion {
-    none | some(:rapid) => move.diameters()
-    some(:straight) => some(move.diameters() else fail unknown_x())
-    some(:arc(direction)) => some(@arc_diameters(command.geometry, move, direction))
-    some(:drilling) => {
-      fail Refusal { reason: "has a drilling cycle under G96, so give it a fixed speed with G97" }
-    }
-  }
-
-  if not @runs_spindle { return :fixed(0) }
-  nm_per_unit = if @units is some(:inches) { 304_800_000 } else { 1_000_000_000 }
-  :surface(Box.of(Surface { speed: speed * nm_per_unit, cap, diameters }))
-}
-
-fn Controller.arc_diameters(self, said: Geometry, move: Move, direction: Direction) -> Diameters {
-  (some(start_x), some(end_x)) = (move.start.x, move.end.x) else fail unknown_x()
-  (some(start_z), some(end_z)) = (move.start.z, move.end.z)
-    else fail bad_arc("where Z is unknown, so first give Z in a G90 move")
-  if @plane != :zx { fail bad_arc("outside the ZX plane, so set G18") }
-  if said.has_p { fail bad_arc("with P, so give each turn its own line") }
-
-  end = Offset { x: arc_length(end_x - start_x), z: arc_length(end_z - start_z) }
-  match Arc { end, circle: @circle(said), direction }.path() {
-    :within(reach) => diameters_between(start_x + reach.low, start_x + reach.high)
-    :off_its_circle => fail bad_arc("whose end is over 0.05 mm off its circle, so mend one of them")
-    :on_any_circle => fail bad_arc("that ends where it starts, so give it I and K in place of R")
-  }
-}
-
-fn Controller.circle(self, said: Geometry) -> Circle {
-  has_center = said.i is not :absent or said.k is not :absent
-  match (length_of(said.r, @units), @to_center(said.i), @to_center(said.k)) {
-    (some(radius), _, _) if not has_center => :with_radius(arc_length(radius))
-    (_, some(x), some(z)) if has_center and said.r is :absent => {
-      if @tracker.center_distance != :just(:incremental) {
-        fail bad_arc("with I and K, so set G91.1")
-      }
-
-      :around(Offset { x: arc_length(x), z: arc_length(z) })
-    }
-    else => fail bad_arc("that needs either one R, or one I, one K or one of each")
-  }
-}
-
-// An I or a K that's left out is 0.
-fn Controller.to_center(self, word: Given<Number>) -> Coordinate? {
-  if word is :absent { 0 } else { length_of(word, @units) }
-}
-
-fn arc_length(nanometers: i128) -> Length {
-  Length.of(nanometers) else fail bad_arc("of over a million kilometers")
-}
-
-fn bad_arc(fault: Str) -> Refusal { Refusal { reason: "has an arc under G96 {fault}" } }
-
-fn unknown_x() -> Refusal {
-  Refusal {
-    reason: "cuts under G96 where X is unknown, so first give X in a G90 move, with units and G7 or G8 set",
-  }
-}
-
-fn Controller.set_feed(edit self, command: Command) {
-  (units, mode) = (command.units else @units, command.feed_mode else @feed_mode)
-
-  // RS274/NGC reads this F in the old units, or in whichever the controller was left in.
-  if command.feed is not none and units != @units { fail read_before_units("an F") }
-
-  // Controllers disagree on what the last F means after such a change.
-  if units != @units or mode != @feed_mode { @feed = none }
-  @units = units
-  @feed_mode = mode
-
-  if command.feed is some(number) {
-    @feed = to_feed(
-      number,
-      units else fail needs("units (G20 or G21)"),
-      mode else fail needs("a feed mode (G94 or G95)"),
-    )
-  }
-}
-
-// Returns none for F0.
-fn to_feed(number: Number, units: Units, mode: FeedMode) -> Feed? {
-  if number == 0 { return none }
-
-  some(some(length)) = number.units.checked_mul(units.nm_per_last_place())
-      .map(nm => Nanometers.of(nm))
-    else fail Refusal { reason: "has a feed of over a kilometer" }
-  match mode {
-    :per_minute => :per_minute(length)
-    :per_revolution => :per_revolution(length)
-  }
-}
-
-fn Controller.set_spindle(edit self, command: Command) {
-  if command.next_tool is not none { @next_tool = command.next_tool }
-  if command.changes_tool {
-    @tool = @next_tool else fail needs("a tool (T)")
-    @runs_spindle = false
-  }
-
-  @runs_spindle = command.runs_spindle else @runs_spindle
-}
-
-fn Controller.set_path(edit self, command: Command) {
-  @plane = command.plane else @plane
-  @compensates = command.compensates else @compensates
-  if command.cancels_motion { @motion = none }
-  @motion = command.motion else @motion
-}
-
-// Returns the axes that the line may move, and its feed if it cuts.
-fn Controller.move(edit self, command: Command) -> (Axes, Feed?) {
-  if command.goes_home {
-    if command.motion is some(motion) and motion is not :rapid {
-      fail Refusal { reason: "has both a return to home and a cut" }
-    }
-
-    return (command.axes, none)
-  }
-
-  if not @is_move(command) { return (Axes {}, none) }
-  motion = @motion else fail needs("a kind of move (such as G0 or G1)")
-
-  // These move axes that the line needn't name.
-  var axes = command.axes
-  axes.add(@off_path)
-  if motion is :arc(_) or @compensates { axes.add(along(@known_plane())) }
-  if motion is :drilling { axes.add(across(@known_plane())) }
-  @off_path = if @compensates { along(@known_plane()) } else { Axes {} }
-
-  (axes, if motion is :rapid { none } else { some(@feed else fail needs("a feed (F)")) })
-}
-
-// A full circle, or a hole where the tool already is, names no axis.
-fn Controller.is_move(self, command: Command) -> Bool {
-  command.axes != Axes {}
-    or command.motion is some(:arc(_) | :drilling)
-    or (command.has_arc_or_cycle_words and @motion is some(:arc(_) | :drilling))
-}
-
-fn Controller.known_plane(self) -> Plane { @plane else fail needs("a plane (G17, G18 or G19)") }
-
-fn along(plane: Plane) -> Axes { Axes { x: plane != :yz, y: plane != :zx, z: plane != :xy } }
-fn across(plane: Plane) -> Axes { Axes { x: plane == :yz, y: plane == :zx, z: plane == :xy } }
-
-fn read_before_units(word: Str) -> Refusal {
-  Refusal {
-    reason: "has {word} that would be read before its G20 or G21, so set the units on an earlier line",
-  }
-}
-
-fn needs(what: Str) -> Refusal { Refusal { reason: "needs {what} to be set" } }

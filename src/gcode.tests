@@ -23,7 +23,7 @@ test "a block has the modes that earlier lines set" {
     line: 6,
     tool: 1,
     spindle: :fixed(1_000),
-    axes: Axes { y: true },
+    axes: block.Axes { y: true },
     feed: :per_minute(100_000_000),
   }
 }
@@ -132,7 +132,7 @@ fn spindle_in(steps: Str) -> Text {
   blocks = read(under_g96(steps), :off)
   match blocks[blocks.size - 2].spindle {
     :fixed(rpm) => "{rpm} rpm"
-    :surface(Surface { speed, cap, diameters }) => {
+    :surface(block.Surface { speed, cap, diameters }) => {
       passed = diameters.map(it => "{it.least / 1_000_000}-{it.most / 1_000_000}") else "?"
       "{speed / 1_000_000} at {passed} up to {cap}"
     }

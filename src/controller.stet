@@ -1,11 +1,11 @@
 // Follows a program's modes from line to line, as a machine's controller does. No mode is assumed,
 // since what a controller starts in depends on how it's set up.
-import ./arcs { Arc, Circle, Length, Offset }
 import ./block { Axes, Block, Cap, Diameters, Feed, Nanometers, Spindle, Surface }
-import ./commands { Command, Direction, FeedMode, Geometry, Given, Motion, Plane, Units }
+import ./commands { Command, FeedMode, Motion, Plane, Units }
 import ./machine { Rpm, ToolNumber }
 import ./meaning { block_of }
-import ./positions { Coordinate, Move, Tracker, diameters_between, length_of }
+import ./positions { Tracker }
+import ./surface_speed { ArcModes }
 import ./travel
 import ./words { Number, Refusal }
 
@@ -70,21 +70,23 @@ pub fn Controller.run(
 
   @set_speed(command)  // This needs the units from before the line.
   @set_feed(command)
-  @set_spindle(command)
+  @set_tool(command)
+  @start_or_stop_spindle(command)
   @set_path(command)
   @has_ended = command.ends_program
 
   speed = if @runs_spindle { @speed else fail needs("a speed (S)") } else { 0 }
   (axes, feed) = @move(command)
+  diameters = @track_position(command)
   bare_t = if command.changes_tool { none } else { command.next_tool else none }
-  Block { line, tool: @tool, bare_t, spindle: @spindle(command, speed), axes, feed }
+  Block { line, tool: @tool, bare_t, spindle: @spindle(speed, diameters), axes, feed }
 }
 
 fn Controller.set_speed(edit self, command: Command) {
   changes_units = command.units is not none and command.units != @units
   if @cap is not none and (command.ends_surface_speed or changes_units) { @speed = none }
   if command.ends_surface_speed { @cap = none }
-  if command.starts_surface_speed { @cap = read_cap(command) }
+  if command.starts_surface_speed { @cap = surface_speed.read_cap(command) }
 
   if @cap is not none and command.speed is not none {
     if changes_units { fail read_before_units("an S") }
@@ -92,98 +94,6 @@ fn Controller.set_speed(edit self, command: Command) {
   }
 
   @speed = command.speed else @speed
-}
-
-// For a line that has G96.
-fn read_cap(command: Command) -> Cap {
-  if command.ends_surface_speed {
-    fail Refusal { reason: "has both G96 and G97, so remove one" }
-  }
-
-  if command.compensates == true {
-    fail Refusal {
-      reason: "has G96 beside G41 or G42, which also read D, so give each its own line",
-    }
-  }
-
-  if command.speed is none {
-    fail Refusal { reason: "needs a surface speed (S) beside its G96" }
-  }
-
-  if command.d is :just(number)
-      and words.to_whole(number) is some(rpm)
-      and Cap.of(rpm) is some(cap) {
-    return cap
-  }
-
-  fail Refusal { reason: "needs one cap (D) beside its G96, in whole rpm from 1 to 1000000" }
-}
-
-// Follows the tool through the line, since under G96 the speed depends on where it goes.
-fn Controller.spindle(edit self, command: Command, speed: Rpm) -> Spindle {
-  motion = if not command.goes_home and @is_move(command) { @motion } else { none }
-  move = @tracker.follow(command, @units, motion)
-  cap = @cap else return :fixed(speed)
-
-  diameters = match motion {
-    none | some(:rapid) => move.diameters()
-    some(:straight) => some(move.diameters() else fail unknown_x())
-    some(:arc(direction)) => some(@arc_diameters(command.geometry, move, direction))
-    some(:drilling) => {
-      fail Refusal { reason: "has a drilling cycle under G96, so give it a fixed speed with G97" }
-    }
-  }
-
-  if not @runs_spindle { return :fixed(0) }
-  nm_per_unit = if @units is some(:inches) { 304_800_000 } else { 1_000_000_000 }
-  :surface(Box.of(Surface { speed: speed * nm_per_unit, cap, diameters }))
-}
-
-fn Controller.arc_diameters(self, said: Geometry, move: Move, direction: Direction) -> Diameters {
-  (some(start_x), some(end_x)) = (move.start.x, move.end.x) else fail unknown_x()
-  (some(start_z), some(end_z)) = (move.start.z, move.end.z)
-    else fail bad_arc("where Z is unknown, so first give Z in a G90 move")
-  if @plane != :zx { fail bad_arc("outside the ZX plane, so set G18") }
-  if said.has_p { fail bad_arc("with P, so give each turn its own line") }
-
-  end = Offset { x: arc_length(end_x - start_x), z: arc_length(end_z - start_z) }
-  match Arc { end, circle: @circle(said), direction }.path() {
-    :within(reach) => diameters_between(start_x + reach.low, start_x + reach.high)
-    :off_its_circle => fail bad_arc("whose end is over 0.05 mm off its circle, so mend one of them")
-    :on_any_circle => fail bad_arc("that ends where it starts, so give it I and K in place of R")
-  }
-}
-
-fn Controller.circle(self, said: Geometry) -> Circle {
-  has_center = said.i is not :absent or said.k is not :absent
-  match (length_of(said.r, @units), @to_center(said.i), @to_center(said.k)) {
-    (some(radius), _, _) if not has_center => :with_radius(arc_length(radius))
-    (_, some(x), some(z)) if has_center and said.r is :absent => {
-      if @tracker.center_distance != :just(:incremental) {
-        fail bad_arc("with I and K, so set G91.1")
-      }
-
-      :around(Offset { x: arc_length(x), z: arc_length(z) })
-    }
-    else => fail bad_arc("that needs either one R, or one I, one K or one of each")
-  }
-}
-
-// An I or a K that's left out is 0.
-fn Controller.to_center(self, word: Given<Number>) -> Coordinate? {
-  if word is :absent { 0 } else { length_of(word, @units) }
-}
-
-fn arc_length(nanometers: i128) -> Length {
-  Length.of(nanometers) else fail bad_arc("of over a million kilometers")
-}
-
-fn bad_arc(fault: Str) -> Refusal { Refusal { reason: "has an arc under G96 {fault}" } }
-
-fn unknown_x() -> Refusal {
-  Refusal {
-    reason: "cuts under G96 where X is unknown, so first give X in a G90 move, with units and G7 or G8 set",
-  }
 }
 
 fn Controller.set_feed(edit self, command: Command) {
@@ -219,13 +129,14 @@ fn to_feed(number: Number, units: Units, mode: FeedMode) -> Feed? {
   }
 }
 
-fn Controller.set_spindle(edit self, command: Command) {
+fn Controller.set_tool(edit self, command: Command) {
   if command.next_tool is not none { @next_tool = command.next_tool }
-  if command.changes_tool {
-    @tool = @next_tool else fail needs("a tool (T)")
-    @runs_spindle = false
-  }
+  if command.changes_tool { @tool = @next_tool else fail needs("a tool (T)") }
+}
 
+// M6 stops it, unless the same line starts it again.
+fn Controller.start_or_stop_spindle(edit self, command: Command) {
+  if command.changes_tool { @runs_spindle = false }
   @runs_spindle = command.runs_spindle else @runs_spindle
 }
 
@@ -257,6 +168,24 @@ fn Controller.move(edit self, command: Command) -> (Axes, Feed?) {
   @off_path = if @compensates { along(@known_plane()) } else { Axes {} }
 
   (axes, if motion is :rapid { none } else { some(@feed else fail needs("a feed (F)")) })
+}
+
+// Follows the tool through every line, since a later G96 starts from wherever it is. Under G96,
+// this returns the diameters that it passes, and refuses a cut whose path isn't known.
+fn Controller.track_position(edit self, command: Command) -> Diameters? {
+  motion = if not command.goes_home and @is_move(command) { @motion } else { none }
+  move = @tracker.follow(command, @units, motion)
+  if @cap is none { return none }
+
+  modes = ArcModes { units: @units, plane: @plane, center_distance: @tracker.center_distance }
+  surface_speed.diameters(command.geometry, motion, move, modes)
+}
+
+fn Controller.spindle(self, speed: Rpm, diameters: Diameters?) -> Spindle {
+  if not @runs_spindle { return :fixed(0) }
+  cap = @cap else return :fixed(speed)
+  nm_per_unit = if @units is some(:inches) { 304_800_000 } else { 1_000_000_000 }
+  :surface(Box.of(Surface { speed: speed * nm_per_unit, cap, diameters }))
 }
 
 // A full circle, or a hole where the tool already is, names no axis.

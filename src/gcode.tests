@@ -1,3 +1,4 @@
+import ./block { Axes, Surface }
 import ./samples { source_of }
 
 const preamble: Str = "G21 G94 G17\nT1 M6 S1000 M3 F100"
@@ -23,7 +24,7 @@ test "a block has the modes that earlier lines set" {
     line: 6,
     tool: 1,
     spindle: :fixed(1_000),
-    axes: block.Axes { y: true },
+    axes: Axes { y: true },
     feed: :per_minute(100_000_000),
   }
 }
@@ -132,7 +133,7 @@ fn spindle_in(steps: Str) -> Text {
   blocks = read(under_g96(steps), :off)
   match blocks[blocks.size - 2].spindle {
     :fixed(rpm) => "{rpm} rpm"
-    :surface(block.Surface { speed, cap, diameters }) => {
+    :surface(Surface { speed, cap, diameters }) => {
       passed = diameters.map(it => "{it.least / 1_000_000}-{it.most / 1_000_000}") else "?"
       "{speed / 1_000_000} at {passed} up to {cap}"
     }

@@ -3,12 +3,11 @@ import json { Json }
 import ./block { Block }
 import ./block_delete { Switch }
 import ./gcode
-import ./limits { Demand, Limit, Rate, demand }
+import ./limits { Demand, Limit, Rate }
 import ./machine { Machine }
 import ./meaning { blocks_in, blocks_of, commands_in, lines_of, lines_run }
-import ./overrides { Offense, Range, Region, Verdict }
+import ./overrides { Range, Region, Verdict }
 import ./safety { are_safe, blamed_tool, is_first_broken, is_safe_all_along, lacks_diameter }
-import ./speeds { Speeds }
 
 pub type Finding = safe(Range) | unsafe(Problem)
 pub Finding is Json { tag = :member("status") }
@@ -71,35 +70,33 @@ pub fn find(source: Str, machine: Machine) -> Finding {
     }
   }
 
-  // One run's blocks are dropped before the next is read, since a request has no room for both.
+  // The program is run with the switch off and then on, and each run narrows the same region. The
+  // first's blocks are dropped before the second's are read, since a request has no room for both.
   var region = Region.of_knobs(machine)
-  verdict = region.judge(gcode.read(source, :off), machine, proof_only([]))
-  if gcode.has_optional_line(source) {
-    skipping = gcode.read(source, :on)
-    if verdict is :safe(_) {
-      both = region.judge(skipping, machine, proof_only(blocks_in(lines_run(source, :off))))
-      return finding_of(both, source, :on, machine)
-    }
-  }
+  first = region.judge(gcode.read(source, :off), machine, proof_only([]))
+  if not gcode.has_optional_line(source) { return finding_of(first, source, :off) }
 
-  finding_of(verdict, source, :off, machine)
+  // Even an unsafe program is read both ways, so that it's refused here if storing it would be.
+  skipping = gcode.read(source, :on)
+  if first is :unsafe(_) { return finding_of(first, source, :off) }
+
+  both = region.judge(skipping, machine, proof_only(blocks_in(lines_run(source, :off))))
+  finding_of(both, source, :on)
 }
 
-fn finding_of(verdict: Verdict, source: Str, switch: Switch, machine: Machine) -> Finding {
+// `switch` is as it was set for the run that ended in this verdict.
+fn finding_of(verdict: Verdict, source: Str, switch: Switch) -> Finding {
   proved require if verdict is :unsafe(offense) { 1 <= offense.block.line <= lines_of(source).size }
 
   match verdict {
     :safe(range) => :safe(range)
-    :unsafe(Offense { block, limit }) => {
-      unmet = demand(limit, block, Speeds.of(block), machine, overrides.tool_in_use(block, machine))
-      :unsafe(Problem {
-        line: block.line,
-        block: gcode.text_of(block, source),
-        tool: if unmet is :missing_tool(tool) { tool } else { block.tool },
-        limit,
-        reason: switch.explain(reason(unmet)),
-      })
-    }
+    :unsafe(offense) => :unsafe(Problem {
+      line: offense.block.line,
+      block: gcode.text_of(offense.block, source),
+      tool: offense.tool(),
+      limit: offense.limit,
+      reason: switch.explain(reason(offense.unmet)),
+    })
   }
 }
 

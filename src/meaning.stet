@@ -52,6 +52,8 @@ pub spec fn blocks_in(lines: [List<u8>]) -> [Block] {
     every block in result { block.feed is none or not lacks_diameter(block) }
   }
 
+  // Each T without M6 ends up in a block. That's how `findings.find` gets from the blocks being
+  // safe to its claim about the text: that no such T names a tool which the machine doesn't have.
   claim every line in commands_in(lines) {
     if bare_t(line) is some(number) { result.any(block => block.bare_t == number) }
   }

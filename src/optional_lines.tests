@@ -56,6 +56,10 @@ test "a fault with every line run is reported first" {
   expect outcome("/F0.2|G1 Z-30|G33") == "refused: 6 has G33, which isn't supported"
 }
 
+test "a program that can't be read with its lines skipped is refused, even if it's unsafe too" {
+  expect outcome("/F0.3|G1 Z-30") == "refused: 5 needs a feed (F) to be set {skipped}"
+}
+
 test "optional lines that undo what they set are run or skipped together" {
   expect outcome("G1 Z-30 F0.2|/M5|/M0 (measure)|/M3|Z-32") == "80-120 80-120"
   expect outcome("G1 Z-30 F0.2|/S500|/Z-31 F0.4|/S1000 F0.2|Z-32") == "80-120 80-120"

@@ -1,8 +1,8 @@
 // Works out a program's safe override range on a machine.
 import ./block { Block }
 import ./limits { Bound, Demand, Knobs, Limit, Rate, demand }
-import ./machine { Machine, Percent, Settings, Tool, top_percent }
-import ./safety { are_safe, is_even_share, is_first_broken, is_safe, is_usable, keeps }
+import ./machine { Machine, Percent, Settings, Tool, ToolNumber, top_percent }
+import ./safety { are_safe, blamed_tool, is_even_share, is_first_broken, is_safe, is_usable, keeps }
 import ./speeds { Speeds }
 
 // Any feed setting may be combined with any spindle setting.
@@ -36,7 +36,18 @@ pub spec fn Range.is_shared_for(self, blocks: [Block], machine: Machine) -> Bool
   }
 }
 
-pub data Offense { block: Block, limit: Limit }
+// A block that's unsafe, and what the limit that it breaks demands of it.
+pub data Offense { block: Block, limit: Limit, unmet: Demand } where not unmet.is_met()
+
+// The tool that's missing, if that's the fault, or else the one in use.
+pub fn Offense.tool(self) -> ToolNumber? {
+  if @unmet is :missing_tool(tool) { tool } else { @block.tool }
+}
+
+// It names the first limit that its block breaks, and the right tool.
+spec fn Offense.is_right_for(self, machine: Machine) -> Bool {
+  is_first_broken(@limit, @block, machine) and @tool() == blamed_tool(@block, machine)
+}
 
 pub type Verdict = safe(Range) | unsafe(Offense)
 
@@ -60,22 +71,20 @@ pub fn Region.judge(
   claim if result is :safe(_) { @suits(blocks, machine) }
 
   // The offending block is the first unsafe one, and the limit is the first that it breaks.
-  claim if result is :unsafe(Offense { block, limit }) {
-    is_first_broken(limit, block, machine) and any at in 0..more.size {
-      more[at] == block and are_safe(earlier + more[..at], machine, 100, 100)
+  claim if result is :unsafe(offense) {
+    offense.is_right_for(machine) and any at in 0..more.size {
+      more[at] == offense.block and are_safe(earlier + more[..at], machine, 100, 100)
     }
   }
 
   for at, block in more {
     invariant @suits(earlier + more[..at], machine)
 
-    if @add_block(block, machine) is some(limit) { return :unsafe(Offense { block, limit }) }
+    if @add_block(block, machine) is some(offense) { return :unsafe(offense) }
   }
 
   :safe(@range())
 }
-
-pub fn tool_in_use(block: Block, machine: Machine) -> Tool? { machine.tools.get(try block.tool) }
 
 // ## The safe pairs
 // Each demand bounds the feed setting, the spindle setting or their product. So however long a
@@ -121,8 +130,8 @@ fn Region.has(self, feed: Percent, spindle: Percent) -> Bool {
 }
 
 // Leaves only the pairs that suit the block too, or returns the first limit that it breaks.
-fn Region.add_block(edit self, block: Block, machine: Machine) -> Limit? {
-  claim if result is some(limit) { is_first_broken(limit, block, machine) }
+fn Region.add_block(edit self, block: Block, machine: Machine) -> Offense? {
+  claim if result is some(offense) { offense.block == block and offense.is_right_for(machine) }
   claim if result is none { is_safe(block, machine, 100, 100) }
   claim if result is none {
     every feed: Percent, spindle: Percent {
@@ -150,12 +159,14 @@ fn Region.add_block(edit self, block: Block, machine: Machine) -> Limit? {
       wanted.is_met_at(feed, spindle) == keeps(limit, block, machine, feed, spindle)
     }
 
-    if not wanted.is_met() { return limit }
+    if not wanted.is_met() { return Offense { block, limit, unmet: wanted } }
     @add_demand(wanted)
   }
 
   none
 }
+
+fn tool_in_use(block: Block, machine: Machine) -> Tool? { machine.tools.get(try block.tool) }
 
 fn Region.add_demand(edit self, wanted: Demand) {
   require wanted.is_met()

@@ -19,14 +19,10 @@ import ./machines
 import ./programs
 import ./ranges
 import ./shops
+import ./whole_program
 
 fn add_routes(edit router: http.Router<Text>) {
-  // A route that takes megabytes, or works for minutes, isn't stopped for one slow step.
-  claim before http.Router.with(_, options, _) {
-    if (options.max_body else 0) > 1 << 20 or (options.time_limit else 0s) > 1m {
-      options.cpu is some(step) and step >= 5s
-    }
-  }
+  claim before http.Router.with(_, options, _) { whole_program.outlasts_a_slow_step(options) }
 
   accounts.add_routes(edit router)
   shops.add_routes(edit router)

@@ -11,25 +11,21 @@ import ./access { ProgramEditor, Programmer }
 import ./conditions { Conditions }
 import ./gcode
 import ./names { Name }
+import ./whole_program
 
 pub fn add_routes(edit router: http.Router<Text>) {
   router.query("GET /shops/:shop/programs", list_programs)
   router.change("DELETE /shops/:shop/programs/:name", remove_program)
-  router.with(whole_program, group => group.query("GET /shops/:shop/programs/:name", show_program))
-  router.with(http.Options { ..whole_program, max_body: max_program_bytes }, group => {
+  router.with(
+    whole_program.options,
+    group => group.query("GET /shops/:shop/programs/:name", show_program),
+  )
+  router.with(http.Options { ..whole_program.options, max_body: max_program_bytes }, group => {
     group.change_after("PUT /shops/:shop/programs/:name", check_upload, save_program)
   })
 }
 
 const max_program_bytes = 16 << 20
-
-pub const time_limit: Duration = 2m
-
-// For the routes that hold a whole program, which can take more than a request's share of a core.
-// A route that has its own time limit may do that even while the server is busy, and `cpu` then
-// limits each stretch between pauses. Copying a text, or growing or dropping its blocks, can't be
-// paused, and takes over the usual 250 ms when many requests want memory at once.
-pub const whole_program: http.Options = http.Options { time_limit, cpu: 10s }
 
 data Summary is Json, Row { name: Text, revision: Int, sha256: Text }
 
@@ -58,16 +54,10 @@ fn check_upload(
   wanted = conditions.read(request)
   source = body.bytes.utf8() else fail error.new(422, "it isn't UTF-8", code: "unreadable_program")
   request.compute(() => {
-    gcode.check(source) catch e { fail refusal(e) }
+    gcode.check(source) catch e { fail whole_program.refusal(e) }
   })
 
   Upload { name, source, wanted }
-}
-
-pub fn refusal(unreadable: gcode.Unreadable) -> error.Error {
-  refused = error.new(422, "a line can't be read", code: "unreadable_program")
-  values: List<(Text, Text)> = [("line", "{unreadable.line}"), ("reason", unreadable.reason)]
-  error.with_sentence(refused, `line {line} {reason}`, values)
 }
 
 data Saved is Json, Row { revision: Int, sha256: Text }

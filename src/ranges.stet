@@ -13,10 +13,10 @@ import ./access { Programmer }
 import ./findings { Finding }
 import ./machine_rows
 import ./names { Name }
-import ./programs
+import ./whole_program
 
 pub fn add_routes(edit router: http.Router<Text>) {
-  router.with(programs.whole_program, group => {
+  router.with(whole_program.options, group => {
     group.read_with_access("GET /shops/:shop/machines/:id/ranges/:program", show_to_programmer)
     group.with(access.for_controllers, keyed => {
       keyed.read_with_access("GET /controller/ranges/:program", show_to_controller)
@@ -127,7 +127,7 @@ fn work_out(request: Request, shop: owned.Tenant, pairing: Pairing) -> Finding {
 
   // It may have been stored by hand, or by a release that refused less.
   request.compute(() => {
-    findings.find(source, pairing.stored.machine) catch e { fail programs.refusal(e) }
+    findings.find(source, pairing.stored.machine) catch e { fail whole_program.refusal(e) }
   })
 }
 
@@ -141,6 +141,6 @@ fn in_turn(shop: owned.Tenant, work: fn() -> Finding fails error.Error) -> Findi
 }
 
 fn in_slot(key: Str, count: Int, work: fn() -> Finding fails error.Error) -> Finding {
-  slots.run_when_free(key, () => count, programs.time_limit, work)
+  slots.run_when_free(key, () => count, whole_program.time_limit, work)
     else fail error.new(503, code: "busy")
 }

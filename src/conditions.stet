@@ -1,8 +1,9 @@
 // What a caller may ask of the stored program, before a store or a removal replaces it.
 import error
+import sql
 import server/http
 
-pub data Conditions {
+pub type Conditions {
   sha256: Text?,           // From If-Match. It needs a stored text with this digest.
   needs_no_program: Bool,  // From If-None-Match.
 }
@@ -30,11 +31,13 @@ fn digest_in(tag: Str) -> Str {
   fail error.bad_request("If-Match has to be 64 lower-case hex digits, in quotes")
 }
 
-// `stored` is the digest of the program that has the name, if there is one.
-pub fn Conditions.check(self, stored: Text?) {
-  if @needs_no_program and stored is not none { fail unmet() }
-  if @sha256 is not none and @sha256 != stored { fail unmet() }
+// Whether the row `program` may be replaced or removed. It's SQL so that an insert can ask it too,
+// of a row that another caller has only just added.
+pub fn Conditions.are_met_by_row(self) -> sql.Fragment<Conditions> {
+  "(not {@needs_no_program} and program.sha256 = coalesce({@sha256}, program.sha256))"
 }
+
+pub fn Conditions.need_a_program(self) -> Bool { @sha256 is not none }
 
 pub fn unmet() -> error.Error {
   error.new(412, "the stored program isn't the one that was expected", code: "program_changed")

@@ -67,15 +67,18 @@ Saved is row_ids.Searchable { skip sha256 }
 
 fn save_program(caller: ProgramEditor, edit tx: Tx, upload: Upload) -> Saved {
   wanted = upload.wanted
-  if wanted.sha256 is not none { wanted.check(lock_program(edit tx, caller, upload.name)) }
 
-  // A name that's free has no row to lock, so it's the insert that finds out whether it still is.
+  // The insert takes any name that's free, so a program that has to be there is locked first.
+  if wanted.need_a_program() and lock_and_test(edit tx, caller, upload.name, wanted) != true {
+    fail conditions.unmet()
+  }
+
   tx.execute_one<Saved>("""
     insert into {access.editable_programs(caller)} (name, source)
     values ({upload.name}, {upload.source})
     on conflict (shop_id, name) do update
     set source = excluded.source, revision = program.revision + 1
-    where not {wanted.needs_no_program}
+    where {wanted.are_met_by_row()}
     returning revision, sha256
     """)
     else fail conditions.unmet()
@@ -83,12 +86,13 @@ fn save_program(caller: ProgramEditor, edit tx: Tx, upload: Upload) -> Saved {
 
 fn remove_program(caller: ProgramEditor, edit tx: Tx, request: http.Request, name: Name) {
   wanted = conditions.read(request)
-  wanted.check(error.found(lock_program(edit tx, caller, name)))
+  if not error.found(lock_and_test(edit tx, caller, name, wanted)) { fail conditions.unmet() }
   tx.must_change("delete from {access.editable_programs(caller)} where name = {name}")
 }
 
-// Returns the digest of its latest text, which nobody else can then change until the commit.
-fn lock_program(edit tx: Tx, caller: ProgramEditor, name: Name) -> Text? {
+// Returns whether the program's latest text meets the conditions, or none if there's no program.
+// Nobody else can then change it until the commit.
+fn lock_and_test(edit tx: Tx, caller: ProgramEditor, name: Name, wanted: Conditions) -> Bool? {
   programs = access.editable_programs(caller)
-  tx.one<Text>("select sha256 from {programs} where name = {name} for update")
+  tx.one<Bool>("select {wanted.are_met_by_row()} from {programs} where name = {name} for update")
 }

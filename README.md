@@ -1,19 +1,11 @@
 # Safe Override Range Cache
 
-An HTTP service on Postgres that reports how far an operator may turn the feed and spindle override knobs, for a part program on a machine. In a feed-per-revolution block the two overrides multiply, and the range allows for that. Each range is kept in memory until its program, machine or tool table changes.
+A machine's operator can turn its feed and spindle override knobs, but a percentage that's harmless on one machine can break a tool on another. This HTTP service says how far the knobs may be turned. Programmers store their shop's part programs, machines and tool tables in it. A machine's controller then asks about a program, and gets a range of whole percentages for each knob, or else the block that's unsafe even at 100%.
 
-## Running it
-`stet build` writes tmp/main. It needs Postgres 14 or later, and makes its own tables. Any number of copies can share a database.
+In a feed-per-revolution block the two overrides multiply, and the range allows for that. The data is in Postgres, and each range is kept in memory until its program, machine or tool table changes.
 
-    DATABASE_URL=postgres://app@localhost/overrides tmp/main
-
-To upgrade from a release whose reports have no `program_sha256`, stop every copy first. The next start rewrites the table of programs to add their digests, which takes a few seconds for each GiB, and fails if the table is in use.
-
-It listens on `HOST` (127.0.0.1) and `PORT` (8080). Set `HOSTS` to its names when you deploy it.
-
-**Anyone who can reach the service can sign up,** and the quotas let each account store 100 GiB. So deploy it where only people you trust can reach it, or have a proxy restrict `POST /signup`.
-
-To try it:
+## Trying it
+Start the server with `stet run`, which also starts the installed Postgres for it. Then run these commands in another shell. They sign up, add a lathe, store a five-line program, and fetch its range with a key for the lathe's controller. They need Python 3, and curl 7.82 or later.
 
     url=http://127.0.0.1:8080
     field() { python3 -c "import json, sys; print(json.load(sys.stdin)['$1'])"; }
@@ -26,20 +18,38 @@ To try it:
       "limits": {"min_rpm": 50, "max_rpm": 4000, "max_feed_x": 3000, "max_feed_z": 6000,
                  "feed_knob": {"min": 0, "max": 200}, "spindle_knob": {"min": 50, "max": 150}},
       "tools": [{"number": 1, "max_rpm": 3000, "min_feed": 128, "max_feed": 288}]}' | field id)
-    printf 'G21 G95\nT1 M6\nS1000 M3\nG1 Z-30 F0.2\nM30\n' | ann -X PUT $shop/programs/shaft --data-binary @-
+    printf 'G21 G95\nT1 M6\nS1000 M3\nG1 Z-30 F0.2\nM30\n' | ann -X PUT $shop/programs/shaft --data-binary @- >/dev/null
 
     key=$(ann $lathe/keys --json '{"label": "panel", "password": "a long password"}' | field key)
-    curl -s -H "Authorization: Bearer $key" $url/controller/ranges/shaft
+    curl -s -w '\n' -H "Authorization: Bearer $key" $url/controller/ranges/shaft
 
-The cut is at 200 mm/min, and the tool allows 288, which is 120% of 120% of that:
+They print this report. The cut is at 200 mm/min, and the tool allows 288, which is 120% of 120% of that.
 
     {"status":"safe","program_revision":1,"program_sha256":"ccbe0ee171d99d7527c6a00d0f95f31ab8172d8edafc0953024ad88f018cb62c","machine_revision":1,"feed":{"min":80,"max":120},"spindle":{"min":80,"max":120}}
 
-With F0.3 there's no range. The reply is still a 200, so a controller has to look at `status`:
+If you store the program again with F0.3, and fetch it again, there's no range. The reply is still a 200, so a controller has to look at `status`.
 
     {"status":"unsafe","program_revision":2,"program_sha256":"9f25a464ed5ce516f4ce79faec10cc858a92d1a0f08c8254ceb5dcaf378bfffe","machine_revision":1,"line":4,"block":"G1 Z-30 F0.3","tool":1,"limit":"tool_max_feed","reason":"300 mm/min is over the maximum of 288 mm/min"}
 
 **Before it uses a range, a controller has to compare `program_sha256` with the SHA-256 of the text that it has loaded.** If they differ, the range is for another text, even if the name and revisions are the same. It's the digest of the exact bytes that were stored, line ends included, in lower-case hex, as `sha256sum` prints it.
+
+## Deploying it
+`stet build` writes tmp/main. It needs Postgres 14 or later, and makes its own tables. Any number of copies can share a database.
+
+    DATABASE_URL=postgres://app@localhost/overrides tmp/main
+
+It listens on `HOST` (127.0.0.1) and `PORT` (8080). Set `HOSTS` to the names that callers use for it.
+
+**Anyone who can reach the service can sign up,** and the quotas let each account store 100 GiB. So deploy it where only people you trust can reach it, or have a proxy restrict `POST /signup`.
+
+### Upgrading
+**Stop all older copies first,** and then start the new ones. An older release may guard against races in another way, so the rules needn't hold while it shares the database with a newer one.
+
+If the older release's reports have no `program_sha256`, the next start rewrites the table of programs to add their digests. That takes a few seconds for each GiB, and fails if the table is in use.
+
+### Restoring a backup
+- Restoring a backup brings back the keys that were revoked since, so revoke them again.
+- After a restore, an old copy of a machine can pass for the latest, because its revision may be given out again. So fetch the machine again before you edit it.
 
 ## Routes
 | Route | Who | What |
@@ -58,7 +68,7 @@ With F0.3 there's no range. The reply is still a 200, so a controller has to loo
 | `DELETE /shops/:shop/machines/:id/keys/:key` | Owner | Revokes a key, by its `id` |
 | `GET /controller/ranges/:program` | A machine's key | The same report, for that machine |
 
-A list takes `limit`, and `after`, which is the last page's `next`. `GET /healthz` says whether the server is ready.
+A list takes `limit`, and `after`, which is the previous page's `next`. The last page has no `next`. `GET /healthz` says whether the server is ready.
 
 Limits are whole numbers, in rpm and mm/min. Leave out `max_feed_x`, `max_feed_y` or `max_feed_z` if the machine has no such axis. The knobs say how far the machine's own knobs turn, and a range never goes beyond them. A tool's `min_rpm` (1 by default) and `min_feed` (0) apply only while it cuts.
 
@@ -75,6 +85,8 @@ If a condition fails, the reply is 412, with the code `program_changed`, and not
 ## G-code
 Programs are read as RS274/NGC, LinuxCNC's dialect. So a tool is in use only after M6, which stops the spindle, and G98 and G99 aren't feed modes. A program has to set its units, feed mode and plane before it relies on them, and end with M2 or M30. G20 or G21 has to be on an earlier line than the F that it's for, since a controller reads a line's F before its units. So `G21 G94 F200` is refused, unless G21 is already in force.
 
+A word that isn't in this table is refused, which rules out tapping, subprograms and rotary axes.
+
 | For | Words |
 |-|-|
 | Feeds and speeds | F, S, G20, G21, G94, G95, G96, G97, M3, M4, M5 |
@@ -83,6 +95,8 @@ Programs are read as RS274/NGC, LinuxCNC's dialect. So a tool is in use only aft
 | Drilling | G73, G80 to G83, G85, G89 |
 | Only matter under G96 | D, P, G7, G8, G43, G49, G53 to G59, G90, G90.1, G91, G91.1 |
 | Accepted, with no effect on a range | H, L, N, O, Q, G4, G61, G64, G98, G99, M0, M1, M7 to M9, `%`, and comments in `( )` or after `;` |
+
+**An S on a line that stops the spindle isn't checked until the spindle starts again.** So `S9000 M5` passes on a machine whose maximum is 4,000 rpm, though RS274/NGC sets the speed an instant before it stops the spindle. The same goes for an S beside M6. With the `M5` on the next line, the S is checked.
 
 ### A T without M6
 Many lathes change tools at a T alone, such as `T0101`, and the text doesn't say which kind of controller it's for. So a line that has a T and no M6 is unsafe, for `tool_table`, unless the T is 0 or is in the machine's tool table. The report's `tool` and `reason` name that T's number, here 101, unless the line already fails `tool_table` for the tool in use.
@@ -109,7 +123,9 @@ The rpm is the surface speed over π times the diameter, with π as 355/113, rou
 **Diameters are the programmed ones, with nothing added for cutter compensation.** Under G41 or G42 the real diameter can differ from them, and the range doesn't allow for that.
 
 ## What's proved
-**From a program's text to its range,** for any text and any machine. "Safe" is defined in src/safety.stet, and what G-code means in src/wording.stet, src/vocabulary.stet, src/meaning.stet and src/travel.stet.
+`stet prove` checks the statements in this section for every input.
+
+**The way from a program's text to its range is proved,** for any text and any machine. "Safe" is defined in src/safety.stet, and what G-code means in src/wording.stet, src/vocabulary.stet, src/meaning.stet and src/travel.stet.
 - Every line that's run and has words is read as one block, optional or not, with the tool, speed, feed and axes that are in force on it. No cut is dropped or taken for a rapid move.
 - No cut uses an F that was read before a change of units or feed mode.
 - A program can be read only if each F has its units from an earlier line. So a cut's feed is the same whichever units the controller was left in.
@@ -125,11 +141,12 @@ The rpm is the surface speed over π times the diameter, with π as 355/113, rou
 - The knobs share the room. If both can safely be set to one percentage, such as 110, the range has that pair. If the feed can go one point further from 100%, to 111, it has that pair too.
 - Working a range out always ends, and never panics. The time and memory that it takes aren't proved, so the server may still stop a request.
 
-Nothing here shows that a real controller reads G-code as those files do. They hold each axis that a move uses to the move's whole feed, and their "safe" doesn't cover:
-- A run that skips some optional lines and not others.
-- A controller that changes tools at a T without M6, where that tool is in the table.
-- Axis travel, or the offset of cutter compensation.
-- The machine's lowest speed under G96, on a line that doesn't cut and has X unknown at either end.
+Nothing here shows that a real controller reads G-code as those files do. They hold each axis that a move uses to the move's whole feed, so a shallow ramp can be called unsafe on a machine with a slow Z. Their "safe" also leaves some things out.
+- It doesn't cover a run that skips some optional lines and not others.
+- It doesn't cover a controller that changes tools at a T without M6, where that tool is in the table.
+- It ignores axis travel, and the offset of cutter compensation.
+- It ignores an S on a line that stops the spindle, until the spindle starts again.
+- Under G96, it ignores the machine's lowest speed on a line that doesn't cut and has X unknown at either end.
 
 **In the server,** four steps are proved. They trust the database, the cache and the JSON. It's only tested that the routes give them the right program, machine and revision, and that a range is worked out from that program and machine.
 - Once a fetch has a range, it looks at the database again, and sends that range only if the program and the machine haven't changed. The reply has their revisions, and the program's digest from the database.
@@ -138,26 +155,34 @@ Nothing here shows that a real controller reads G-code as those files do. They h
 - An edit to a machine is accepted only from its latest revision, and raises that as it replaces both the limits and the tools.
 
 ## What's only tested
-- That a valid program can be read, and that one which can't is refused when it's stored, with its line and the reason. So are the refusals of a byte order mark, control characters, nested or unclosed comments, long lines and programs, words after the end, and a cut toward home.
-- The wording of an unsafe block's `reason`, and turning a finding into JSON.
-- That findings agree with a plain model, written apart from the definitions, on generated machines and programs. Those have tool changes, a stopped spindle, every kind of move, cutter compensation, and both feed modes in both units.
-- That findings under G96 agree with a second plain model, which walks the tool along each move and tries the limits on the way.
-- That findings agree with both models when steps are made optional, with the switch off and on.
-- That an arc's bulge is never understated, or overstated by more than 0.1 mm, against trigonometry on generated arcs. So is the refusal of an arc that ends off its circle.
-- That a program without G96 is never refused for its positions.
-- That 500,000 lines under G96 get their range in under 10 seconds.
-- That an edit is saved whole or not at all, through crashes, lost replies and races.
-- That the cache keeps a range, and returns the right one. So it's only tested that none from before an edit is served after it: to a programmer or a controller, on any copy of the server, when the edit commits during a fetch, and after a restore.
-- That a store or a removal only goes ahead if its `If-Match` or `If-None-Match` is met, even when callers race.
-- That a program is stored, returned and digested with its slashes.
-- That a digest is the SHA-256 of the bytes that were sent, and that a report's is that of the text it was worked out from: when the program is replaced during the fetch, and when it was stored before there were digests.
-- That a copy of the server works out at most 16 ranges at once, and 4 for one shop, and that one shop's fetches don't hold up another's.
-- That 40 callers can store a program of a million lines at once, and then fetch its ranges at once.
-- That no store is turned away because others in its shop are being saved, long or short, on one copy of the server or two. And that the quotas on programs, machines and shops are exact when callers race. The largest crowds are in slow/crowds.py, which `stet test` doesn't run.
-- Who may call each route, that losing access stops a fetch that has begun, that shops are kept apart, and that an outsider's replies don't change with what a shop stores. Machine ids are the exception (NOTES.md).
+`stet test --scripts` tries the statements in this section on examples and generated inputs. They aren't proved.
+
+These are about programs and their ranges.
+- A valid program can be read. One that can't is refused when it's stored, with its line and the reason.
+- A byte order mark, a control character, a nested or unclosed comment, a line or a program that's too long, words after the end, and a cut toward home are all refused.
+- An unsafe block's `reason` is worded correctly, and a report's JSON says what was found.
+- Reports agree with a plain model, written apart from the definitions, on generated machines and programs. Those have tool changes, a stopped spindle, every kind of move, cutter compensation, and both feed modes in both units.
+- Reports under G96 agree with a second plain model, which walks the tool along each move and tries the limits on the way.
+- Reports agree with both models when steps are made optional, with the switch off and on.
+- An arc's bulge is never understated, or overstated by more than 0.1 mm, and an arc that ends off its circle is refused. Both are compared with trigonometry on generated arcs.
+- A program without G96 is never refused for its positions.
+- A program of 500,000 lines under G96 gets its range in under 10 seconds.
+
+These are about the server.
+- An edit is saved whole or not at all, through crashes, lost replies and races.
+- The cache keeps a range, and returns the right one. So it's only tested that no range from before an edit is served after it. The tests try a programmer and a controller, two copies of the server, an edit that commits during a fetch, and a restore.
+- A store or a removal only goes ahead if its `If-Match` or `If-None-Match` is met, even when callers race.
+- A program is stored, returned and digested with its slashes.
+- A digest is the SHA-256 of the bytes that were sent, and a report's is that of the text it was worked out from. That holds when the program is replaced during the fetch, and when it was stored before there were digests.
+- A copy of the server works out at most 16 ranges at once, and 4 for one shop. One shop's fetches don't hold up another's.
+- Forty callers can store a program of a million lines at once, and then fetch its ranges at once.
+- No store is turned away because others in its shop are being saved, long or short, on one copy of the server or two. The largest crowds are in slow/crowds.py, which `stet test` doesn't run.
+- The quotas on programs, machines and shops are exact when callers race.
+- Each route refuses those who may not call it, and losing access stops a fetch that has begun.
+- Shops are kept apart, and an outsider's replies don't change with what a shop stores. Machine ids are the exception, as NOTES.md explains.
 
 ## What's checked at run time
-Whoever sends it, the database refuses:
-- An update to a program or a machine that doesn't raise its revision.
-- A tool that's added, changed or deleted, unless the same transaction creates or removes its machine, or raises its revision. `truncate` isn't checked.
-- A write that takes a shop over its quotas.
+The database makes these checks itself, whoever sends it the change.
+- It refuses an update to a program or a machine that doesn't raise its revision.
+- It refuses to add, change or delete a tool, unless the same transaction creates or removes its machine, or raises its revision. `truncate` isn't checked.
+- It refuses a write that takes a shop over its quotas.
